@@ -3,10 +3,12 @@
 // A leg waits until the clock gets to its departure. It then becomes a parcel, which holds its
 // sender's row as it was at that instant, and that's delivered when the clock gets to its arrival.
 
-import ./leg { Leg, no_time }
+import ./leg { Chaining, Leg, no_time }
 import ./row { Parcel, Row }
+import ./spread { spread }
 
 pub type Fold {
+  pub readonly chaining: Chaining,
   // Every leg that departs by this time has been folded in, and no more of those can be added.
   pub readonly now: Int,
   pub readonly rows: List<Row>,
@@ -14,8 +16,8 @@ pub type Fold {
   in_transit: Heap<Parcel>,
 }
 
-pub fn Fold.new() -> Fold {
-  Fold { now: no_time, rows: [], waiting: Heap(), in_transit: Heap() }
+pub fn Fold.new(chaining: Chaining) -> Fold {
+  Fold { chaining, now: no_time, rows: [], waiting: Heap(), in_transit: Heap() }
 }
 
 // The new member gets the next number.
@@ -42,14 +44,24 @@ pub fn Fold.departure(self, source: Size, listener: Size) -> Int {
   if source == listener { @now } else { @rows[listener].departure(source) }
 }
 
-// Every parcel is packed before any of them is delivered, so the order of the legs can't matter.
 fn Fold.fold_instant(edit self, instant: Int) {
   deliver(edit @rows, edit @in_transit, instant)
-  for leg in take_departures(edit @waiting, instant) {
-    @in_transit.push(Parcel { leg, row: @rows[leg.sender] }, arrives_first)
+  legs = take_departures(edit @waiting, instant)
+  spread(edit @rows, legs.filter(leg => is_relayed_at_once(@chaining, leg)))
+
+  // No row changes while the other parcels are packed, so the order of the legs can't matter.
+  for leg in legs {
+    if not is_relayed_at_once(@chaining, leg) {
+      @in_transit.push(Parcel { leg, row: @rows[leg.sender] }, arrives_first)
+    }
   }
 
   @now = instant
+}
+
+// Whether what a leg brings can leave again by a leg that departs at the same instant.
+fn is_relayed_at_once(chaining: Chaining, leg: Leg) -> Bool {
+  chaining == :any_hops and leg.arrives == leg.departs
 }
 
 fn take_departures(edit waiting: Heap<Leg>, time: Int) -> List<Leg> {

@@ -1,5 +1,8 @@
 // The vocabulary of the core, where members are numbered from 0.
 
+// Whether something can cross several contacts that begin at the same instant.
+pub type Chaining = any_hops | one_hop
+
 // One direction of a contact. It carries what `sender` knows when it departs.
 pub data Leg { sender: Size, receiver: Size, departs: Int, arrives: Int }
 

@@ -1,0 +1,65 @@
+fn tracker_of(contacts: [Contact<Text>], chaining: Chaining) -> Tracker<Text> {
+  var tracker = Tracker<Text>.new(chaining)
+  for contact in contacts { tracker.add(contact) }
+  tracker
+}
+
+test "a one-way contact carries nothing back" {
+  var tracker = tracker_of([Contact { from: "a", to: "b", at: 10 }], each(Chaining.all))
+  table = tracker.table_at(12)
+  expect table.time() == 12
+  expect table.latest_departure("a", "b") == 10 and table.latest_departure("b", "a") is none
+  expect table.latest_departure("b", "b") == 12
+}
+
+test "a mutual contact carries both ways, after its transit time" {
+  meeting = Contact<Text> { from: "a", to: "b", at: 10, transit: 2, is_mutual: true }
+  var tracker = tracker_of([meeting], each(Chaining.all))
+  expect tracker.table_at(11).latest_departure("b", "a") is none
+  table = tracker.table_at(12)
+  expect table.latest_departure("a", "b") == 10 and table.latest_departure("b", "a") == 10
+}
+
+test "a refused contact adds no members" {
+  var tracker = Tracker<Text>.new(:any_hops)
+  tracker.advance_to(10)
+  expect tracker.add(Contact { from: "a", to: "b", at: 10 }) fails :too_late(10, 10)
+  expect tracker.add(Contact { from: "a", to: "b", at: 11, transit: -1 }) fails :negative_transit
+  endless = Contact<Text> { from: "a", to: "b", at: 11, transit: Int.max_value() }
+  expect tracker.add(endless) fails :arrival_overflows
+  expect tracker.table_at(20).latest_departure("a", "b") fails UnknownMember {}
+}
+
+test "an earlier table can't be had, but the same one can" {
+  var tracker = tracker_of([Contact { from: "a", to: "b", at: 10 }], :one_hop)
+  tracker.advance_to(10)
+  expect tracker.table_at(9) fails AlreadyPast { time: 9, now: 10 }
+  expect tracker.table_at(10).latest_departure("a", "b") == 10
+}
+
+test "a table that's kept doesn't change with the tracker" {
+  var tracker = tracker_of([Contact { from: "a", to: "b", at: 10 }], :one_hop)
+  earlier = copy tracker.table_at(10)
+  tracker.add(Contact { from: "a", to: "b", at: 20 })
+  expect tracker.table_at(20).latest_departure("a", "b") == 20
+  expect earlier.latest_departure("a", "b") == 10
+}
+
+test "times can be at either end of an Int" {
+  first = Int.min_value() + 1
+  last = Int.max_value()
+  var tracker = Tracker<Text>.new(each(Chaining.all))
+  tracker.add(Contact { from: "a", to: "b", at: first, transit: last })
+  tracker.add(Contact { from: "b", to: "c", at: last })
+  expect tracker.add(Contact { from: "a", to: "c", at: first - 1 }) fails :too_late(_, _)
+  expect tracker.table_at(last).latest_departure("a", "c") == first
+}
+
+test "failures say what went wrong" {
+  late = BadContact.too_late(3, 5)
+  expect "{late}" == "the contact at 3 is too late, since the clock is at 5"
+  expect "{BadContact.negative_transit}" == "the contact's transit time is negative"
+  expect "{BadContact.arrival_overflows}" == "the contact's arrival time doesn't fit in an Int"
+  expect "{AlreadyPast { time: 3, now: 5 }}" == "there's no table for 3, since the clock is at 5"
+  expect "{UnknownMember {}}" == "there's no such member"
+}

@@ -1,0 +1,122 @@
+// Compares the package's answers with an exact search.
+
+import heard { Chaining, Contact, Table, Tracker }
+import random
+import ./search
+
+// There are few members and times, so that contacts often chain and tie.
+type Member = Int where 0 <= it < 5
+type Ticks = Int where 0 <= it <= 3
+type Offset = Int where -1 <= it <= 4
+
+// A step's time is an offset from the tracker's clock, so some steps are too late.
+type Step =
+  | add(from: Member, to: Member, offset: Offset, transit: Ticks, is_mutual: Bool)
+  | join(Member)
+  | advance(Offset)
+  | ask(Offset)
+
+// All that the user has told the tracker.
+data Told { chaining: Chaining, members: Set<Int> = Set(), contacts: List<Contact<Int>> = [] }
+
+fn Told.add(edit self, contact: Contact<Int>) {
+  @members.extend([contact.from, contact.to])
+  @contacts.push(contact)
+}
+
+fn expect_exact(table: Table<Int>, told: Told, time: Int) {
+  var latest = search.latest_departures(told.chaining, told.contacts, time)
+  for member in told.members { latest[(member, member)] = time }
+
+  expect table.time() == time
+  for source in told.members {
+    for listener in told.members {
+      expect table.latest_departure(source, listener) == latest.get((source, listener))
+    }
+  }
+}
+
+test "any mix of calls agrees with the search" (chaining: Chaining, steps: List<Step>) {
+  var tracker = Tracker<Int>.new(chaining), told = Told { chaining }, now = 0
+  tracker.advance_to(now)
+  for step in steps {
+    match step {
+      :add(from, to, offset, transit, is_mutual) => {
+        contact = Contact<Int> { from, to, at: now + offset, transit, is_mutual }
+        if offset > 0 {
+          tracker.add(contact)
+          told.add(contact)
+        } else {
+          expect tracker.add(contact) fails :too_late(_, _)
+        }
+      }
+      :join(member) => {
+        tracker.add_member(member)
+        told.members.add(member)
+      }
+      :advance(offset) => {
+        tracker.advance_to(now + offset)
+        now += max(offset, 0)
+      }
+      :ask(offset) => if offset >= 0 {
+        now += offset
+        expect_exact(tracker.table_at(now), told, now)
+      } else {
+        expect tracker.table_at(now + offset) fails heard.AlreadyPast { .. }
+      }
+    }
+
+    expect tracker.now() == now
+  }
+
+  expect_exact(tracker.table_at(now + 7), told, now + 7)
+}
+
+// Generated lists are short, so this makes longer ones, with many contacts at each instant.
+fn busy_contacts(edit rng: random.Rng) -> List<Contact<Int>> {
+  members = 2 + rng.below(24)
+  instants = 1 + rng.below(4)
+  List.filled_by(rng.below(60), _ => Contact<Int> {
+    from: rng.below(members),
+    to: rng.below(members),
+    at: rng.below(instants),
+    transit: if rng.below(4) == 0 { 1 + rng.below(2) } else { 0 },
+    is_mutual: rng.below(5) == 0,
+  })
+}
+
+test "busy instants agree with the search, in any order" (chaining: Chaining, seed: u32) {
+  var rng = random.new(seed), told = Told { chaining }
+  var contacts = busy_contacts(edit rng)
+  for contact in contacts { told.add(contact) }
+
+  rng.shuffle(edit contacts)
+  var tracker = Tracker<Int>.new(chaining)
+  for contact in contacts { tracker.add(contact) }
+  for time in [0, 2, 5] { expect_exact(tracker.table_at(time), told, time) }
+}
+
+test "every three contacts among three members and two instants agree with the search" {
+  chaining = each(Chaining.all)
+  choices = List.filled_by(24, n => Contact<Int> {
+    from: n % 3,
+    to: (n % 3 + 1 + n / 3 % 2) % 3,
+    at: n / 6 % 2,
+    transit: n / 12,
+  })
+
+  // The members are interchangeable, so the first contact is always from 0 to 1.
+  for first in choices.filter(contact => contact.from == 0 and contact.to == 1) {
+    for second in choices {
+      for third in choices {
+        var tracker = Tracker<Int>.new(chaining), told = Told { chaining }
+        for contact in [first, second, third] {
+          tracker.add(contact)
+          told.add(contact)
+        }
+
+        for time in 0..=2 { expect_exact(tracker.table_at(time), told, time) }
+      }
+    }
+  }
+}

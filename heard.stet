@@ -59,12 +59,12 @@ UnknownMember is Shown {
 pub type Tracker<Member: Key + Ordered + Copy + Owned> { table: Table<Member> }
 
 // Who could have heard from whom, as of one time. Questions go through a Table, so that each has
-// to say what time it's about. A member's position in `members` is its number in the fold.
-pub type Table<Member: Key + Ordered + Copy + Owned> { members: Set<Member>, fold: Fold }
+// to say what time it's about. A member's position in `numbering` is its number in the fold.
+pub type Table<Member: Key + Ordered + Copy + Owned> { numbering: Set<Member>, fold: Fold }
 
 // The clock starts at the smallest Int, so a contact can be at any time after that.
 pub fn Tracker.new(chaining: Chaining) -> Tracker<Member> {
-  Tracker { table: Table { members: Set(), fold: Fold.new(chaining) } }
+  Tracker { table: Table { numbering: Set(), fold: Fold.new(chaining) } }
 }
 
 // The latest time that has been passed to `advance_to` or `table_at`.
@@ -104,6 +104,9 @@ pub fn Tracker.table_at(edit self, time: Int) -> edit Table<Member> fails Alread
 // The time that the table is as of.
 pub fn Table.time(self) -> Int { @fold.now }
 
+// Everyone who has been added or named by a contact, even a future one, in sorted order.
+pub fn Table.members(self) -> List<Member> { @numbering.keys().sorted() }
+
 // The latest time that something could have left `source` and still have reached `listener`, or
 // none if nothing could have. A member knows its own state, so for itself that's the table's time.
 pub fn Table.latest_departure(self, source: Member, listener: Member) -> Int? fails UnknownMember {
@@ -111,14 +114,29 @@ pub fn Table.latest_departure(self, source: Member, listener: Member) -> Int? fa
   if departure == no_time { none } else { departure }
 }
 
+// Who could have been reached by something that left `source` at `since` or later, in sorted order.
+// That includes the source itself, unless `since` is in the future.
+pub fn Table.affected_by(self, source: Member, since: Int) -> List<Member> fails UnknownMember {
+  source_number = @number_of(source)
+  var affected = List<Member>()
+  for listener in 0..@numbering.size {
+    if @fold.is_affected(source_number, listener, since) {
+      affected.push(@numbering.key_at(listener))
+    }
+  }
+
+  affected.sort()
+  affected
+}
+
 fn Table.number_of(self, member: Member) -> Size {
-  @members.position(member) else fail UnknownMember {}
+  @numbering.position(member) else fail UnknownMember {}
 }
 
 // Returns the member's number, and gives it one if it's new.
 fn Table.enroll(edit self, member: Member) -> Size {
-  if @members.position(member) is some(number) { return number }
-  @members.add(member)
+  if @numbering.position(member) is some(number) { return number }
+  @numbering.add(member)
   @fold.add_member()
-  @members.size - 1
+  @numbering.size - 1
 }

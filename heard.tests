@@ -20,6 +20,24 @@ test "a mutual contact carries both ways, after its transit time" {
   expect table.latest_departure("a", "b") == 10 and table.latest_departure("b", "a") == 10
 }
 
+test "only what left the source at the given time or later affects anyone" {
+  contacts: List<Contact<Text>> = [
+    Contact { from: "vat", to: "drum", at: 1 },
+    Contact { from: "vat", to: "tank", at: 5 },
+    Contact { from: "drum", to: "can", at: 6 },
+    Contact { from: "tank", to: "jar", at: 7 },
+  ]
+
+  var tracker = tracker_of(contacts, each(Chaining.all))
+  table = tracker.table_at(9)
+  expect table.affected_by("vat", 1) == ["can", "drum", "jar", "tank", "vat"]
+  expect table.affected_by("vat", 5) == ["jar", "tank", "vat"]
+  expect table.affected_by("vat", 6) == ["vat"]
+  expect table.affected_by("vat", 10).is_empty()
+  expect table.affected_by("tank", Int.min_value()) == ["jar", "tank"]
+  expect table.affected_by("vta", 1) fails UnknownMember {}
+}
+
 test "a refused contact adds no members" {
   var tracker = Tracker<Text>.new(:any_hops)
   tracker.advance_to(10)

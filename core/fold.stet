@@ -44,6 +44,14 @@ pub fn Fold.departure(self, source: Size, listener: Size) -> Int {
   if source == listener { @now } else { @rows[listener].departure(source) }
 }
 
+// Whether something that left the source at `since` or later could have reached the listener.
+pub fn Fold.is_affected(self, source: Size, listener: Size, since: Int) -> Bool {
+  require listener < @rows.size
+
+  departure = @departure(source, listener)
+  departure != no_time and departure >= since
+}
+
 fn Fold.fold_instant(edit self, instant: Int) {
   deliver(edit @rows, edit @in_transit, instant)
   legs = take_departures(edit @waiting, instant)

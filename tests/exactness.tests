@@ -29,9 +29,17 @@ fn expect_exact(table: Table<Int>, told: Told, time: Int) {
   for member in told.members { latest[(member, member)] = time }
 
   expect table.time() == time
-  for source in told.members {
-    for listener in told.members {
+  members = told.members.keys().sorted()
+  expect table.members() == members
+  for source in members {
+    for listener in members {
       expect table.latest_departure(source, listener) == latest.get((source, listener))
+    }
+
+    for since in time - 4..=time + 1 {
+      affected =
+        members.filter(listener => latest.get((source, listener)) is some(t) and t >= since)
+      expect table.affected_by(source, since) == affected
     }
   }
 }

@@ -129,6 +129,28 @@ pub fn Table.affected_by(self, source: Member, since: Int) -> List<Member> fails
   affected
 }
 
+// The members whose state everyone could already know, in sorted order. Each comes with the latest
+// time as of which everyone could know it.
+pub fn Table.known_to_all(self) -> Map<Member, Int> {
+  @known_to_numbers(List.filled_by(@numbering.size, number => Size(number)))
+}
+
+// Like `known_to_all`, but only the group has to know, as when the others have left for good. An
+// empty group rules nothing out, so it gives every member, with the table's time.
+pub fn Table.known_to(self, group: [Member]) -> Map<Member, Int> fails UnknownMember {
+  @known_to_numbers(group.map(member => @number_of(member)))
+}
+
+fn Table.known_to_numbers(self, listeners: [Size]) -> Map<Member, Int> {
+  var known = List<(Member, Int)>()
+  for source, departure in @fold.common_departures(listeners) {
+    if departure != no_time { known.push((@numbering.key_at(source), departure)) }
+  }
+
+  known.sort()
+  Map.of_pairs(known)
+}
+
 fn Table.number_of(self, member: Member) -> Size {
   @numbering.position(member) else fail UnknownMember {}
 }

@@ -38,6 +38,33 @@ test "only what left the source at the given time or later affects anyone" {
   expect table.affected_by("vta", 1) fails UnknownMember {}
 }
 
+test "everyone could know a state only as of its oldest departure" {
+  contacts: List<Contact<Text>> = [
+    Contact { from: "b", to: "a", at: 1, is_mutual: true },
+    Contact { from: "b", to: "c", at: 3 },
+  ]
+
+  var tracker = tracker_of(contacts, each(Chaining.all))
+  expect tracker.table_at(2).known_to_all().is_empty()
+  expect tracker.table_at(4).known_to_all().into_list() == [("a", 1), ("b", 1)]
+}
+
+test "a member with no contacts keeps everyone from knowing, but not a group without it" {
+  var tracker = tracker_of([Contact { from: "a", to: "b", at: 1 }], each(Chaining.all))
+  tracker.add_member("hermit")
+  table = tracker.table_at(4)
+  expect table.known_to_all().is_empty()
+  expect table.known_to(["a", "b", "a"]).into_list() == [("a", 1)]
+  expect table.known_to([]).into_list() == [("a", 4), ("b", 4), ("hermit", 4)]
+  expect table.known_to(["a", "z"]) fails UnknownMember {}
+}
+
+test "a tracker with no members has empty answers" {
+  var tracker = Tracker<Text>.new(:one_hop)
+  table = tracker.table_at(0)
+  expect table.members().is_empty() and table.known_to_all().is_empty()
+}
+
 test "a refused contact adds no members" {
   var tracker = Tracker<Text>.new(:any_hops)
   tracker.advance_to(10)

@@ -52,6 +52,21 @@ pub fn Fold.is_affected(self, source: Size, listener: Size, since: Int) -> Bool 
   departure != no_time and departure >= since
 }
 
+// For each source, the earliest of the listeners' departures, which is no_time if any of them has
+// none. With no listeners, it's now.
+pub fn Fold.common_departures(self, listeners: [Size]) -> List<Int> {
+  require listeners.all(listener => listener < @rows.size)
+
+  var common = List.filled(@rows.size, @now)
+  for listener in listeners {
+    for source in 0..common.size {
+      common[source] = min(common[source], @departure(source, listener))
+    }
+  }
+
+  common
+}
+
 fn Fold.fold_instant(edit self, instant: Int) {
   deliver(edit @rows, edit @in_transit, instant)
   legs = take_departures(edit @waiting, instant)

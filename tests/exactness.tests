@@ -42,6 +42,17 @@ fn expect_exact(table: Table<Int>, told: Told, time: Int) {
       expect table.affected_by(source, since) == affected
     }
   }
+
+  expect table.known_to_all().into_list() == known_to(members, members, latest)
+  group = members.last_items(2)
+  expect table.known_to(group).into_list() == known_to(group, members, latest)
+}
+
+fn known_to(group: [Int], members: [Int], latest: Map<(Int, Int), Int>) -> List<(Int, Int)> {
+  members.filter_map(source => {
+    departures = group.filter_map(listener => latest.get((source, listener)))
+    if departures.size == group.size { (source, try departures.min()) } else { none }
+  })
 }
 
 test "any mix of calls agrees with the search" (chaining: Chaining, steps: List<Step>) {

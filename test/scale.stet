@@ -1,0 +1,70 @@
+// Runs large inputs whose answers are known, and prints how long each took.
+
+import heard { Chaining, Contact, Tracker }
+import random
+
+data WrongAnswer { load: Text }
+
+// Streams random contacts, ten to an instant, and ends with a relay that has to reach everyone.
+fn long_stream(chaining: Chaining, members: Size, contacts: Size) -> Bool {
+  var tracker = Tracker<Int>.new(chaining), rng = random.new(1)
+  for n in 0..contacts {
+    from = rng.below(members)
+    to = rng.below(members)
+    tracker.add(Contact { from, to, at: n / 10, transit: rng.below(3) * 50 })
+    tracker.advance_to(n / 10 - 1)
+  }
+
+  start = contacts
+  for from in 0..members - 1 {
+    tracker.add(Contact { from, to: from + 1, at: start + from })
+  }
+
+  tracker.table_at(start + members).known_to_all().get(0) == start
+}
+
+// A line of contacts at one instant, which is given in a random order.
+fn line_at_one_instant(members: Size, is_mutual: Bool) -> Bool {
+  var tracker = Tracker<Int>.new(:any_hops), rng = random.new(2)
+  var senders = List.filled_by(members - 1, n => n)
+  rng.shuffle(edit senders)
+  for from in senders {
+    tracker.add(Contact { from, to: from + 1, at: 0, is_mutual })
+  }
+
+  tracker.table_at(0).known_to_all().size == if is_mutual { members } else { 1 }
+}
+
+// Everyone sends to everyone in two rounds, and the whole of each round is in transit at once.
+fn broadcast(members: Size) -> Bool {
+  var tracker = Tracker<Int>.new(:one_hop)
+  for at in [0, 10] {
+    for from in 0..members {
+      for to in 0..members { tracker.add(Contact { from, to, at, transit: 5 }) }
+    }
+
+    tracker.advance_to(at)
+  }
+
+  known = tracker.table_at(15).known_to_all()
+  known.size == members and known.all((_, time) => time == 10)
+}
+
+fn run<E>(load: Str, is_right: fn() -> Bool fails E) {
+  start = Clock.monotonic()
+  if not is_right() { fail WrongAnswer { load } }
+  Console.print("{load}: {(Clock.monotonic() - start).ms()} ms")
+}
+
+fn main() {
+  for chaining in Chaining.all {
+    run(
+      "1,000 members, 1,000,000 contacts, {chaining}",
+      () => long_stream(chaining, 1000, 1_000_000),
+    )
+  }
+
+  run("a line of 2,000 at one instant", () => line_at_one_instant(2000, false))
+  run("a mutual line of 2,000 at one instant", () => line_at_one_instant(2000, true))
+  run("700 members all sending to each other", () => broadcast(700))
+}

@@ -24,7 +24,7 @@ pub fn Fold.new(chaining: Chaining) -> Fold {
 pub fn Fold.add_member(edit self) { @rows.push(Row.new()) }
 
 pub fn Fold.add(edit self, leg: Leg) {
-  require @now < leg.departs <= leg.arrives
+  require @now < leg.departs
   require leg.sender < @rows.size, leg.receiver < @rows.size
 
   @waiting.push(leg, departs_first)

@@ -5,6 +5,7 @@ pub type Chaining = any_hops | one_hop
 
 // One direction of a contact. It carries what `sender` knows when it departs.
 pub data Leg { sender: Size, receiver: Size, departs: Int, arrives: Int }
+  where no_time < departs <= arrives
 
 // Stands for "no departure". It's before every real one, so taking the later of two times needs no
 // special case.

@@ -12,15 +12,31 @@ pub type Row { departures: Frozen<List<Int>> }
 // A leg, with its sender's row as it was at the departure.
 pub data Parcel { leg: Leg, row: Row }
 
-pub fn Row.new() -> Row { Row { departures: Frozen.of(List<Int>()) } }
+pub fn Row.new() -> Row {
+  claim every source: Size { result.departure(source) == no_time }
+
+  Row { departures: Frozen.of(List<Int>()) }
+}
 
 // Returns no_time if nothing from the source has reached this member.
 pub fn Row.departure(self, source: Size) -> Int {
   if source < @departures.size { @departures[source] } else { no_time }
 }
 
+// The latest departure from the source that a parcel brings, counting the parcel's own.
+pub spec fn Parcel.departure(self, source: Size) -> Int {
+  heard = @row.departure(source)
+  if source == @leg.sender { max(heard, @leg.departs) } else { heard }
+}
+
 // Takes in a parcel, and returns whether it had any news.
 pub fn Row.receive(edit self, parcel: Parcel) -> Bool {
+  claim every source: Size {
+    @departure(source) == max((old self).departure(source), parcel.departure(source))
+  }
+
+  claim result or identical(self, old self)
+
   leg = parcel.leg
   sent = parcel.row.departures.value
 
@@ -39,6 +55,8 @@ pub fn Row.receive(edit self, parcel: Parcel) -> Bool {
 }
 
 fn has_news(sent: [Int], known: [Int]) -> Bool {
+  claim result == (sent.size > known.size or any i in 0..sent.size { sent[i] > known[i] })
+
   if sent.size > known.size { return true }
   for source, departure in sent {
     if departure > known[source] { return true }
@@ -49,6 +67,8 @@ fn has_news(sent: [Int], known: [Int]) -> Bool {
 
 simd fn keep_later(edit known: [Int], sent: [Int]) {
   require sent.size <= known.size
+  claim every i in 0..sent.size { known[i] == max((old known)[i], sent[i]) }
+  claim every i in sent.size..known.size { known[i] == (old known)[i] }
 
   for source in 0..sent.size { known[source] = max(known[source], sent[source]) }
 }

@@ -1,0 +1,143 @@
+// What it takes for rows and parcels to agree with the chains, and why each step of the fold keeps
+// that. None of this is compiled.
+
+import ./chains { Chain, History, can_follow, leg_carries_its_own, next_leg_carries }
+import ./leg { Leg, no_time }
+import ./row { Parcel, Row }
+
+// Every departure in the rows was brought by a chain whose last leg departed and arrived in time.
+pub spec fn rows_are_real(
+  history: History,
+  rows: [Row],
+  departed_by: Int,
+  arrived_by: Int,
+) -> Bool {
+  every listener in 0..rows.size {
+    every source: Size {
+      departure = rows[listener].departure(source)
+      departure == no_time or any last in history.legs {
+        last.receiver == listener
+          and last.departs <= departed_by
+          and last.arrives <= arrived_by
+          and history.carries(source, departure, last)
+      }
+    }
+  }
+}
+
+// Every departure in the parcel is that of a chain that ends with its leg.
+pub spec fn parcel_is_real(history: History, parcel: Parcel) -> Bool {
+  history.legs.has(parcel.leg) and every source: Size {
+    parcel.departure(source) == no_time
+      or history.carries(source, parcel.departure(source), parcel.leg)
+  }
+}
+
+// No chain that ends with the parcel's leg has a later departure than the parcel does.
+pub spec fn parcel_is_full(history: History, parcel: Parcel) -> Bool {
+  every source: Size {
+    every departure: Int {
+      if history.carries(source, departure, parcel.leg) { departure <= parcel.departure(source) }
+    }
+  }
+}
+
+// No chain that ends with the leg has a later departure than its receiver's row does.
+pub spec fn is_delivered(history: History, rows: [Row], leg: Leg) -> Bool {
+  leg.receiver < rows.size and every source: Size {
+    every departure: Int {
+      if history.carries(source, departure, leg) {
+        departure <= rows[leg.receiver].departure(source)
+      }
+    }
+  }
+}
+
+// Crossing the leg again would change nothing.
+pub spec fn is_settled(rows: [Row], leg: Leg) -> Bool {
+  leg.sender < rows.size and leg.receiver < rows.size and every source: Size {
+    Parcel { leg, row: rows[leg.sender] }.departure(source) <= rows[leg.receiver].departure(source)
+  }
+}
+
+pub spec fn nothing_is_forgotten(before: [Row], after: [Row]) -> Bool {
+  before.size == after.size and every listener in 0..before.size {
+    every source: Size {
+      before[listener].departure(source) <= after[listener].departure(source)
+    }
+  }
+}
+
+// The rows have nothing that a leg may not take along at `instant`.
+pub spec fn is_safe_to_send(history: History, rows: [Row], instant: Int) -> Bool {
+  departed_by = if history.chaining == :any_hops { instant } else { instant - 1 }
+  rows_are_real(history, rows, departed_by, instant)
+}
+
+// The rows have all that a leg may take along at `instant`: what has arrived from earlier instants,
+// and what has spread in this one if that may chain.
+pub spec fn is_ready_to_send(history: History, rows: [Row], instant: Int) -> Bool {
+  every leg in history.legs {
+    if leg.arrives <= instant {
+      if leg.departs < instant {
+        is_delivered(history, rows, leg)
+      } else {
+        history.chaining == :one_hop or is_settled(rows, leg)
+      }
+    }
+  }
+}
+
+pub proof fn packed_parcel_is_real(history: History, rows: [Row], leg: Leg) {
+  require history.legs.has(leg), leg.sender < rows.size
+  require is_safe_to_send(history, rows, leg.departs)
+  claim parcel_is_real(history, Parcel { leg, row: rows[leg.sender] })
+
+  leg_carries_its_own(history, leg)
+  prove every source: Size {
+    departure = rows[leg.sender].departure(source)
+    departure == no_time or history.carries(source, departure, leg)
+  } by {
+    prove every last in history.legs {
+      if can_follow(history.chaining, last, leg)
+          and history.carries(source, rows[leg.sender].departure(source), last) {
+        history.carries(source, rows[leg.sender].departure(source), leg)
+      }
+    } by {
+      next_leg_carries(history, source, rows[leg.sender].departure(source), last, leg)
+    }
+  }
+}
+
+pub proof fn packed_parcel_is_full(history: History, rows: [Row], leg: Leg) {
+  require leg.sender < rows.size, is_ready_to_send(history, rows, leg.departs)
+  claim parcel_is_full(history, Parcel { leg, row: rows[leg.sender] })
+
+  prove every chain: Chain {
+    if history.allows(chain) and chain.legs[chain.legs.size - 1] == leg {
+      chain.legs[0].departs <= Parcel { leg, row: rows[leg.sender] }.departure(chain.legs[0].sender)
+    }
+  } by {
+    chain_is_packed(history, rows, chain, leg)
+  }
+}
+
+// By induction over the legs at the end of the chain that share an instant.
+proof fn chain_is_packed(history: History, rows: [Row], chain: Chain, last: Leg) {
+  require history.allows(chain), chain.legs[chain.legs.size - 1] == last
+  require last.sender < rows.size, is_ready_to_send(history, rows, last.departs)
+  claim chain.legs[0].departs
+    <= Parcel { leg: last, row: rows[last.sender] }.departure(chain.legs[0].sender)
+  decreases chain.legs.size
+
+  if chain.legs.size > 1 {
+    shorter = Chain { legs: chain.legs[..chain.legs.size - 1] }
+    previous = chain.legs[chain.legs.size - 2]
+    prove history.allows(shorter) and can_follow(history.chaining, previous, last)
+    if previous.departs < last.departs {
+      chains.chain_is_carried(history, shorter)
+    } else {
+      chain_is_packed(history, rows, shorter, previous)
+    }
+  }
+}

@@ -53,6 +53,27 @@ pub spec fn is_delivered(history: History, rows: [Row], leg: Leg) -> Bool {
   }
 }
 
+// The rows and the parcels hold just what the legs that departed by `departed_by` have carried.
+pub spec fn is_accurate(
+  history: History,
+  rows: [Row],
+  parcels: [Parcel],
+  departed_by: Int,
+  now: Int,
+) -> Bool {
+  rows_are_real(history, rows, departed_by, now)
+    and (every parcel in parcels {
+      parcel.leg.departs <= departed_by
+        and parcel_is_real(history, parcel)
+        and parcel_is_full(history, parcel)
+    })
+    and every leg in history.legs {
+      leg.departs > departed_by
+        or is_delivered(history, rows, leg)
+        or any parcel in parcels { parcel.leg == leg }
+    }
+}
+
 // Crossing the leg again would change nothing.
 pub spec fn is_settled(rows: [Row], leg: Leg) -> Bool {
   leg.sender < rows.size and leg.receiver < rows.size and every source: Size {
@@ -139,5 +160,90 @@ proof fn chain_is_packed(history: History, rows: [Row], chain: Chain, last: Leg)
     } else {
       chain_is_packed(history, rows, shorter, previous)
     }
+  }
+}
+
+pub proof fn later_leg_keeps_accuracy(
+  history: History,
+  rows: [Row],
+  parcels: [Parcel],
+  now: Int,
+  later: Leg,
+) {
+  require is_accurate(history, rows, parcels, now, now), now < later.departs
+  claim is_accurate(history.with_leg(later), rows, parcels, now, now)
+
+  prove every last in history.legs {
+    every source: Size {
+      every departure: Int {
+        last.departs > now
+          or history.with_leg(later).carries(source, departure, last)
+            == history.carries(source, departure, last)
+      }
+    }
+  } by {
+    if last.departs <= now {
+      chains.later_leg_changes_nothing(history, later, source, departure, last)
+    }
+  }
+}
+
+// Spreading along an instant's legs that chain, and packing a parcel for each of its others,
+// accounts for all that departs then.
+pub proof fn instant_keeps_accuracy(
+  history: History,
+  instant: Int,
+  rows_before: [Row],
+  parcels_before: [Parcel],
+  rows: [Row],
+  parcels: [Parcel],
+) {
+  require is_accurate(history, rows_before, parcels_before, instant - 1, instant)
+  require every parcel in parcels_before { parcel.leg.arrives > instant and parcels.has(parcel) }
+  require nothing_is_forgotten(rows_before, rows), is_safe_to_send(history, rows, instant)
+  require every leg in history.legs {
+    if leg.departs == instant {
+      leg.sender < rows.size
+        and if history.chaining == :any_hops and leg.arrives == instant {
+          is_settled(rows, leg)
+        } else {
+          any parcel in parcels { parcel.leg == leg }
+        }
+    }
+  }
+
+  require every parcel in parcels {
+    parcels_before.has(parcel)
+      or history.legs.has(parcel.leg)
+        and parcel.leg.departs == instant
+        and parcel.row == rows[parcel.leg.sender]
+  }
+
+  claim is_accurate(history, rows, parcels, instant, instant)
+
+  prove every leg in history.legs {
+    if is_delivered(history, rows_before, leg) { is_delivered(history, rows, leg) }
+  }
+
+  prove is_ready_to_send(history, rows, instant)
+  prove every leg in history.legs {
+    if leg.departs == instant {
+      parcel = Parcel { leg, row: rows[leg.sender] }
+      parcel_is_real(history, parcel) and parcel_is_full(history, parcel)
+    }
+  } by {
+    packed_parcel_is_real(history, rows, leg)
+    packed_parcel_is_full(history, rows, leg)
+  }
+
+  prove rows_are_real(history, rows, instant, instant)
+  prove every parcel in parcels {
+    parcel.leg.departs <= instant
+      and parcel_is_real(history, parcel)
+      and parcel_is_full(history, parcel)
+  }
+
+  prove every leg in history.legs {
+    if leg.departs == instant and is_settled(rows, leg) { is_delivered(history, rows, leg) }
   }
 }

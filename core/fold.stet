@@ -3,43 +3,96 @@
 // A leg waits until the clock gets to its departure. It then becomes a parcel, which holds its
 // sender's row as it was at that instant, and that's delivered when the clock gets to its arrival.
 
+import ./accuracy { is_accurate, is_ready_to_send, is_safe_to_send }
+import ./chains { History }
 import ./leg { Chaining, Leg, no_time }
 import ./row { Parcel, Row }
 import ./spread { spread }
 
 pub type Fold {
   pub readonly chaining: Chaining,
+
   // Every leg that departs by this time has been folded in, and no more of those can be added.
   pub readonly now: Int,
   pub readonly rows: List<Row>,
   waiting: Heap<Leg>,
   in_transit: Heap<Parcel>,
+
+  // Only the proofs have this. The running program keeps nothing for a leg that has arrived.
+  pub readonly history: ProofOnly<History>,
 }
+  claim @history.chaining == @chaining
+  claim every leg in @history.legs { leg.sender < @rows.size and leg.receiver < @rows.size }
+  claim is_heap(@waiting.items(), departs_first) and is_heap(@in_transit.items(), arrives_first)
+  claim every leg in @waiting.items() { @history.legs.has(leg) and leg.departs > @now }
+  claim every leg in @history.legs { leg.departs <= @now or @waiting.items().has(leg) }
+  claim every parcel in @in_transit.items() { parcel.leg.arrives > @now }
+  claim is_accurate(@history, @rows, @in_transit.items(), @now, @now)
 
 pub fn Fold.new(chaining: Chaining) -> Fold {
-  Fold { chaining, now: no_time, rows: [], waiting: Heap(), in_transit: Heap() }
+  claim result.chaining == chaining and result.now == no_time
+  claim result.rows.is_empty() and result.history.legs.is_empty()
+
+  spec history = History { chaining, legs: [] }
+  Fold {
+    chaining,
+    now: no_time,
+    rows: [],
+    waiting: Heap(),
+    in_transit: Heap(),
+    history: proof_only(history),
+  }
 }
 
 // The new member gets the next number.
-pub fn Fold.add_member(edit self) { @rows.push(Row.new()) }
+pub fn Fold.add_member(edit self) {
+  claim @rows.size == old @rows.size + 1
+  claim @now == old @now and @history == old @history
+
+  @rows.push(Row.new())
+}
 
 pub fn Fold.add(edit self, leg: Leg) {
   require @now < leg.departs
   require leg.sender < @rows.size, leg.receiver < @rows.size
+  claim @history == (old @history).with_leg(leg)
+  claim @now == old @now and @rows.size == old @rows.size
 
+  proof accuracy.later_leg_keeps_accuracy(@history, @rows, @in_transit.items(), @now, leg)
   @waiting.push(leg, departs_first)
+  @history = proof_only(@history.with_leg(leg))
 }
 
 // Moves the clock forward. It does nothing if the clock is already at that time or past it.
 pub fn Fold.advance_to(edit self, time: Int) {
-  while @waiting.peek() is some(next) and next.departs <= time { @fold_instant(next.departs) }
-  @now = max(@now, time)
-  deliver(edit @rows, edit @in_transit, @now)
+  claim @now == max(old @now, time)
+  claim @history == old @history and @rows.size == old @rows.size
+
+  while @now < time {
+    decreases time - @now
+
+    proof heap_root_is_minimum(@waiting.items(), departs_first)
+    @fold_instant(if @waiting.peek() is some(next) { min(next.departs, time) } else { time })
+  }
 }
 
 // The latest departure from the source that has reached the listener by now, or no_time.
 pub fn Fold.departure(self, source: Size, listener: Size) -> Int {
   require listener < @rows.size
+  claim if source == listener { result == @now }
+  claim if source != listener and result != no_time {
+    @history.reaches(source, result, listener, @now)
+  }
+
+  claim every departure: Int {
+    if @history.reaches(source, departure, listener, @now) { no_time < departure <= result }
+  } by {
+    prove every last in @history.legs {
+      if @history.carries(source, departure, last) { no_time < departure <= last.departs }
+    } by {
+      chains.departure_is_in_the_past(@history, source, departure, last)
+    }
+  }
 
   if source == listener { @now } else { @rows[listener].departure(source) }
 }
@@ -67,18 +120,32 @@ pub fn Fold.common_departures(self, listeners: [Size]) -> List<Int> {
   common
 }
 
+// Moves the clock to an instant, which can't be past the next departure.
 fn Fold.fold_instant(edit self, instant: Int) {
-  deliver(edit @rows, edit @in_transit, instant)
+  proved require @now < instant and every leg in @waiting.items() { leg.departs >= instant }
+  claim @now == instant
+  claim @history == old @history and @rows.size == old @rows.size
+
+  deliver(edit @rows, edit @in_transit, instant, proof_only(instant - 1), @history)
   legs = take_departures(edit @waiting, instant)
-  spread(edit @rows, legs.filter(leg => is_relayed_at_once(@chaining, leg)))
+
+  spec rows_before = @rows
+  spread(edit @rows, legs.filter(leg => is_relayed_at_once(@chaining, leg)), instant, @history)
 
   // No row changes while the other parcels are packed, so the order of the legs can't matter.
-  for leg in legs {
-    if not is_relayed_at_once(@chaining, leg) {
-      @in_transit.push(Parcel { leg, row: @rows[leg.sender] }, arrives_first)
-    }
-  }
+  spec parcels_before = @in_transit.items()
+  dispatch(@rows, edit @in_transit, legs.filter(leg => not is_relayed_at_once(@chaining, leg)))
+  proof accuracy.instant_keeps_accuracy(
+    @history,
+    instant,
+    rows_before,
+    parcels_before,
+    @rows,
+    @in_transit.items(),
+  )
 
+  // Under :one_hop, some of those take no time.
+  deliver(edit @rows, edit @in_transit, instant, proof_only(instant), @history)
   @now = instant
 }
 
@@ -88,20 +155,69 @@ fn is_relayed_at_once(chaining: Chaining, leg: Leg) -> Bool {
 }
 
 fn take_departures(edit waiting: Heap<Leg>, time: Int) -> List<Leg> {
+  proved require is_heap(waiting.items(), departs_first)
+  claim is_heap(waiting.items(), departs_first)
+  claim every leg in result { (old waiting).items().has(leg) and leg.departs <= time }
+  claim every leg in waiting.items() { (old waiting).items().has(leg) and leg.departs > time }
+  claim every leg in (old waiting).items() { result.has(leg) or waiting.items().has(leg) }
+
   var legs = List<Leg>()
   while waiting.peek() is some(next) and next.departs <= time {
+    invariant is_heap(waiting.items(), departs_first)
+    invariant every leg in legs { (old waiting).items().has(leg) and leg.departs <= time }
+    invariant every leg in waiting.items() { (old waiting).items().has(leg) }
+    invariant every leg in (old waiting).items() { legs.has(leg) or waiting.items().has(leg) }
+
     legs.push(next)
     waiting.pop(departs_first)
   }
 
+  proof heap_root_is_minimum(waiting.items(), departs_first)
   legs
 }
 
-fn deliver(edit rows: [Row], edit in_transit: Heap<Parcel>, time: Int) {
+fn dispatch(rows: [Row], edit in_transit: Heap<Parcel>, legs: [Leg]) {
+  spec before = (old in_transit).items()
+
+  proved require is_heap(in_transit.items(), arrives_first)
+  proved require every leg in legs { leg.sender < rows.size }
+  claim is_heap(in_transit.items(), arrives_first)
+  claim every parcel in before { in_transit.items().has(parcel) }
+  claim every leg in legs {
+    in_transit.items().has(Parcel { leg, row: rows[leg.sender] })
+  }
+
+  claim every parcel in in_transit.items() {
+    before.has(parcel) or legs.has(parcel.leg) and parcel.row == rows[parcel.leg.sender]
+  }
+
+  for leg in legs {
+    in_transit.push(Parcel { leg, row: rows[leg.sender] }, arrives_first)
+  }
+}
+
+fn deliver(
+  edit rows: [Row],
+  edit in_transit: Heap<Parcel>,
+  time: Int,
+  departed_by: ProofOnly<Int>,
+  history: ProofOnly<History>,
+) {
+  proved require is_heap(in_transit.items(), arrives_first)
+  proved require is_accurate(history, rows, in_transit.items(), departed_by, time)
+  claim is_heap(in_transit.items(), arrives_first)
+  claim is_accurate(history, rows, in_transit.items(), departed_by, time)
+  claim every parcel in in_transit.items() { parcel.leg.arrives > time }
+
   while in_transit.peek() is some(next) and next.leg.arrives <= time {
+    invariant is_heap(in_transit.items(), arrives_first)
+    invariant is_accurate(history, rows, in_transit.items(), departed_by, time)
+
     _ = rows[next.leg.receiver].receive(next)
     in_transit.pop(arrives_first)
   }
+
+  proof heap_root_is_minimum(in_transit.items(), arrives_first)
 }
 
 fn departs_first(a: Leg, b: Leg) -> Bool { a.departs < b.departs }

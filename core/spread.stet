@@ -1,5 +1,7 @@
 // Spreads news along legs that take no time and may chain, all at one instant.
 
+import ./accuracy { is_safe_to_send, is_settled, nothing_is_forgotten, packed_parcel_is_real }
+import ./chains { History }
 import ./leg { Leg }
 import ./route { route }
 import ./row { Parcel, Row }
@@ -8,16 +10,33 @@ import ./row { Parcel, Row }
 const few_legs = 16
 
 // Crosses the legs until none of them has any news, which ends the same way in any order.
-pub fn spread(edit rows: [Row], legs: [Leg]) {
+pub fn spread(edit rows: [Row], legs: [Leg], instant: Int, history: ProofOnly<History>) {
+  proved require every leg in legs { can_cross(history, leg, instant) }
+  proved require is_safe_to_send(history, rows, instant)
+  claim is_safe_to_send(history, rows, instant)
+  claim nothing_is_forgotten(old rows, rows)
+  claim every leg in legs { is_settled(rows, leg) }
+
   if legs.size > few_legs {
-    for position in route(legs) { _ = cross(edit rows, legs[position]) }
+    for position in route(legs) {
+      invariant is_safe_to_send(history, rows, instant) and nothing_is_forgotten(old rows, rows)
+
+      _ = cross(edit rows, legs[position], history)
+    }
   }
 
   // After a route, the first pass finds nothing to do.
   loop {
+    invariant is_safe_to_send(history, rows, instant)
+    invariant nothing_is_forgotten(old rows, rows)
+
     var has_changed = false
-    for leg in legs {
-      if cross(edit rows, leg) { has_changed = true }
+    for done, leg in legs {
+      invariant is_safe_to_send(history, rows, instant)
+      invariant nothing_is_forgotten(old rows, rows)
+      invariant has_changed or every i in 0..done { is_settled(rows, legs[i]) }
+
+      if cross(edit rows, leg, history) { has_changed = true }
     }
 
     if not has_changed { return }
@@ -25,7 +44,21 @@ pub fn spread(edit rows: [Row], legs: [Leg]) {
 }
 
 // Returns whether the leg had any news for its receiver.
-fn cross(edit rows: [Row], leg: Leg) -> Bool {
+fn cross(edit rows: [Row], leg: Leg, history: ProofOnly<History>) -> Bool {
+  proved require can_cross(history, leg, leg.departs)
+  proved require is_safe_to_send(history, rows, leg.departs)
+  claim is_safe_to_send(history, rows, leg.departs)
+  claim nothing_is_forgotten(old rows, rows)
+  claim result or identical(rows, old rows) and is_settled(rows, leg)
+
   parcel = Parcel { leg, row: rows[leg.sender] }
+  proof packed_parcel_is_real(history, rows, leg)
   rows[leg.receiver].receive(parcel)
+}
+
+pub spec fn can_cross(history: History, leg: Leg, instant: Int) -> Bool {
+  history.chaining == :any_hops
+    and history.legs.has(leg)
+    and leg.departs == instant
+    and leg.arrives == instant
 }

@@ -62,7 +62,7 @@ pub type Tracker<Member: Key + Ordered + Copy + Owned> { table: Table<Member> }
 // to say what time it's about. A member's position in `numbering` is its number in the fold.
 pub type Table<Member: Key + Ordered + Copy + Owned> { numbering: Set<Member>, fold: Fold }
 
-// The clock starts at the smallest Int, so a contact can be at any time after that.
+// The clock starts at `Int.min_value() + 1`, and a contact can be at any time after that.
 pub fn Tracker.new(chaining: Chaining) -> Tracker<Member> {
   Tracker { table: Table { numbering: Set(), fold: Fold.new(chaining) } }
 }

@@ -91,13 +91,22 @@ test "a table that's kept doesn't change with the tracker" {
 }
 
 test "times can be at either end of an Int" {
-  first = Int.min_value() + 1
+  first = Int.min_value() + 2
   last = Int.max_value()
   var tracker = Tracker<Text>.new(each(Chaining.all))
   tracker.add(Contact { from: "a", to: "b", at: first, transit: last })
   tracker.add(Contact { from: "b", to: "c", at: last })
   expect tracker.add(Contact { from: "a", to: "c", at: first - 1 }) fails :too_late(_, _)
   expect tracker.table_at(last).latest_departure("a", "c") == first
+}
+
+test "a member knows itself in the earliest table that there is" {
+  var tracker = Tracker<Text>.new(:one_hop)
+  tracker.add_member("a")
+  start = tracker.now()
+  expect tracker.table_at(Int.min_value()) fails AlreadyPast { .. }
+  expect tracker.table_at(start).latest_departure("a", "a") == start
+  expect tracker.table_at(start).affected_by("a", Int.min_value()) == ["a"]
 }
 
 test "failures say what went wrong" {

@@ -9,6 +9,10 @@ import ./leg { Chaining, Leg, no_time }
 import ./row { Parcel, Row }
 import ./spread { spread }
 
+// The clock starts just after no_time, so that a member's knowledge of itself is always a real
+// time.
+pub const start_time = no_time + 1
+
 pub type Fold {
   pub readonly chaining: Chaining,
 
@@ -21,6 +25,7 @@ pub type Fold {
   // Only the proofs have this. The running program keeps nothing for a leg that has arrived.
   pub readonly history: ProofOnly<History>,
 }
+  claim @now >= start_time
   claim @history.chaining == @chaining
   claim every leg in @history.legs { leg.sender < @rows.size and leg.receiver < @rows.size }
   claim is_heap(@waiting.items(), departs_first) and is_heap(@in_transit.items(), arrives_first)
@@ -30,13 +35,13 @@ pub type Fold {
   claim is_accurate(@history, @rows, @in_transit.items(), @now, @now)
 
 pub fn Fold.new(chaining: Chaining) -> Fold {
-  claim result.chaining == chaining and result.now == no_time
+  claim result.chaining == chaining and result.now == start_time
   claim result.rows.is_empty() and result.history.legs.is_empty()
 
   spec history = History { chaining, legs: [] }
   Fold {
     chaining,
-    now: no_time,
+    now: start_time,
     rows: [],
     waiting: Heap(),
     in_transit: Heap(),

@@ -6,6 +6,7 @@
 
 pub module
 
+import ./core/chains { History }
 import ./core/fold { Fold }
 import ./core/leg { Leg, no_time }
 
@@ -61,9 +62,13 @@ pub type Tracker<Member: Key + Ordered + Copy + Owned> { table: Table<Member> }
 // Who could have heard from whom, as of one time. Questions go through a Table, so that each has
 // to say what time it's about. A member's position in `numbering` is its number in the fold.
 pub type Table<Member: Key + Ordered + Copy + Owned> { numbering: Set<Member>, fold: Fold }
+  claim @numbering.size == @fold.rows.size
 
 // The clock starts at `Int.min_value() + 1`, and a contact can be at any time after that.
 pub fn Tracker.new(chaining: Chaining) -> Tracker<Member> {
+  claim result.table.numbering.is_empty()
+  claim result.table.fold.history == History { chaining, legs: [] }
+
   Tracker { table: Table { numbering: Set(), fold: Fold.new(chaining) } }
 }
 
@@ -72,10 +77,22 @@ pub fn Tracker.now(self) -> Int { @table.fold.now }
 
 // Adds a member who may have no contacts, so that it counts as one of everyone. A member that's
 // named by a contact is added for you.
-pub fn Tracker.add_member(edit self, member: Member) { _ = @table.enroll(member) }
+pub fn Tracker.add_member(edit self, member: Member) {
+  claim @table.numbering.has(member) and @table.keeps_members_of(old @table)
+  claim @table.fold.history == old @table.fold.history and @now() == (old self).now()
+
+  _ = @table.enroll(member)
+}
 
 // Adds a contact that's later than `now()`. Contacts can be added in any order.
 pub fn Tracker.add(edit self, contact: Contact<Member>) fails BadContact {
+  spec is_in_range = 0 <= contact.transit and contact.at + contact.transit <= Int.max_value()
+
+  claim succeeds == (is_in_range and contact.at > (old self).now())
+  claim if fails { identical(self, old self) }
+  claim if succeeds { @table.has_recorded(contact, old @table) }
+  claim @table.keeps_members_of(old @table) and @now() == (old self).now()
+
   departs = contact.at
   if contact.transit < 0 { fail :negative_transit }
   arrives = departs.checked_add(contact.transit) else fail :arrival_overflows
@@ -91,14 +108,28 @@ pub fn Tracker.add(edit self, contact: Contact<Member>) fails BadContact {
 
 // Declares that every contact at or before `time` has been added, which folds them into the table
 // and frees their memory. It does nothing if the clock is already past that time.
-pub fn Tracker.advance_to(edit self, time: Int) { @table.fold.advance_to(time) }
+pub fn Tracker.advance_to(edit self, time: Int) {
+  claim @now() == max((old self).now(), time) and @table.has_same_contacts(old @table)
+
+  @table.fold.advance_to(time)
+}
 
 // Advances to `time`, and returns the table as of then. That counts each chain of contacts that
 // has arrived at or before `time`.
 pub fn Tracker.table_at(edit self, time: Int) -> edit Table<Member> fails AlreadyPast {
+  @stop_at(time)
+  @table
+}
+
+fn Tracker.stop_at(edit self, time: Int) {
+  claim fails == (time < (old self).now())
+  claim if fails { identical(self, old self) }
+  claim if succeeds {
+    @table.time() == time and @table.has_same_contacts(old @table)
+  }
+
   if time < @now() { fail AlreadyPast { time, now: @now() } }
   @advance_to(time)
-  @table
 }
 
 // The time that the table is as of.
@@ -110,6 +141,16 @@ pub fn Table.members(self) -> List<Member> { @numbering.keys().sorted() }
 // The latest time that something could have left `source` and still have reached `listener`, or
 // none if nothing could have. A member knows its own state, so for itself that's the table's time.
 pub fn Table.latest_departure(self, source: Member, listener: Member) -> Int? fails UnknownMember {
+  claim succeeds == (@numbering.has(source) and @numbering.has(listener))
+  claim if succeeds and result is some(latest) { @could_reach(source, latest, listener) }
+  claim if succeeds {
+    every departure: Int {
+      if @could_reach(source, departure, listener) {
+        result is some(latest) and departure <= latest
+      }
+    }
+  }
+
   departure = @fold.departure(@number_of(source), @number_of(listener))
   if departure == no_time { none } else { departure }
 }
@@ -161,4 +202,39 @@ fn Table.enroll(edit self, member: Member) -> Size {
   @numbering.add(member)
   @fold.add_member()
   @numbering.size - 1
+}
+
+// The claims above are written in terms of these definitions, which are never compiled.
+
+// Whether some chain of the contacts leaves the source at `departure`, and has arrived at the
+// listener. The chain with no contacts leaves and arrives at the table's time.
+spec fn Table.could_reach(self, source: Member, departure: Int, listener: Member) -> Bool {
+  from = @numbering.position(source) else return false
+  to = @numbering.position(listener) else return false
+  (from == to and departure == @fold.now) or @fold.history.reaches(from, departure, to, @fold.now)
+}
+
+// Whether the history is the earlier one with the contact added, in both directions if it's mutual.
+spec fn Table.has_recorded(self, contact: Contact<Member>, before: Table<Member>) -> Bool {
+  from = @numbering.position(contact.from) else return false
+  to = @numbering.position(contact.to) else return false
+  forward = @fold.history.legs.get(before.fold.history.legs.size) else return false
+  backward = Leg { ..forward, sender: to, receiver: from }
+  one_way = before.fold.history.with_leg(forward)
+  forward.sender == from
+    and forward.receiver == to
+    and forward.departs == contact.at
+    and forward.arrives == contact.at + contact.transit
+    and @fold.history == if contact.is_mutual { one_way.with_leg(backward) } else { one_way }
+}
+
+// Whether each earlier member still has its number, so that the history's legs mean what they did.
+spec fn Table.keeps_members_of(self, before: Table<Member>) -> Bool {
+  every member in before.numbering {
+    @numbering.position(member) == before.numbering.position(member)
+  }
+}
+
+spec fn Table.has_same_contacts(self, before: Table<Member>) -> Bool {
+  identical(@numbering, before.numbering) and @fold.history == before.fold.history
 }

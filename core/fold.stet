@@ -114,15 +114,31 @@ pub fn Fold.is_affected(self, source: Size, listener: Size, since: Int) -> Bool 
 // none. With no listeners, it's now.
 pub fn Fold.common_departures(self, listeners: [Size]) -> List<Int> {
   require listeners.all(listener => listener < @rows.size)
+  claim result.size == @rows.size
+  claim every source in 0..result.size { @is_common(listeners, source, result[source]) }
 
   var common = List.filled(@rows.size, @now)
-  for listener in listeners {
+  for done, listener in listeners {
+    invariant every i in 0..common.size { @is_common(listeners[..done], i, common[i]) }
+
+    spec before = common
     for source in 0..common.size {
+      invariant every i in 0..source { common[i] == min(before[i], @departure(i, listener)) }
+      invariant every i in source..common.size { common[i] == before[i] }
+
       common[source] = min(common[source], @departure(source, listener))
     }
   }
 
   common
+}
+
+pub spec fn Fold.is_common(self, listeners: [Size], source: Size, time: Int) -> Bool {
+  time <= @now
+    and (every listener in listeners {
+      listener < @rows.size and time <= @departure(source, listener)
+    })
+    and (time == @now or any listener in listeners { time == @departure(source, listener) })
 }
 
 // Moves the clock to an instant, which can't be past the next departure.

@@ -158,12 +158,28 @@ pub fn Table.latest_departure(self, source: Member, listener: Member) -> Int? fa
 // Who could have been reached by something that left `source` at `since` or later, in sorted order.
 // That includes the source itself, unless `since` is in the future.
 pub fn Table.affected_by(self, source: Member, since: Int) -> List<Member> fails UnknownMember {
+  claim succeeds == @numbering.has(source)
+  claim if succeeds {
+    every member: Member { result.has(member) == @could_know(source, since, member) }
+  }
+
   source_number = @number_of(source)
   var affected = List<Member>()
   for listener in 0..@numbering.size {
+    invariant every member: Member {
+      affected.has(member)
+        == (@numbering.position(member) is some(n)
+          and n < listener
+          and @fold.is_affected(source_number, n, since))
+    }
+
     if @fold.is_affected(source_number, listener, since) {
       affected.push(@numbering.key_at(listener))
     }
+  }
+
+  prove every n in 0..@numbering.size {
+    @fold.is_affected(source_number, n, since) == @could_know(source, since, @numbering.key_at(n))
   }
 
   affected.sort()
@@ -173,18 +189,43 @@ pub fn Table.affected_by(self, source: Member, since: Int) -> List<Member> fails
 // The members whose state everyone could already know, in sorted order. Each comes with the latest
 // time as of which everyone could know it.
 pub fn Table.known_to_all(self) -> Map<Member, Int> {
+  claim @is_known_to(@numbering.keys(), result)
+
   @known_to_numbers(List.filled_by(@numbering.size, number => Size(number)))
 }
 
 // Like `known_to_all`, but only the group has to know, as when the others have left for good. An
 // empty group rules nothing out, so it gives every member, with the table's time.
 pub fn Table.known_to(self, group: [Member]) -> Map<Member, Int> fails UnknownMember {
+  claim succeeds == every member in group { @numbering.has(member) }
+  claim if succeeds { @is_known_to(group, result) }
+
   @known_to_numbers(group.map(member => @number_of(member)))
 }
 
 fn Table.known_to_numbers(self, listeners: [Size]) -> Map<Member, Int> {
+  proved require every listener in listeners { listener < @numbering.size }
+  claim every member, time in result {
+    @numbering.position(member) is some(source)
+      and time != no_time
+      and @fold.is_common(listeners, source, time)
+  }
+
+  claim every source in 0..@numbering.size {
+    result.has(@numbering.key_at(source)) or @fold.is_common(listeners, source, no_time)
+  }
+
+  common = @fold.common_departures(listeners)
   var known = List<(Member, Int)>()
-  for source, departure in @fold.common_departures(listeners) {
+  for source, departure in common {
+    invariant every pair in known {
+      @numbering.position(pair.0) is some(n) and pair.1 == common[n] and pair.1 != no_time
+    }
+
+    invariant every n in 0..source {
+      common[n] == no_time or known.has((@numbering.key_at(n), common[n]))
+    }
+
     if departure != no_time { known.push((@numbering.key_at(source), departure)) }
   }
 
@@ -212,6 +253,25 @@ spec fn Table.could_reach(self, source: Member, departure: Int, listener: Member
   from = @numbering.position(source) else return false
   to = @numbering.position(listener) else return false
   (from == to and departure == @fold.now) or @fold.history.reaches(from, departure, to, @fold.now)
+}
+
+// Whether the listener could know the source's state as of `since`, or later.
+spec fn Table.could_know(self, source: Member, since: Int, listener: Member) -> Bool {
+  any departure: Int {
+    departure >= since and @could_reach(source, departure, listener)
+  }
+}
+
+// Whether `known` has just the members whose state the whole group could know, each with the latest
+// time as of which it could.
+spec fn Table.is_known_to(self, group: [Member], known: Map<Member, Int>) -> Bool {
+  (every source, time in known { @numbering.has(source) and time <= @fold.now })
+    and every source in @numbering {
+      every since in Int.min_value()..=@fold.now {
+        is_listed = known.get(source) is some(time) and time >= since
+        is_listed == every listener in group { @could_know(source, since, listener) }
+      }
+    }
 }
 
 // Whether the history is the earlier one with the contact added, in both directions if it's mutual.

@@ -6,6 +6,8 @@
 
 pub module
 
+must only panic explicitly
+
 import ./core/chains { History }
 import ./core/fold { Fold }
 import ./core/leg { Leg, no_time }

@@ -113,7 +113,7 @@ pub fn Fold.is_affected(self, source: Size, listener: Size, since: Int) -> Bool 
 // For each source, the earliest of the listeners' departures, which is no_time if any of them has
 // none. With no listeners, it's now.
 pub fn Fold.common_departures(self, listeners: [Size]) -> List<Int> {
-  require listeners.all(listener => listener < @rows.size)
+  proved require every listener in listeners { listener < @rows.size }
   claim result.size == @rows.size
   claim every source in 0..result.size { @is_common(listeners, source, result[source]) }
 
@@ -225,6 +225,7 @@ fn deliver(
   history: ProofOnly<History>,
 ) {
   proved require is_heap(in_transit.items(), arrives_first)
+  proved require every leg in history.legs { leg.receiver < rows.size }
   proved require is_accurate(history, rows, in_transit.items(), departed_by, time)
   claim is_heap(in_transit.items(), arrives_first)
   claim is_accurate(history, rows, in_transit.items(), departed_by, time)

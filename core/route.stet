@@ -9,9 +9,15 @@ import ./leg { Leg }
 // Returns positions in `legs`, each at most twice. Every chain's two ends are joined by some chain
 // whose legs come in this order.
 pub fn route(legs: [Leg]) -> List<Size> {
+  claim every position in result { position < legs.size }
+
   // The members are numbered afresh, so that those who take no part cost nothing.
   var outgoing = Map<Size, List<Size>>(), edges = List<(Int, Int)>()
   for position, leg in legs {
+    invariant every _, sent in outgoing {
+      every each in sent { each < legs.size }
+    }
+
     sender = outgoing.position_or_insert(leg.sender, [])
     edges.push((sender, outgoing.position_or_insert(leg.receiver, [])))
     outgoing.value_at(sender).push(position)
@@ -27,14 +33,21 @@ pub fn route(legs: [Leg]) -> List<Size> {
 // Takes each group of members that can all reach each other, upstream groups first. A group gathers
 // its news at one member, from the farthest inward, and then sends it back out.
 fn sending_order(network: Graph) -> List<u32> {
+  claim every sender in result { sender < network.node_count }
+
   groups = network.strongly_connected_components()
   backward = network.reversed()
   var has_gathered = List.filled(network.node_count, false), has_sent = copy has_gathered
   var order = List<u32>()
   for group in reverse 0..groups.count {
-    hub = Int(groups.members(group)[0])
+    invariant every sender in order { sender < network.node_count }
+
+    hub = Int(groups.members(group).first() else panic("no group is empty"))
     inward = backward.mark_reached(edit has_gathered, [hub], (_, to) => groups.labels[to] == group)
-    for sender in reverse inward[1..] { order.push(sender) }
+    for sender in reverse inward {
+      if sender != hub { order.push(sender) }
+    }
+
     order.append(network.mark_reached(edit has_sent, [hub], (_, to) => groups.labels[to] == group))
   }
 

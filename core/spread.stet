@@ -12,6 +12,7 @@ const few_legs = 16
 // Crosses the legs until none of them has any news, which ends the same way in any order.
 pub fn spread(edit rows: [Row], legs: [Leg], instant: Int, history: ProofOnly<History>) {
   proved require every leg in legs { can_cross(history, leg, instant) }
+  proved require every leg in legs { leg.sender < rows.size and leg.receiver < rows.size }
   proved require is_safe_to_send(history, rows, instant)
   claim is_safe_to_send(history, rows, instant)
   claim nothing_is_forgotten(old rows, rows)
@@ -46,6 +47,7 @@ pub fn spread(edit rows: [Row], legs: [Leg], instant: Int, history: ProofOnly<Hi
 // Returns whether the leg had any news for its receiver.
 fn cross(edit rows: [Row], leg: Leg, history: ProofOnly<History>) -> Bool {
   proved require can_cross(history, leg, leg.departs)
+  proved require leg.sender < rows.size, leg.receiver < rows.size
   proved require is_safe_to_send(history, rows, leg.departs)
   claim is_safe_to_send(history, rows, leg.departs)
   claim nothing_is_forgotten(old rows, rows)

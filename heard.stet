@@ -8,6 +8,8 @@ pub module
 
 must only panic explicitly
 
+part laws
+
 import ./core/chains { History }
 import ./core/fold { Fold }
 import ./core/leg { Leg, no_time }

@@ -121,3 +121,43 @@ pub proof fn later_leg_changes_nothing(
     if history.with_leg(later).allows(chain) { chain_is_in_order(history.with_leg(later), chain) }
   }
 }
+
+// Whether `other` has each of these legs, once member n has been given the number `numbers[n]`.
+pub spec fn History.is_within(self, other: History, numbers: [Size]) -> Bool {
+  @chaining == other.chaining and every leg in @legs {
+    leg.sender < numbers.size
+      and leg.receiver < numbers.size
+      and other.legs.has(renumbered(leg, numbers))
+  }
+}
+
+pub spec fn renumbered(leg: Leg, numbers: [Size]) -> Leg {
+  Leg { ..leg, sender: numbers.get(leg.sender) else 0, receiver: numbers.get(leg.receiver) else 0 }
+}
+
+// Chains depend on which legs there are, and not on their order or on how members are numbered.
+pub proof fn renumbering_keeps_chains(
+  history: History,
+  other: History,
+  numbers: [Size],
+  source: Size,
+  departure: Int,
+  listener: Size,
+  time: Int,
+) {
+  require history.is_within(other, numbers), source < numbers.size, listener < numbers.size
+  require history.reaches(source, departure, listener, time)
+  claim other.reaches(numbers[source], departure, numbers[listener], time)
+
+  prove every chain: Chain {
+    if history.allows(chain) and chain.legs[0].sender == source {
+      other.carries(
+        numbers[source],
+        chain.legs[0].departs,
+        renumbered(chain.legs[chain.legs.size - 1], numbers),
+      )
+    }
+  } by {
+    chain_is_carried(other, Chain { legs: chain.legs.map(leg => renumbered(leg, numbers)) })
+  }
+}

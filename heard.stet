@@ -82,7 +82,7 @@ pub fn Tracker.now(self) -> Int { @table.fold.now }
 // Adds a member who may have no contacts, so that it counts as one of everyone. A member that's
 // named by a contact is added for you.
 pub fn Tracker.add_member(edit self, member: Member) {
-  claim @table.numbering.has(member) and @table.keeps_members_of(old @table)
+  claim @table.has_added([member], old @table)
   claim @table.fold.history == old @table.fold.history and @now() == (old self).now()
 
   _ = @table.enroll(member)
@@ -95,7 +95,8 @@ pub fn Tracker.add(edit self, contact: Contact<Member>) fails BadContact {
   claim succeeds == (is_in_range and contact.at > (old self).now())
   claim if fails { identical(self, old self) }
   claim if succeeds { @table.has_recorded(contact, old @table) }
-  claim @table.keeps_members_of(old @table) and @now() == (old self).now()
+  claim if succeeds { @table.has_added([contact.from, contact.to], old @table) }
+  claim @now() == (old self).now()
 
   departs = contact.at
   if contact.transit < 0 { fail :negative_transit }
@@ -292,11 +293,15 @@ spec fn Table.has_recorded(self, contact: Contact<Member>, before: Table<Member>
     and @fold.history == if contact.is_mutual { one_way.with_leg(backward) } else { one_way }
 }
 
-// Whether each earlier member still has its number, so that the history's legs mean what they did.
-spec fn Table.keeps_members_of(self, before: Table<Member>) -> Bool {
-  every member in before.numbering {
-    @numbering.position(member) == before.numbering.position(member)
-  }
+// Whether the members are the earlier ones and `added`. The earlier ones have to keep their
+// numbers, so that the history's legs mean what they did.
+spec fn Table.has_added(self, added: [Member], before: Table<Member>) -> Bool {
+  (every member: Member {
+    @numbering.has(member) == (before.numbering.has(member) or added.has(member))
+  })
+    and every member in before.numbering {
+      @numbering.position(member) == before.numbering.position(member)
+    }
 }
 
 spec fn Table.has_same_contacts(self, before: Table<Member>) -> Bool {

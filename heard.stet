@@ -6,7 +6,8 @@
 
 pub module
 
-must only panic explicitly
+// Keep `must only panic explicitly` and `proved require` out of this module. It's generic, so each
+// user's build would have to prove them again for its own type of member, and that can fail.
 
 part laws
 
@@ -209,7 +210,7 @@ pub fn Table.known_to(self, group: [Member]) -> Map<Member, Int> fails UnknownMe
 }
 
 fn Table.known_to_numbers(self, listeners: [Size]) -> Map<Member, Int> {
-  proved require every listener in listeners { listener < @numbering.size }
+  require listeners.all(listener => listener < @numbering.size)
   claim every member, time in result {
     @numbering.position(member) is some(source)
       and time != no_time

@@ -117,3 +117,13 @@ test "failures say what went wrong" {
   expect "{AlreadyPast { time: 3, now: 5 }}" == "there's no table for 3, since the clock is at 5"
   expect "{UnknownMember {}}" == "there's no such member"
 }
+
+data Host { rack: Int, name: Text }
+Host is Ordered
+
+test "members can be the user's own records" {
+  (web, database) = (Host { rack: 2, name: "web" }, Host { rack: 1, name: "database" })
+  var tracker = Tracker<Host>.new(:any_hops)
+  tracker.add(Contact { from: web, to: database, at: 1 })
+  expect tracker.table_at(1).affected_by(web, since: 0) == [database, web]
+}

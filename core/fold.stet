@@ -3,6 +3,8 @@
 // A leg waits until the clock gets to its departure. It then becomes a parcel, which holds its
 // sender's row as it was at that instant, and that's delivered when the clock gets to its arrival.
 
+must only panic explicitly
+
 import ./accuracy { is_accurate, is_ready_to_send, is_safe_to_send }
 import ./chains { History }
 import ./leg { Chaining, Leg, no_time }
@@ -113,7 +115,7 @@ pub fn Fold.is_affected(self, source: Size, listener: Size, since: Int) -> Bool 
 // For each source, the earliest of the listeners' departures, which is no_time if any of them has
 // none. With no listeners, it's now.
 pub fn Fold.common_departures(self, listeners: [Size]) -> List<Int> {
-  proved require every listener in listeners { listener < @rows.size }
+  require listeners.all(listener => listener < @rows.size)
   claim result.size == @rows.size
   claim every source in 0..result.size { @is_common(listeners, source, result[source]) }
 

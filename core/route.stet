@@ -3,6 +3,8 @@
 // Only speed depends on this. Crossing the legs as they were given could take a pass for each hop
 // of the longest chain.
 
+must only panic explicitly
+
 import graph { Graph }
 import ./leg { Leg }
 

@@ -1,5 +1,7 @@
 // What one member has heard, and what a leg carries from one member to another.
 
+must only panic explicitly
+
 import ./leg { Leg, no_time }
 
 // For each source, the latest departure that has reached a member. A row ends at the last source

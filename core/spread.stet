@@ -1,5 +1,7 @@
 // Spreads news along legs that take no time and may chain, all at one instant.
 
+must only panic explicitly
+
 import ./accuracy { is_safe_to_send, is_settled, nothing_is_forgotten, packed_parcel_is_real }
 import ./chains { History }
 import ./leg { Leg }

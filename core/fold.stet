@@ -72,6 +72,7 @@ pub fn Fold.add(edit self, leg: Leg) {
 
 // Moves the clock forward. It does nothing if the clock is already at that time or past it.
 pub fn Fold.advance_to(edit self, time: Int) {
+  claim terminates
   claim @now == max(old @now, time)
   claim @history == old @history and @rows.size == old @rows.size
 

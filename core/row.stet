@@ -37,7 +37,7 @@ pub fn Row.receive(edit self, parcel: Parcel) -> Bool {
     @departure(source) == max((old self).departure(source), parcel.departure(source))
   }
 
-  claim result or identical(self, old self)
+  claim if result { @room() < (old self).room() } else { identical(self, old self) }
 
   leg = parcel.leg
   sent = parcel.row.departures.value
@@ -53,7 +53,32 @@ pub fn Row.receive(edit self, parcel: Parcel) -> Bool {
     known[leg.sender] = max(known[leg.sender], leg.departs)
   })
 
+  proof news_uses_room((old self).departures.value, @departures.value)
   true
+}
+
+// Every piece of news makes this smaller, which is why news can't circulate forever.
+pub spec fn Row.room(self) -> Int {
+  claim result >= 0
+
+  room_in(@departures.value)
+}
+
+// A list has at most 2^56 items, and each can rise fewer than 2^64 times.
+spec fn room_in(departures: [Int]) -> Int {
+  ((1 << 56) - departures.size) * (1 << 64) + departures.sum(time => Int.max_value() - time)
+}
+
+proof fn news_uses_room(before: [Int], after: [Int]) {
+  require before.size <= after.size, every i in 0..before.size { before[i] <= after[i] }
+  require every time in after { time >= no_time }
+  claim room_in(after) <= room_in(before)
+  claim before == after or room_in(after) < room_in(before)
+  decreases after.size
+
+  if after.size > 0 {
+    news_uses_room(before[..min(before.size, after.size - 1)], after[..after.size - 1])
+  }
 }
 
 fn has_news(sent: [Int], known: [Int]) -> Bool {

@@ -30,13 +30,16 @@ pub fn spread(edit rows: [Row], legs: [Leg], instant: Int, history: ProofOnly<Hi
 
   // After a route, the first pass finds nothing to do.
   loop {
+    decreases room_in(rows)
     invariant is_safe_to_send(history, rows, instant)
     invariant nothing_is_forgotten(old rows, rows)
 
+    spec room = room_in(rows)
     var has_changed = false
     for done, leg in legs {
       invariant is_safe_to_send(history, rows, instant)
       invariant nothing_is_forgotten(old rows, rows)
+      invariant room_in(rows) <= room - Int(has_changed)
       invariant has_changed or every i in 0..done { is_settled(rows, legs[i]) }
 
       if cross(edit rows, leg, history) { has_changed = true }
@@ -53,7 +56,11 @@ fn cross(edit rows: [Row], leg: Leg, history: ProofOnly<History>) -> Bool {
   proved require is_safe_to_send(history, rows, leg.departs)
   claim is_safe_to_send(history, rows, leg.departs)
   claim nothing_is_forgotten(old rows, rows)
-  claim result or identical(rows, old rows) and is_settled(rows, leg)
+  claim if result {
+    room_in(rows) < room_in(old rows)
+  } else {
+    identical(rows, old rows) and is_settled(rows, leg)
+  }
 
   parcel = Parcel { leg, row: rows[leg.sender] }
   proof packed_parcel_is_real(history, rows, leg)
@@ -66,3 +73,5 @@ pub spec fn can_cross(history: History, leg: Leg, instant: Int) -> Bool {
     and leg.departs == instant
     and leg.arrives == instant
 }
+
+spec fn room_in(rows: [Row]) -> Int { rows.sum(row => row.room()) }

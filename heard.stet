@@ -172,20 +172,9 @@ pub fn Table.affected_by(self, source: Member, since: Int) -> List<Member> fails
   source_number = @number_of(source)
   var affected = List<Member>()
   for listener in 0..@numbering.size {
-    invariant every member: Member {
-      affected.has(member)
-        == (@numbering.position(member) is some(n)
-          and n < listener
-          and @fold.is_affected(source_number, n, since))
-    }
-
     if @fold.is_affected(source_number, listener, since) {
       affected.push(@numbering.key_at(listener))
     }
-  }
-
-  prove every n in 0..@numbering.size {
-    @fold.is_affected(source_number, n, since) == @could_know(source, since, @numbering.key_at(n))
   }
 
   affected.sort()

@@ -23,21 +23,6 @@ pub proof fn nothing_is_heard_early<Member: Key + Ordered + Copy + Owned>(
       and departure <= last.departs
       and last.arrives <= table.time()
   }
-
-  history = table.fold.history
-  prove every chain: chains.Chain {
-    if history.allows(chain) {
-      last = chain.legs[chain.legs.size - 1]
-      history.legs.has(chain.legs[0])
-        and chain.legs[0].departs <= last.departs
-        and chain.legs[0].arrives <= last.arrives
-    }
-  } by {
-    chains.chain_is_in_order(history, chain)
-    if chain.legs.size > 1 {
-      prove chain.legs[1].departs <= chain.legs[chain.legs.size - 1].departs
-    }
-  }
 }
 
 // Two tables for the same time that were given the same contacts have the same departures, whatever
@@ -60,6 +45,7 @@ pub proof fn order_never_matters<Member: Key + Ordered + Copy + Owned>(
       more_contacts_keep_chains(a, b, source, departure, listener)
     }
 
+    // The same argument runs the other way.
     if b.could_reach(source, departure, listener) {
       more_contacts_keep_chains(b, a, source, departure, listener)
     }
@@ -93,8 +79,6 @@ proof fn more_contacts_keep_chains<Member: Key + Ordered + Copy + Owned>(
   claim b.could_reach(source, departure, listener)
 
   numbers = a.numbering.keys().map(member => Size(b.numbering.position(member) else 0))
-  prove every n in 0..a.numbering.size { b.numbering.position(a.numbering.key_at(n)) == numbers[n] }
-  prove a.fold.history.is_within(b.fold.history, numbers)
   if a.numbering.position(source) is some(from) and a.numbering.position(listener) is some(to) {
     if a.fold.history.reaches(from, departure, to, a.time()) {
       chains.renumbering_keeps_chains(

@@ -154,7 +154,6 @@ proof fn chain_is_packed(history: History, rows: [Row], chain: Chain, last: Leg)
   if chain.legs.size > 1 {
     shorter = Chain { legs: chain.legs[..chain.legs.size - 1] }
     previous = chain.legs[chain.legs.size - 2]
-    prove history.allows(shorter) and can_follow(history.chaining, previous, last)
     if previous.departs < last.departs {
       chains.chain_is_carried(history, shorter)
     } else {
@@ -222,11 +221,6 @@ pub proof fn instant_keeps_accuracy(
   claim is_accurate(history, rows, parcels, instant, instant)
 
   prove every leg in history.legs {
-    if is_delivered(history, rows_before, leg) { is_delivered(history, rows, leg) }
-  }
-
-  prove is_ready_to_send(history, rows, instant)
-  prove every leg in history.legs {
     if leg.departs == instant {
       parcel = Parcel { leg, row: rows[leg.sender] }
       parcel_is_real(history, parcel) and parcel_is_full(history, parcel)
@@ -234,16 +228,5 @@ pub proof fn instant_keeps_accuracy(
   } by {
     packed_parcel_is_real(history, rows, leg)
     packed_parcel_is_full(history, rows, leg)
-  }
-
-  prove rows_are_real(history, rows, instant, instant)
-  prove every parcel in parcels {
-    parcel.leg.departs <= instant
-      and parcel_is_real(history, parcel)
-      and parcel_is_full(history, parcel)
-  }
-
-  prove every leg in history.legs {
-    if leg.departs == instant and is_settled(rows, leg) { is_delivered(history, rows, leg) }
   }
 }

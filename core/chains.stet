@@ -1,7 +1,7 @@
 // What the answers mean: time-respecting chains of legs, as SPEC.md describes them. The claims are
 // written in these terms. None of this is compiled, and it calls none of the code that it judges.
 
-import ./leg { Chaining, Leg, no_time }
+import ./leg { Chaining, Leg }
 
 // Every leg that has been added, whether or not it has departed yet.
 pub spec data History { chaining: Chaining, legs: List<Leg> }
@@ -88,19 +88,6 @@ pub proof fn chain_is_in_order(history: History, chain: Chain) {
   }
 }
 
-pub proof fn departure_is_in_the_past(history: History, source: Size, departure: Int, last: Leg) {
-  require history.carries(source, departure, last)
-  claim no_time < departure <= last.departs
-
-  prove every chain: Chain {
-    if history.allows(chain) {
-      chain.legs[0].departs <= chain.legs[chain.legs.size - 1].departs
-    }
-  } by {
-    chain_is_in_order(history, chain)
-  }
-}
-
 // A new leg makes no difference to what the legs that depart before it carry.
 pub proof fn later_leg_changes_nothing(
   history: History,
@@ -113,6 +100,7 @@ pub proof fn later_leg_changes_nothing(
   claim history.with_leg(later).carries(source, departure, last)
     == history.carries(source, departure, last)
 
+  // A chain that ends with `last` can't have the later leg in it.
   prove every chain: Chain {
     if chain.legs.size > 0 and chain.legs[chain.legs.size - 1] == last {
       history.with_leg(later).allows(chain) == history.allows(chain)

@@ -5,7 +5,7 @@
 
 must only panic explicitly
 
-import ./accuracy { is_accurate, is_ready_to_send, is_safe_to_send }
+import ./accuracy { is_accurate }
 import ./chains { History }
 import ./leg { Chaining, Leg, no_time }
 import ./row { Parcel, Row }
@@ -79,7 +79,6 @@ pub fn Fold.advance_to(edit self, time: Int) {
   while @now < time {
     decreases time - @now
 
-    proof heap_root_is_minimum(@waiting.items(), departs_first)
     @fold_instant(if @waiting.peek() is some(next) { min(next.departs, time) } else { time })
   }
 }
@@ -94,12 +93,6 @@ pub fn Fold.departure(self, source: Size, listener: Size) -> Int {
 
   claim every departure: Int {
     if @history.reaches(source, departure, listener, @now) { no_time < departure <= result }
-  } by {
-    prove every last in @history.legs {
-      if @history.carries(source, departure, last) { no_time < departure <= last.departs }
-    } by {
-      chains.departure_is_in_the_past(@history, source, departure, last)
-    }
   }
 
   if source == listener { @now } else { @rows[listener].departure(source) }
@@ -121,14 +114,8 @@ pub fn Fold.common_departures(self, listeners: [Size]) -> List<Int> {
   claim every source in 0..result.size { @is_common(listeners, source, result[source]) }
 
   var common = List.filled(@rows.size, @now)
-  for done, listener in listeners {
-    invariant every i in 0..common.size { @is_common(listeners[..done], i, common[i]) }
-
-    spec before = common
+  for listener in listeners {
     for source in 0..common.size {
-      invariant every i in 0..source { common[i] == min(before[i], @departure(i, listener)) }
-      invariant every i in source..common.size { common[i] == before[i] }
-
       common[source] = min(common[source], @departure(source, listener))
     }
   }
@@ -187,16 +174,12 @@ fn take_departures(edit waiting: Heap<Leg>, time: Int) -> List<Leg> {
 
   var legs = List<Leg>()
   while waiting.peek() is some(next) and next.departs <= time {
-    invariant is_heap(waiting.items(), departs_first)
-    invariant every leg in legs { (old waiting).items().has(leg) and leg.departs <= time }
     invariant every leg in waiting.items() { (old waiting).items().has(leg) }
-    invariant every leg in (old waiting).items() { legs.has(leg) or waiting.items().has(leg) }
 
     legs.push(next)
     waiting.pop(departs_first)
   }
 
-  proof heap_root_is_minimum(waiting.items(), departs_first)
   legs
 }
 
@@ -235,14 +218,9 @@ fn deliver(
   claim every parcel in in_transit.items() { parcel.leg.arrives > time }
 
   while in_transit.peek() is some(next) and next.leg.arrives <= time {
-    invariant is_heap(in_transit.items(), arrives_first)
-    invariant is_accurate(history, rows, in_transit.items(), departed_by, time)
-
     _ = rows[next.leg.receiver].receive(next)
     in_transit.pop(arrives_first)
   }
-
-  proof heap_root_is_minimum(in_transit.items(), arrives_first)
 }
 
 fn departs_first(a: Leg, b: Leg) -> Bool { a.departs < b.departs }

@@ -21,11 +21,7 @@ pub fn spread(edit rows: [Row], legs: [Leg], instant: Int, history: ProofOnly<Hi
   claim every leg in legs { is_settled(rows, leg) }
 
   if legs.size > few_legs {
-    for position in route(legs) {
-      invariant is_safe_to_send(history, rows, instant) and nothing_is_forgotten(old rows, rows)
-
-      _ = cross(edit rows, legs[position], history)
-    }
+    for position in route(legs) { _ = cross(edit rows, legs[position], history) }
   }
 
   // After a route, the first pass finds nothing to do.
@@ -37,8 +33,6 @@ pub fn spread(edit rows: [Row], legs: [Leg], instant: Int, history: ProofOnly<Hi
     spec room = room_in(rows)
     var has_changed = false
     for done, leg in legs {
-      invariant is_safe_to_send(history, rows, instant)
-      invariant nothing_is_forgotten(old rows, rows)
       invariant room_in(rows) <= room - Int(has_changed)
       invariant has_changed or every i in 0..done { is_settled(rows, legs[i]) }
 

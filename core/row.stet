@@ -49,6 +49,7 @@ pub fn Row.receive(edit self, parcel: Parcel) -> Bool {
 
   @departures.edit_value(known => {
     known.grow_to(max(sent.size, leg.sender + 1), no_time)
+    known.shrink_to_fit()  // Spare room in every row could double the table's memory.
     keep_later(edit known, sent)
     known[leg.sender] = max(known[leg.sender], leg.departs)
   })

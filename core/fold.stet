@@ -165,6 +165,7 @@ fn is_relayed_at_once(chaining: Chaining, leg: Leg) -> Bool {
   chaining == :any_hops and leg.arrives == leg.departs
 }
 
+// Removes the legs that depart by `time`, and returns them.
 fn take_departures(edit waiting: Heap<Leg>, time: Int) -> List<Leg> {
   proved require is_heap(waiting.items(), departs_first)
   claim is_heap(waiting.items(), departs_first)
@@ -183,6 +184,7 @@ fn take_departures(edit waiting: Heap<Leg>, time: Int) -> List<Leg> {
   legs
 }
 
+// Puts a parcel in transit for each leg.
 fn dispatch(rows: [Row], edit in_transit: Heap<Parcel>, legs: [Leg]) {
   spec before = (old in_transit).items()
 
@@ -203,6 +205,7 @@ fn dispatch(rows: [Row], edit in_transit: Heap<Parcel>, legs: [Leg]) {
   }
 }
 
+// Hands each parcel that arrives by `time` to its receiver.
 fn deliver(
   edit rows: [Row],
   edit in_transit: Heap<Parcel>,

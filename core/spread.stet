@@ -8,7 +8,7 @@ import ./leg { Leg }
 import ./route { route }
 import ./row { Parcel, Row }
 
-// With no more legs than this, planning a route costs more than the passes that it saves.
+// So few legs can't need many passes, and most instants have only a few, so they skip the planning.
 const few_legs = 16
 
 // Crosses the legs until none of them has any news, which ends the same way in any order.

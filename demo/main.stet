@@ -23,7 +23,7 @@ fn trace_a_recall() {
   }
 }
 
-// Times are rounds of gossip. A server can forget a change once everyone could know of it.
+// Times are rounds of gossip. In each round, pairs of servers swap all that they know.
 fn follow_gossip() {
   rounds = [[("a", "b"), ("c", "d")], [("b", "c"), ("a", "d")], [("a", "b"), ("c", "d")]]
 

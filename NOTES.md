@@ -12,3 +12,13 @@
 4. **Contacts at the same instant chain only if I chose that.**
 5. **The order in which I give the contacts never changes an answer.**
 6. **A contact is either counted or refused.** It's never dropped silently, and a refusal changes nothing.
+
+## Other rules
+- A contact carries what its sender knew when it left, and not what the sender hears while it's in transit.
+- Something that's still in transit hasn't affected its receiver yet.
+- Nothing expires: a member can pass something on however long ago it heard it.
+- A member's latest departure to itself is the table's time. So `affected_by` with a `since` in the future is empty, and doesn't even have the source.
+- A repeated contact, or one from a member to itself, is accepted and carries nothing new.
+- `advance_to` a time that has passed does nothing.
+- `known_to` an empty group gives every member, with the table's time.
+- The clock starts at `Int.min_value() + 1`, so a contact at or before that is refused as too late.

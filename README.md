@@ -1,2 +1,63 @@
 # heard
-A Stet package that folds timed contacts into a table of how recently each member could have been influenced by each other. SPEC.md describes it.
+Who could have heard? News, a bad configuration or a mislabeled ingredient can only travel along contacts that happen in the right order. This Stet package takes a stream of timed contacts and keeps, for each pair of members, the latest departure from one that could have reached the other. From that, it answers who might be affected by a source since a given time, and whose state everyone could already know.
+
+Add it to your program with `stet add PATH/TO/THIS/FOLDER local/heard`, and then:
+
+```stet
+import local/heard { Contact, Tracker }
+
+fn main() {
+  var plant = Tracker<Text>.new(:any_hops)
+  plant.add(Contact { from: "vat", to: "cheese", at: 8 })
+  plant.add(Contact { from: "silo", to: "vat", at: 9 })
+  plant.add(Contact { from: "vat", to: "shop", at: 11, transit: 5 })
+
+  // The cheese left the vat before the silo fed it, and the truck is still on the road.
+  Console.print(plant.table_at(12).affected_by("silo", since: 8).join(", "))  // silo, vat
+
+  table = plant.table_at(16)
+  Console.print(table.affected_by("silo", since: 8).join(", "))      // shop, silo, vat
+  Console.print("{table.latest_departure("silo", "shop") else -1}")  // 9
+  Console.print("{table.known_to(["cheese", "shop"])}")             // Map { "vat": 8 }
+}
+```
+
+demo/main.stet is a longer example, with a recall and a gossip protocol.
+
+A time is an Int in any unit, such as hours or a Moment's `micros()`. A member is a Text, a number, a tuple, or a record that says `is Ordered`. For a case of a variant, use its `name`.
+
+| On a `Tracker` | What it does |
+|-|-|
+| `Tracker<Member>.new(chaining)` | With `:any_hops`, something can cross any number of contacts that begin at the same instant. With `:one_hop`, it can cross only one. |
+| `add(contact)` | Adds a `Contact { from, to, at, transit = 0, is_mutual = false }`. It fails with `BadContact` if `at` isn't after `now()`, if `transit` is negative, or if their sum doesn't fit in an Int. |
+| `add_member(member)` | Adds a member who may have no contacts. The others are added by their contacts. |
+| `advance_to(time)` | Declares that every contact at or before `time` is in, and folds them into the table. |
+| `table_at(time)` | Advances to `time`, and returns the `Table` as of then. It fails with `AlreadyPast` if `time` is before `now()`. |
+| `now()` | The latest time that you've advanced to. |
+
+| On a `Table` | What it answers |
+|-|-|
+| `latest_departure(source, listener)` | The latest time that something could have left the source and reached the listener, or none. |
+| `affected_by(source, since)` | Who could have been reached by something that left the source at `since` or later, including the source. |
+| `known_to_all()` | A Map of the members whose state everyone could know, each with the latest time as of which they could. |
+| `known_to(group)` | The same, if only the group has to know. |
+| `members()`, `time()` | Who is in the table, and the time that it's as of. |
+
+Lists and Maps are sorted by member. A question that names a stranger fails with `UnknownMember`.
+
+## Streaming
+Contacts can come in any order, and wait until you advance past them. So in a long stream, call `advance_to(contact.at - 1)` after each `add`, or `advance_to(contact.at - 61)` if contacts can be up to 60 late. Asking for `table_at(t)` closes the instant `t`, so while more contacts may come at `t`, ask for `t - 1`. To look ahead without closing anything, ask a `copy` of the tracker.
+
+With n members, the table takes about 8n² bytes, and a contact takes time in proportion to n. A contact that's in transit can hold another 8n bytes, and one that has arrived holds nothing. A million contacts took half a second among 1,000 members, and 9 seconds and 1 GB among 10,000.
+
+## What's proved
+These hold for any contacts, under both chaining rules. core/chains.stet defines a chain.
+- `latest_departure` is exact. Some chain of the contacts leaves at that time and has arrived, and no chain that has arrived leaves later.
+- `affected_by`, `known_to_all` and `known_to` have exactly the members and times that those chains give.
+- Nobody hears of a departure until the contact that left then, and a contact to the listener, have had their full transit times.
+- Two trackers with the same rule, members and contacts have the same departures at the same time, whatever order the contacts came in and however often each was advanced.
+- `add` refuses a contact only for the three reasons above, and then changes nothing. Otherwise it records just that contact. Advancing loses none, and always ends.
+
+The core numbers its members, and its proofs hold whatever their type is. The step from your members to those numbers is proved for Ints, and tested for Texts and records too.
+
+Only tested: that answers are sorted and have no repeats, `members()`, which reason a refusal gives, and speed. The tests also compare every kind of answer with a separate exact search, and test/scale.stet runs large inputs.

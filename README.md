@@ -18,7 +18,7 @@ fn main() {
   table = plant.table_at(16)
   Console.print(table.affected_by("silo", since: 8).join(", "))      // shop, silo, vat
   Console.print("{table.latest_departure("silo", "shop") else -1}")  // 9
-  Console.print("{table.known_to(["cheese", "shop"])}")             // Map { "vat": 8 }
+  Console.print("{table.known_to(["cheese", "shop"])}")              // Map { "vat": 8 }
 }
 ```
 

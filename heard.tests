@@ -127,3 +127,11 @@ test "members can be the user's own records" {
   tracker.add(Contact { from: web, to: database, at: 1 })
   expect tracker.table_at(1).affected_by(web, since: 0) == [database, web]
 }
+
+test "looking ahead in a copy leaves the instant open in the original" {
+  var tracker = tracker_of([Contact { from: "b", to: "c", at: 10 }], :any_hops)
+  var ahead = copy tracker
+  expect ahead.table_at(10).affected_by("b", since: 0) == ["b", "c"]
+  tracker.add(Contact { from: "a", to: "b", at: 10 })
+  expect tracker.table_at(10).latest_departure("a", "c") == 10
+}

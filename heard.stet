@@ -123,6 +123,7 @@ pub fn Tracker.advance_to(edit self, time: Int) {
 // Advances to `time`, and returns the table as of then. That counts each chain of contacts that
 // has arrived at or before `time`.
 pub fn Tracker.table_at(edit self, time: Int) -> edit Table<Member> fails AlreadyPast {
+  // Its claims are on `call_table_at`, in laws.stet.
   @stop_at(time)
   @table
 }

@@ -1,7 +1,24 @@
 // Rules that compare answers, or that say what must never happen without relying on the definition
-// of a chain. None of this is compiled.
+// of a chain. Nothing that a user calls reaches any of this.
 
 part of heard
+
+// `table_at` returns a place, so it can't have claims. These are its claims, on a call of it. The
+// table that it gives is the tracker's own, with the same contacts, as of exactly the given time.
+internal fn call_table_at<Member: Key + Ordered + Copy + Owned>(
+  edit tracker: Tracker<Member>,
+  time: Int,
+) -> Table<Member> fails AlreadyPast {
+  claim fails == (time < (old tracker).now())
+  claim if fails { identical(tracker, old tracker) }
+  claim if succeeds {
+    result.time() == time and result.has_same_contacts(old tracker.table)
+  }
+
+  claim if succeeds { identical(result, tracker.table) }
+
+  tracker.table_at(time)
+}
 
 // Nobody hears of a departure unless a contact left the source just then, and both it and a contact
 // to the listener, which left no earlier, have had their full transit times.

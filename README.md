@@ -52,12 +52,14 @@ With n members, the table takes about 8n² bytes, and a contact takes time in pr
 
 ## What's proved
 These hold for any contacts, under both chaining rules. core/chains.stet defines a chain.
+- `table_at` gives the table as of exactly the time that you ask for, with every contact that you've added. It fails only if that time has passed, and then changes nothing.
 - `latest_departure` is exact. Some chain of the contacts leaves at that time and has arrived, and no chain that has arrived leaves later.
 - `affected_by`, `known_to_all` and `known_to` have exactly the members and times that those chains give.
+- `members()` has exactly the members that you've added or named. Every List and Map is sorted by member, with no repeats.
 - Nobody hears of a departure until the contact that left then, and a contact to the listener, have had their full transit times.
 - Two trackers with the same rule, members and contacts have the same departures at the same time, whatever order the contacts came in and however often each was advanced.
 - `add` refuses a contact only for the three reasons above, and then changes nothing. Otherwise it records just that contact. Advancing loses none, and always ends.
 
 The core numbers its members, and its proofs hold whatever their type is. The step from your members to those numbers is proved for Ints, and tested for Texts and records too.
 
-Only tested: that answers are sorted and have no repeats, `members()`, which reason a refusal gives, and speed. The tests also compare every kind of answer with a separate exact search, and test/scale.stet runs large inputs.
+Only tested: which reason a refusal gives, and speed. The tests also compare every kind of answer with a separate exact search, and test/scale.stet runs large inputs.

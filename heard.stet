@@ -143,7 +143,12 @@ fn Tracker.stop_at(edit self, time: Int) {
 pub fn Table.time(self) -> Int { @fold.now }
 
 // Everyone who has been added or named by a contact, even a future one, in sorted order.
-pub fn Table.members(self) -> List<Member> { @numbering.keys().sorted() }
+pub fn Table.members(self) -> List<Member> {
+  claim every member: Member { result.has(member) == @numbering.has(member) }
+  claim is_ascending(result)
+
+  @numbering.keys().sorted()
+}
 
 // The latest time that something could have left `source` and still have reached `listener`, or
 // none if nothing could have. A member knows its own state, so for itself that's the table's time.
@@ -170,9 +175,14 @@ pub fn Table.affected_by(self, source: Member, since: Int) -> List<Member> fails
     every member: Member { result.has(member) == @could_know(source, since, member) }
   }
 
+  claim if succeeds { is_ascending(result) }
+
   source_number = @number_of(source)
   var affected = List<Member>()
   for listener in 0..@numbering.size {
+    invariant affected.all_distinct(member => member)
+    invariant every member in affected { @numbering.position(member) is some(n) and n < listener }
+
     if @fold.is_affected(source_number, listener, since) {
       affected.push(@numbering.key_at(listener))
     }
@@ -186,6 +196,7 @@ pub fn Table.affected_by(self, source: Member, since: Int) -> List<Member> fails
 // time as of which everyone could know it.
 pub fn Table.known_to_all(self) -> Map<Member, Int> {
   claim @is_known_to(@numbering.keys(), result)
+  claim is_ascending(result.keys())
 
   @known_to_numbers(List.filled_by(@numbering.size, number => Size(number)))
 }
@@ -195,6 +206,7 @@ pub fn Table.known_to_all(self) -> Map<Member, Int> {
 pub fn Table.known_to(self, group: [Member]) -> Map<Member, Int> fails UnknownMember {
   claim succeeds == every member in group { @numbering.has(member) }
   claim if succeeds { @is_known_to(group, result) }
+  claim if succeeds { is_ascending(result.keys()) }
 
   @known_to_numbers(group.map(member => @number_of(member)))
 }
@@ -211,11 +223,17 @@ fn Table.known_to_numbers(self, listeners: [Size]) -> Map<Member, Int> {
     result.has(@numbering.key_at(source)) or @fold.is_common(listeners, source, no_time)
   }
 
+  claim is_ascending(result.keys())
+
   common = @fold.common_departures(listeners)
   var known = List<(Member, Int)>()
   for source, departure in common {
+    invariant known.all_distinct(pair => pair.0)
     invariant every pair in known {
-      @numbering.position(pair.0) is some(n) and pair.1 == common[n] and pair.1 != no_time
+      @numbering.position(pair.0) is some(n)
+        and n < source
+        and pair.1 == common[n]
+        and pair.1 != no_time
     }
 
     invariant every n in 0..source {
@@ -226,7 +244,9 @@ fn Table.known_to_numbers(self, listeners: [Size]) -> Map<Member, Int> {
   }
 
   known.sort()
-  Map.of_pairs(known)
+  prove known.all_distinct(pair => pair.0)
+  prove is_ascending(known.map(pair => pair.0))
+  Map.of(known, pair => pair)  // Map.of_pairs would do, but it makes no claim about the order.
 }
 
 fn Table.number_of(self, member: Member) -> Size {
@@ -242,6 +262,11 @@ fn Table.enroll(edit self, member: Member) -> Size {
 }
 
 // The claims above are written in terms of these definitions, which are never compiled.
+
+// Whether the members are in sorted order, with no repeats.
+spec fn is_ascending<Member: Exact + Ordered>(members: [Member]) -> Bool {
+  members.strictly_sorted((a, b) => a < b)
+}
 
 // Whether some chain of the contacts leaves the source at `departure`, and has arrived at the
 // listener. The chain with no contacts leaves and arrives at the table's time.

@@ -9,7 +9,7 @@ pub module
 // Keep `must only panic explicitly` and `proved require` out of this module. It's generic, so each
 // user's build would have to prove them again for its own type of member, and that can fail.
 
-part laws
+part laws, proofs/order
 
 import ./core/chains { History }
 import ./core/fold { Fold }

@@ -42,31 +42,61 @@ pub proof fn nothing_is_heard_early<Member: Key + Ordered + Copy + Owned>(
   }
 }
 
-// Two tables for the same time that were given the same contacts have the same departures, whatever
+// Two tables for the same time that were given the same contacts give the same answers, whatever
 // the order of those contacts, and however often either tracker was advanced along the way.
 pub proof fn order_never_matters<Member: Key + Ordered + Copy + Owned>(
   a: Table<Member>,
   b: Table<Member>,
   source: Member,
   listener: Member,
+  since: Int,
+  group: [Member],
 ) {
-  require a.time() == b.time(), a.fold.chaining == b.fold.chaining
-  require is_within(a, b), is_within(b, a)
-  require a.numbering.has(source), a.numbering.has(listener)
-  claim a.latest_departure(source, listener) == b.latest_departure(source, listener)
+  require were_told_the_same(a, b)
+  claim a.members() == b.members() by { sorted_lists_agree(a.members(), b.members()) }
 
-  prove every departure: Int {
-    a.could_reach(source, departure, listener) == b.could_reach(source, departure, listener)
+  claim if a.numbering.has(source) and a.numbering.has(listener) {
+    a.latest_departure(source, listener) == b.latest_departure(source, listener)
   } by {
-    if a.could_reach(source, departure, listener) {
-      more_contacts_keep_chains(a, b, source, departure, listener)
-    }
+    same_contacts_make_same_chains(a, b)
+  }
 
-    // The same argument runs the other way.
-    if b.could_reach(source, departure, listener) {
-      more_contacts_keep_chains(b, a, source, departure, listener)
+  claim if a.numbering.has(source) {
+    a.affected_by(source, since) == b.affected_by(source, since)
+  } by {
+    same_contacts_make_same_chains(a, b)
+    sorted_lists_agree(a.affected_by(source, since), b.affected_by(source, since))
+  }
+
+  claim a.known_to_all().entry_list() == b.known_to_all().entry_list() by {
+    known_states_agree(
+      a,
+      b,
+      a.numbering.keys(),
+      b.numbering.keys(),
+      a.known_to_all(),
+      b.known_to_all(),
+    )
+  }
+
+  claim if a.known_to(group) returns known {
+    b.known_to(group) returns same and known.entry_list() == same.entry_list()
+  } by {
+    prove every member in group { b.numbering.has(member) }
+    if a.known_to(group) returns in_a and b.known_to(group) returns in_b {
+      known_states_agree(a, b, group, group, in_a, in_b)
     }
   }
+}
+
+spec fn were_told_the_same<Member: Key + Ordered + Copy + Owned>(
+  a: Table<Member>,
+  b: Table<Member>,
+) -> Bool {
+  a.time() == b.time()
+    and a.fold.chaining == b.fold.chaining
+    and is_within(a, b)
+    and is_within(b, a)
 }
 
 // Whether `b` has every member that `a` has, and every leg, going by the members' names.
@@ -80,33 +110,6 @@ spec fn is_within<Member: Key + Ordered + Copy + Owned>(
         and b.numbering.key_at(same.receiver) == a.numbering.key_at(leg.receiver)
         and same.departs == leg.departs
         and same.arrives == leg.arrives
-    }
-  }
-}
-
-proof fn more_contacts_keep_chains<Member: Key + Ordered + Copy + Owned>(
-  a: Table<Member>,
-  b: Table<Member>,
-  source: Member,
-  departure: Int,
-  listener: Member,
-) {
-  require a.time() == b.time(), a.fold.chaining == b.fold.chaining, is_within(a, b)
-  require a.could_reach(source, departure, listener)
-  claim b.could_reach(source, departure, listener)
-
-  numbers = a.numbering.keys().map(member => Size(b.numbering.position(member) else 0))
-  if a.numbering.position(source) is some(from) and a.numbering.position(listener) is some(to) {
-    if a.fold.history.reaches(from, departure, to, a.time()) {
-      chains.renumbering_keeps_chains(
-        a.fold.history,
-        b.fold.history,
-        numbers,
-        from,
-        departure,
-        to,
-        a.time(),
-      )
     }
   }
 }

@@ -1,0 +1,144 @@
+// Why the order of the contacts never changes an answer. The same contacts make the same chains,
+// the chains decide what's in each answer, and sorting decides its order. None of this is compiled.
+
+part of heard
+
+proof fn more_contacts_keep_chains<Member: Key + Ordered + Copy + Owned>(
+  a: Table<Member>,
+  b: Table<Member>,
+  source: Member,
+  departure: Int,
+  listener: Member,
+) {
+  require a.time() == b.time(), a.fold.chaining == b.fold.chaining, is_within(a, b)
+  require a.could_reach(source, departure, listener)
+  claim b.could_reach(source, departure, listener)
+
+  numbers = a.numbering.keys().map(member => Size(b.numbering.position(member) else 0))
+  if a.numbering.position(source) is some(from) and a.numbering.position(listener) is some(to) {
+    if a.fold.history.reaches(from, departure, to, a.time()) {
+      chains.renumbering_keeps_chains(
+        a.fold.history,
+        b.fold.history,
+        numbers,
+        from,
+        departure,
+        to,
+        a.time(),
+      )
+    }
+  }
+}
+
+spec fn have_same_chains<Member: Key + Ordered + Copy + Owned>(
+  a: Table<Member>,
+  b: Table<Member>,
+) -> Bool {
+  every source: Member {
+    every listener: Member {
+      every departure: Int {
+        a.could_reach(source, departure, listener) == b.could_reach(source, departure, listener)
+      }
+    }
+  }
+}
+
+proof fn same_contacts_make_same_chains<Member: Key + Ordered + Copy + Owned>(
+  a: Table<Member>,
+  b: Table<Member>,
+) {
+  require were_told_the_same(a, b)
+  claim have_same_chains(a, b)
+
+  prove every source: Member {
+    every listener: Member {
+      every departure: Int {
+        a.could_reach(source, departure, listener) == b.could_reach(source, departure, listener)
+      }
+    }
+  } by {
+    if a.could_reach(source, departure, listener) {
+      more_contacts_keep_chains(a, b, source, departure, listener)
+    }
+
+    // The same argument runs the other way.
+    if b.could_reach(source, departure, listener) {
+      more_contacts_keep_chains(b, a, source, departure, listener)
+    }
+  }
+}
+
+proof fn sorted_lists_agree<Member: Exact + Ordered>(a: [Member], b: [Member]) {
+  require is_ascending(a), is_ascending(b)
+  require every member in a { b.has(member) }, every member in b { a.has(member) }
+  claim identical(a, b)
+
+  same_members_sorted(a, b, (x, y) => x < y)
+}
+
+proof fn known_states_agree<Member: Key + Ordered + Copy + Owned>(
+  a: Table<Member>,
+  b: Table<Member>,
+  group_in_a: [Member],
+  group_in_b: [Member],
+  known_in_a: Map<Member, Int>,
+  known_in_b: Map<Member, Int>,
+) {
+  require were_told_the_same(a, b)
+  require every member in group_in_a { group_in_b.has(member) }
+  require every member in group_in_b { group_in_a.has(member) }
+  require a.is_known_to(group_in_a, known_in_a), is_ascending(known_in_a.keys())
+  require b.is_known_to(group_in_b, known_in_b), is_ascending(known_in_b.keys())
+  claim known_in_a.entry_list() == known_in_b.entry_list()
+
+  prove every source, time in known_in_a {
+    known_in_b.get(source) is some(other) and other >= time
+  } by {
+    known_state_stays_known(a, b, group_in_a, group_in_b, known_in_a, known_in_b, source, time)
+  }
+
+  prove every source, time in known_in_b {
+    known_in_a.get(source) is some(other) and other >= time
+  } by {
+    known_state_stays_known(b, a, group_in_b, group_in_a, known_in_b, known_in_a, source, time)
+  }
+
+  sorted_maps_agree(known_in_a, known_in_b)
+}
+
+proof fn sorted_maps_agree<Member: Key + Ordered + Copy + Owned>(
+  a: Map<Member, Int>,
+  b: Map<Member, Int>,
+) {
+  require is_ascending(a.keys()), is_ascending(b.keys())
+  require every member, time in a { b.get(member) is some(other) and other >= time }
+  require every member, time in b { a.get(member) is some(other) and other >= time }
+  claim a.entry_list() == b.entry_list()
+
+  sorted_lists_agree(a.keys(), b.keys())
+  prove a.size == b.size
+  prove every i in 0..a.size { a.key_at(i) == b.key_at(i) }
+  prove every i in 0..a.size { a.value_at(i) == b.value_at(i) }
+}
+
+proof fn known_state_stays_known<Member: Key + Ordered + Copy + Owned>(
+  a: Table<Member>,
+  b: Table<Member>,
+  group_in_a: [Member],
+  group_in_b: [Member],
+  known_in_a: Map<Member, Int>,
+  known_in_b: Map<Member, Int>,
+  source: Member,
+  time: Int,
+) {
+  require were_told_the_same(a, b), every member in group_in_b { group_in_a.has(member) }
+  require a.is_known_to(group_in_a, known_in_a), b.is_known_to(group_in_b, known_in_b)
+  require known_in_a.get(source) == time
+  claim known_in_b.get(source) is some(other) and other >= time
+
+  prove a.numbering.has(source) and b.numbering.has(source) and Int.min_value() <= time <= a.time()
+  prove every listener in group_in_a { a.could_know(source, time, listener) }
+
+  same_contacts_make_same_chains(a, b)
+  prove every listener in group_in_b { b.could_know(source, time, listener) }
+}

@@ -60,6 +60,6 @@ These hold for any contacts, under both chaining rules. core/chains.stet defines
 - Two trackers with the same rule, members and contacts give the same answer to every question at the same time, whatever order the contacts came in and however often each was advanced.
 - `add` refuses a contact only for the three reasons above, and then changes nothing. Otherwise it records just that contact. Advancing loses none, and always ends.
 
-The core numbers its members, and its proofs hold whatever their type is. The step from your members to those numbers is proved for Ints, and tested for Texts and records too.
+The core numbers its members, and its proofs hold whatever their type is. The step from your members to those numbers is proved for four types: Int, Text, a tuple of those, and a record of those (proved.stet).
 
 Only tested: which reason a refusal gives, and speed. The tests also compare every kind of answer with a separate exact search, and test/scale.stet runs large inputs.

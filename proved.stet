@@ -1,0 +1,40 @@
+// Has the generic code proved for each kind of member that README.md names. A generic function is
+// only proved for the types that something calls it with, so `use_everything` has to call each one.
+// Users can't import this file.
+
+import ./heard { Chaining, Contact, Table, Tracker }
+
+pub data Host { rack: Int, name: Text }
+Host is Ordered
+
+pub fn for_ints(chaining: Chaining, contact: Contact<Int>) { use_everything(chaining, contact) }
+pub fn for_texts(chaining: Chaining, contact: Contact<Text>) { use_everything(chaining, contact) }
+
+pub fn for_tuples(chaining: Chaining, contact: Contact<(Text, Int)>) {
+  use_everything(chaining, contact)
+}
+
+pub fn for_records(chaining: Chaining, contact: Contact<Host>) { use_everything(chaining, contact) }
+
+fn use_everything<Member: Key + Ordered + Copy + Owned>(
+  chaining: Chaining,
+  contact: Contact<Member>,
+) {
+  var tracker = Tracker<Member>.new(chaining)
+  tracker.add_member(contact.from)
+  tracker.add(contact)
+  tracker.advance_to(contact.at)
+  table = heard.call_table_at(edit tracker, contact.at)
+  _ = table.members()
+  _ = table.affected_by(contact.from, contact.at)
+  _ = table.known_to_all()
+  _ = table.known_to([contact.to])
+
+  // No proof here needs this law. Citing it has it proved for this type of member.
+  proof heard.order_never_matters(table, table, contact.from, contact.to, contact.at, [contact.to])
+  if table.latest_departure(contact.from, contact.to) is some(departure)
+      and contact.from != contact.to {
+    // The same goes for this one.
+    proof heard.nothing_is_heard_early(table, contact.from, contact.to, departure)
+  }
+}

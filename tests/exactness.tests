@@ -5,26 +5,34 @@ import random
 import ./search
 
 // There are few members and times, so that contacts often chain and tie.
-type Member = Int where 0 <= it < 5
+type Who = Int where 0 <= it < 5
 type Ticks = Int where 0 <= it <= 3
 type Offset = Int where -1 <= it <= 4
 
 // A step's time is an offset from the tracker's clock, so some steps are too late.
 type Step =
-  | add(from: Member, to: Member, offset: Offset, transit: Ticks, is_mutual: Bool)
-  | join(Member)
+  | add(from: Who, to: Who, offset: Offset, transit: Ticks, is_mutual: Bool)
+  | join(Who)
   | advance(Offset)
   | ask(Offset)
 
 // All that the user has told the tracker.
-data Told { chaining: Chaining, members: Set<Int> = Set(), contacts: List<Contact<Int>> = [] }
+data Told<Member: Key + Ordered + Copy + Owned> {
+  chaining: Chaining,
+  members: Set<Member> = Set(),
+  contacts: List<Contact<Member>> = [],
+}
 
-fn Told.add(edit self, contact: Contact<Int>) {
+fn Told.add(edit self, contact: Contact<Member>) {
   @members.extend([contact.from, contact.to])
   @contacts.push(contact)
 }
 
-fn expect_exact(table: Table<Int>, told: Told, time: Int) {
+fn expect_exact<Member: Key + Ordered + Copy + Owned>(
+  table: Table<Member>,
+  told: Told<Member>,
+  time: Int,
+) {
   var latest = search.latest_departures(told.chaining, told.contacts, time)
   for member in told.members { latest[(member, member)] = time }
 
@@ -48,20 +56,58 @@ fn expect_exact(table: Table<Int>, told: Told, time: Int) {
   expect table.known_to(group).into_list() == known_to(group, members, latest)
 }
 
-fn known_to(group: [Int], members: [Int], latest: Map<(Int, Int), Int>) -> List<(Int, Int)> {
+fn known_to<Member: Key + Ordered + Copy + Owned>(
+  group: [Member],
+  members: [Member],
+  latest: Map<(Member, Member), Int>,
+) -> List<(Member, Int)> {
   members.filter_map(source => {
     departures = group.filter_map(listener => latest.get((source, listener)))
     if departures.size == group.size { (source, try departures.min()) } else { none }
   })
 }
 
+// Each of these gives different members for different numbers, and they sort in another order.
+fn int_member(n: Int) -> Int {
+  if n % 2 == 0 { n } else { -n }
+}
+
+// These would run together if case, spaces or the spelling of an accent were ignored.
+const lookalikes: List<Text> = ["vat", "Vat", "vat ", "", "v\u{e2}t", "va\u{302}t"]
+
+fn text_member(n: Int) -> Text { lookalikes.get(n) else "a tank with a long name, number {n}" }
+fn tuple_member(n: Int) -> (Text, Int) { (text_member(n / 2), -(n % 2)) }
+
+data Host { rack: Int, name: Text }
+Host is Ordered
+
+fn record_member(n: Int) -> Host { Host { rack: n % 2, name: text_member(n / 2) } }
+
 test "any mix of calls agrees with the search" (chaining: Chaining, steps: List<Step>) {
-  var tracker = Tracker<Int>.new(chaining), told = Told { chaining }, now = 0
+  expect_exact_steps(chaining, steps, int_member)
+  expect_exact_steps(chaining, steps, text_member)
+  expect_exact_steps(chaining, steps, tuple_member)
+  expect_exact_steps(chaining, steps, record_member)
+}
+
+fn expect_exact_steps<Member: Key + Ordered + Copy + Owned>(
+  chaining: Chaining,
+  steps: [Step],
+  member: fn(Int) -> Member,
+) {
+  var tracker = Tracker<Member>.new(chaining), told = Told<Member> { chaining }, now = 0
   tracker.advance_to(now)
   for step in steps {
     match step {
       :add(from, to, offset, transit, is_mutual) => {
-        contact = Contact<Int> { from, to, at: now + offset, transit, is_mutual }
+        contact = Contact<Member> {
+          from: member(from),
+          to: member(to),
+          at: now + offset,
+          transit,
+          is_mutual,
+        }
+
         if offset > 0 {
           tracker.add(contact)
           told.add(contact)
@@ -69,9 +115,9 @@ test "any mix of calls agrees with the search" (chaining: Chaining, steps: List<
           expect tracker.add(contact) fails :too_late(_, _)
         }
       }
-      :join(member) => {
-        tracker.add_member(member)
-        told.members.add(member)
+      :join(who) => {
+        tracker.add_member(member(who))
+        told.members.add(member(who))
       }
       :advance(offset) => {
         tracker.advance_to(now + offset)
@@ -92,12 +138,15 @@ test "any mix of calls agrees with the search" (chaining: Chaining, steps: List<
 }
 
 // Generated lists are short, so this makes longer ones, with many contacts at each instant.
-fn busy_contacts(edit rng: random.Rng) -> List<Contact<Int>> {
+fn busy_contacts<Member: Owned>(
+  edit rng: random.Rng,
+  member: fn(Int) -> Member,
+) -> List<Contact<Member>> {
   members = 2 + rng.below(24)
   instants = 1 + rng.below(4)
-  List.filled_by(rng.below(60), _ => Contact<Int> {
-    from: rng.below(members),
-    to: rng.below(members),
+  List.filled_by(rng.below(60), _ => Contact<Member> {
+    from: member(rng.below(members)),
+    to: member(rng.below(members)),
     at: rng.below(instants),
     transit: if rng.below(4) == 0 { 1 + rng.below(2) } else { 0 },
     is_mutual: rng.below(5) == 0,
@@ -105,12 +154,24 @@ fn busy_contacts(edit rng: random.Rng) -> List<Contact<Int>> {
 }
 
 test "busy instants agree with the search, in any order" (chaining: Chaining, seed: u32) {
-  var rng = random.new(seed), told = Told { chaining }
-  var contacts = busy_contacts(edit rng)
+  expect_exact_when_busy(chaining, seed, int_member)
+}
+
+test "busy instants agree with the search for Texts too" (chaining: Chaining, seed: u32) {
+  expect_exact_when_busy(chaining, seed, text_member)
+}
+
+fn expect_exact_when_busy<Member: Key + Ordered + Copy + Owned>(
+  chaining: Chaining,
+  seed: u32,
+  member: fn(Int) -> Member,
+) {
+  var rng = random.new(seed), told = Told<Member> { chaining }
+  var contacts = busy_contacts(edit rng, member)
   for contact in contacts { told.add(contact) }
 
   rng.shuffle(edit contacts)
-  var tracker = Tracker<Int>.new(chaining)
+  var tracker = Tracker<Member>.new(chaining)
   for contact in contacts { tracker.add(contact) }
   for time in [0, 2, 5] { expect_exact(tracker.table_at(time), told, time) }
 }
@@ -128,7 +189,7 @@ test "every three contacts among three members and two instants agree with the s
   for first in choices.filter(contact => contact.from == 0 and contact.to == 1) {
     for second in choices {
       for third in choices {
-        var tracker = Tracker<Int>.new(chaining), told = Told { chaining }
+        var tracker = Tracker<Int>.new(chaining), told = Told<Int> { chaining }
         for contact in [first, second, third] {
           tracker.add(contact)
           told.add(contact)

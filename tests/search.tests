@@ -3,12 +3,12 @@
 
 import heard { Chaining, Contact }
 
-data Hop { from: Int, to: Int, leaves: Int, lands: Int }
+data Hop<Member: Key + Copy + Owned> { from: Member, to: Member, leaves: Int, lands: Int }
 
-fn hops_of(contacts: [Contact<Int>]) -> List<Hop> {
-  var hops = List<Hop>()
+fn hops_of<Member: Key + Copy + Owned>(contacts: [Contact<Member>]) -> List<Hop<Member>> {
+  var hops = List<Hop<Member>>()
   for contact in contacts {
-    hop = Hop {
+    hop = Hop<Member> {
       from: contact.from,
       to: contact.to,
       leaves: contact.at,
@@ -22,14 +22,22 @@ fn hops_of(contacts: [Contact<Int>]) -> List<Hop> {
   hops
 }
 
-fn can_come_next(chaining: Chaining, hop: Hop, next: Hop) -> Bool {
+fn can_come_next<Member: Key + Copy + Owned>(
+  chaining: Chaining,
+  hop: Hop<Member>,
+  next: Hop<Member>,
+) -> Bool {
   if next.from != hop.to or next.leaves < hop.lands { return false }
   next.leaves != hop.leaves or chaining == :any_hops
 }
 
 // The last hop of each chain that begins with `first`.
-fn chain_ends(chaining: Chaining, hops: [Hop], first: Hop) -> Set<Hop> {
-  var ends = Set.of([first]), to_extend: List<Hop> = [first]
+fn chain_ends<Member: Key + Copy + Owned>(
+  chaining: Chaining,
+  hops: [Hop<Member>],
+  first: Hop<Member>,
+) -> Set<Hop<Member>> {
+  var ends = Set.of([first]), to_extend: List<Hop<Member>> = [first]
   while to_extend.pop() is some(hop) {
     for next in hops {
       if can_come_next(chaining, hop, next) and ends.add(next) { to_extend.push(next) }
@@ -40,13 +48,13 @@ fn chain_ends(chaining: Chaining, hops: [Hop], first: Hop) -> Set<Hop> {
 }
 
 // The latest departure for each (source, listener) that a chain has joined by `time`.
-pub fn latest_departures(
+pub fn latest_departures<Member: Key + Copy + Owned>(
   chaining: Chaining,
-  contacts: [Contact<Int>],
+  contacts: [Contact<Member>],
   time: Int,
-) -> Map<(Int, Int), Int> {
+) -> Map<(Member, Member), Int> {
   hops = hops_of(contacts)
-  var latest = Map<(Int, Int), Int>()
+  var latest = Map<(Member, Member), Int>()
   for first in hops {
     for last in chain_ends(chaining, hops, first) {
       if last.lands > time { continue }

@@ -11,8 +11,14 @@ import ./row { Parcel, Row }
 // So few legs can't need many passes, and most instants have only a few, so they skip the planning.
 const few_legs = 16
 
-// Crosses the legs until none of them has any news, which ends the same way in any order.
-pub fn spread(edit rows: [Row], legs: [Leg], instant: Int, history: ProofOnly<History>) {
+// Crosses the legs until none of them has any news, which ends the same way in any order. Returns
+// how many passes that took after any route, since the rows can't show whether one was used.
+pub fn spread(
+  edit rows: [Row],
+  legs: [Leg],
+  instant: Int,
+  history: ProofOnly<History>,
+) -> ignorable Int {
   proved require every leg in legs { can_cross(history, leg, instant) }
   proved require every leg in legs { leg.sender < rows.size and leg.receiver < rows.size }
   proved require is_safe_to_send(history, rows, instant)
@@ -25,6 +31,7 @@ pub fn spread(edit rows: [Row], legs: [Leg], instant: Int, history: ProofOnly<Hi
   }
 
   // After a route, the first pass finds nothing to do.
+  var passes = 0
   loop {
     decreases room_in(rows)
     invariant is_safe_to_send(history, rows, instant)
@@ -39,7 +46,8 @@ pub fn spread(edit rows: [Row], legs: [Leg], instant: Int, history: ProofOnly<Hi
       if cross(edit rows, leg, history) { has_changed = true }
     }
 
-    if not has_changed { return }
+    passes += 1
+    if not has_changed { return passes }
   }
 }
 

@@ -1,9 +1,17 @@
-// Runs large inputs whose answers are known, and prints how long each took.
+// Runs large inputs whose answers are known, and prints how long each took. It also checks that
+// contacts at one instant aren't far slower than contacts that are spread out.
 
 import heard { Chaining, Contact, Tracker }
 import random
 
 data WrongAnswer { load: Text }
+data TooSlow { load: Text, ms: Int, limit_ms: Int }
+
+const line_size = 2000
+
+// A line takes two to four times as long at one instant as it does over many, and hundreds of times
+// as long without a route. Comparing the two leaves out the speed of the machine.
+const max_slowdown = 30
 
 // Streams random contacts, ten to an instant, and ends with a relay that has to reach everyone.
 fn long_stream(chaining: Chaining, members: Size, contacts: Size) -> Bool {
@@ -35,6 +43,13 @@ fn line_at_one_instant(members: Size, is_mutual: Bool) -> Bool {
   tracker.table_at(0).known_to_all().size == if is_mutual { members } else { 1 }
 }
 
+// The same line, with an instant for each contact.
+fn line_over_time(members: Size) -> Bool {
+  var tracker = Tracker<Int>.new(:any_hops)
+  for from in 0..members - 1 { tracker.add(Contact { from, to: from + 1, at: from }) }
+  tracker.table_at(members).known_to_all().size == 1
+}
+
 // Everyone sends to everyone in two rounds, and the whole of each round is in transit at once.
 fn broadcast(members: Size) -> Bool {
   var tracker = Tracker<Int>.new(:one_hop)
@@ -50,10 +65,27 @@ fn broadcast(members: Size) -> Bool {
   known.size == members and known.all((_, time) => time == 10)
 }
 
-fn run<E>(load: Str, is_right: fn() -> Bool fails E) {
+fn run<E>(load: Str, is_right: fn() -> Bool fails E) -> ignorable Duration {
   start = Clock.monotonic()
   if not is_right() { fail WrongAnswer { load } }
-  Console.print("{load}: {(Clock.monotonic() - start).ms()} ms")
+  elapsed = Clock.monotonic() - start
+  Console.print("{load}: {elapsed.ms()} ms")
+  elapsed
+}
+
+// Takes the best of three runs, since other work on the machine can hold up any one of them.
+fn expect_quick_instant(load: Str, is_mutual: Bool) {
+  var spread_out = forever, at_once = forever
+  for _ in 0..3 {
+    spread_out = min(spread_out, run("a line over time", () => line_over_time(line_size)))
+    at_once =
+      min(at_once, run("{load} at one instant", () => line_at_one_instant(line_size, is_mutual)))
+  }
+
+  limit = spread_out * max_slowdown
+  if at_once > limit {
+    fail TooSlow { load, ms: at_once.ms(), limit_ms: limit.ms() }
+  }
 }
 
 fn main() {
@@ -64,7 +96,7 @@ fn main() {
     )
   }
 
-  run("a line of 2,000 at one instant", () => line_at_one_instant(2000, false))
-  run("a mutual line of 2,000 at one instant", () => line_at_one_instant(2000, true))
+  expect_quick_instant("a line", is_mutual: false)
+  expect_quick_instant("a mutual line", is_mutual: true)
   run("700 members all sending to each other", () => broadcast(700))
 }

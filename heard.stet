@@ -8,6 +8,7 @@ pub module
 
 // Keep `must only panic explicitly` and `proved require` out of this module. It's generic, so each
 // user's build would have to prove them again for its own type of member, and that can fail.
+// test/importer.sh checks that such a build still works.
 
 part laws, proofs/order
 

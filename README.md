@@ -58,8 +58,8 @@ These hold for any contacts, under both chaining rules. core/chains.stet defines
 - `members()` has exactly the members that you've added or named. Every List and Map is sorted by member, with no repeats.
 - Nobody hears of a departure until the contact that left then, and a contact to the listener, have had their full transit times.
 - Two trackers with the same rule, members and contacts give the same answer to every question at the same time, whatever order the contacts came in and however often each was advanced.
-- `add` refuses a contact only for the three reasons above, and then changes nothing. Otherwise it records just that contact. Advancing loses none, and always ends.
+- `add` refuses a contact only for the three reasons above, gives a reason that's true, and then changes nothing. Otherwise it records just that contact. Advancing loses none, and always ends.
 
 The core numbers its members, and its proofs hold whatever their type is. The step from your members to those numbers is proved for four types: Int, Text, a tuple of those, and a record of those (proved.stet).
 
-Only tested: which reason a refusal gives, and speed. The tests also compare every kind of answer with a separate exact search, and test/scale.stet runs large inputs.
+Only tested: speed. The tests also compare every kind of answer with a separate exact search, and test/scale.stet runs large inputs.

@@ -74,6 +74,7 @@ pub type Table<Member: Key + Ordered + Copy + Owned> { numbering: Set<Member>, f
 pub fn Tracker.new(chaining: Chaining) -> Tracker<Member> {
   claim result.table.numbering.is_empty()
   claim result.table.fold.history == History { chaining, legs: [] }
+  claim result.now() == Int.min_value() + 1
 
   Tracker { table: Table { numbering: Set(), fold: Fold.new(chaining) } }
 }
@@ -99,6 +100,11 @@ pub fn Tracker.add(edit self, contact: Contact<Member>) fails BadContact {
   claim if succeeds { @table.has_recorded(contact, old @table) }
   claim if succeeds { @table.has_added([contact.from, contact.to], old @table) }
   claim @now() == (old self).now()
+
+  // The reason that a refusal gives is true.
+  claim if fails :too_late(at, now) { at == contact.at and now == @now() and at <= now }
+  claim if fails :negative_transit { contact.transit < 0 }
+  claim if fails :arrival_overflows { contact.at + contact.transit > Int.max_value() }
 
   departs = contact.at
   if contact.transit < 0 { fail :negative_transit }

@@ -11,6 +11,7 @@ internal fn call_table_at<Member: Key + Ordered + Copy + Owned>(
 ) -> Table<Member> fails AlreadyPast {
   claim fails == (time < (old tracker).now())
   claim if fails { identical(tracker, old tracker) }
+  claim if fails problem { problem == AlreadyPast { time, now: tracker.now() } }
   claim if succeeds {
     result.time() == time and result.has_same_contacts(old tracker.table)
   }

@@ -90,6 +90,72 @@ pub proof fn order_never_matters<Member: Key + Ordered + Copy + Owned>(
   }
 }
 
+// That law applies to what users really do. Adding the same contacts in another order, or with
+// repeats, makes a table that it covers.
+internal fn add_in_two_orders<Member: Key + Ordered + Copy + Owned>(
+  chaining: Chaining,
+  first: [Contact<Member>],
+  second: [Contact<Member>],
+  time: Int,
+) -> (Table<Member>, Table<Member>) {
+  require first.all(contact => second.has(contact)), second.all(contact => first.has(contact))
+  claim if succeeds { were_told_the_same(result.0, result.1) }
+
+  a = table_of(chaining, first, time)
+  b = table_of(chaining, second, time)
+  proof same_contacts_are_within(a, b, first, second)
+  proof same_contacts_are_within(b, a, second, first)
+  (a, b)
+}
+
+fn table_of<Member: Key + Ordered + Copy + Owned>(
+  chaining: Chaining,
+  contacts: [Contact<Member>],
+  time: Int,
+) -> Table<Member> {
+  claim if succeeds { result.time() == time and result.fold.chaining == chaining }
+  claim if succeeds { result.holds_exactly(contacts) }
+
+  var tracker = Tracker<Member>.new(chaining)
+  for done, contact in contacts {
+    invariant tracker.table.fold.chaining == chaining
+    invariant tracker.table.holds_exactly(contacts[..done])
+
+    spec before = tracker.table
+    tracker.add(contact)
+    proof adding_holds_one_more(before, tracker.table, contacts[..done], contact)
+    prove contacts[..done + 1] == contacts[..done] + [contact]
+  }
+
+  tracker.table_at(time)
+}
+
+// Whether the table's members and legs are those of the contacts, and no others.
+spec fn Table.holds_exactly(self, contacts: [Contact<Member>]) -> Bool {
+  (every member in @numbering {
+    any contact in contacts { member == contact.from or member == contact.to }
+  })
+    and (every leg in @fold.history.legs {
+      any contact in contacts {
+        @goes(leg, contact.from, contact.to, contact)
+          or contact.is_mutual and @goes(leg, contact.to, contact.from, contact)
+      }
+    })
+    and every contact in contacts {
+      (any leg in @fold.history.legs { @goes(leg, contact.from, contact.to, contact) })
+        and (not contact.is_mutual
+          or any leg in @fold.history.legs { @goes(leg, contact.to, contact.from, contact) })
+    }
+}
+
+// Whether the leg goes from one member to the other, at the contact's times.
+spec fn Table.goes(self, leg: Leg, from: Member, to: Member, contact: Contact<Member>) -> Bool {
+  @numbering.position(from) == leg.sender
+    and @numbering.position(to) == leg.receiver
+    and leg.departs == contact.at
+    and leg.arrives == contact.at + contact.transit
+}
+
 spec fn were_told_the_same<Member: Key + Ordered + Copy + Owned>(
   a: Table<Member>,
   b: Table<Member>,

@@ -29,6 +29,7 @@ fn use_everything<Member: Key + Ordered + Copy + Owned>(
   _ = table.affected_by(contact.from, contact.at)
   _ = table.known_to_all()
   _ = table.known_to([contact.to])
+  _ = heard.add_in_two_orders(chaining, [contact], [contact], contact.at)
 
   // No proof here needs this law. Citing it has it proved for this type of member.
   proof heard.order_never_matters(table, table, contact.from, contact.to, contact.at, [contact.to])

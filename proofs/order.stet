@@ -142,3 +142,24 @@ proof fn known_state_stays_known<Member: Key + Ordered + Copy + Owned>(
   same_contacts_make_same_chains(a, b)
   prove every listener in group_in_b { b.could_know(source, time, listener) }
 }
+
+proof fn adding_holds_one_more<Member: Key + Ordered + Copy + Owned>(
+  before: Table<Member>,
+  after: Table<Member>,
+  contacts: [Contact<Member>],
+  contact: Contact<Member>,
+) {
+  require before.holds_exactly(contacts)
+  require after.has_recorded(contact, before), after.has_added([contact.from, contact.to], before)
+  claim after.holds_exactly(contacts + [contact])
+}
+
+proof fn same_contacts_are_within<Member: Key + Ordered + Copy + Owned>(
+  a: Table<Member>,
+  b: Table<Member>,
+  in_a: [Contact<Member>],
+  in_b: [Contact<Member>],
+) {
+  require a.holds_exactly(in_a), b.holds_exactly(in_b), every contact in in_a { in_b.has(contact) }
+  claim is_within(a, b)
+}

@@ -59,6 +59,7 @@ pub proof fn order_never_matters<Member: Key + Ordered + Copy + Owned>(
   claim if a.numbering.has(source) and a.numbering.has(listener) {
     a.latest_departure(source, listener) == b.latest_departure(source, listener)
   } by {
+    // Each is the latest departure of a chain, and both tables have the same chains.
     same_contacts_make_same_chains(a, b)
   }
 
@@ -83,7 +84,6 @@ pub proof fn order_never_matters<Member: Key + Ordered + Copy + Owned>(
   claim if a.known_to(group) returns known {
     b.known_to(group) returns same and known.entry_list() == same.entry_list()
   } by {
-    prove every member in group { b.numbering.has(member) }
     if a.known_to(group) returns in_a and b.known_to(group) returns in_b {
       known_states_agree(a, b, group, group, in_a, in_b)
     }

@@ -106,6 +106,7 @@ pub proof fn later_leg_changes_nothing(
       history.with_leg(later).allows(chain) == history.allows(chain)
     }
   } by {
+    // None of its legs departs after `last` does.
     if history.with_leg(later).allows(chain) { chain_is_in_order(history.with_leg(later), chain) }
   }
 }

@@ -35,7 +35,6 @@ pub fn spread(
   loop {
     decreases room_in(rows)
     invariant is_safe_to_send(history, rows, instant)
-    invariant nothing_is_forgotten(old rows, rows)
 
     spec room = room_in(rows)
     var has_changed = false

@@ -72,8 +72,6 @@ proof fn sorted_lists_agree<Member: Exact + Ordered>(a: [Member], b: [Member]) {
   require is_ascending(a), is_ascending(b)
   require every member in a { b.has(member) }, every member in b { a.has(member) }
   claim identical(a, b)
-
-  same_members_sorted(a, b, (x, y) => x < y)
 }
 
 proof fn known_states_agree<Member: Key + Ordered + Copy + Owned>(
@@ -116,9 +114,6 @@ proof fn sorted_maps_agree<Member: Key + Ordered + Copy + Owned>(
   claim a.entry_list() == b.entry_list()
 
   sorted_lists_agree(a.keys(), b.keys())
-  prove a.size == b.size
-  prove every i in 0..a.size { a.key_at(i) == b.key_at(i) }
-  prove every i in 0..a.size { a.value_at(i) == b.value_at(i) }
 }
 
 proof fn known_state_stays_known<Member: Key + Ordered + Copy + Owned>(
@@ -137,7 +132,6 @@ proof fn known_state_stays_known<Member: Key + Ordered + Copy + Owned>(
   claim known_in_b.get(source) is some(other) and other >= time
 
   prove a.numbering.has(source) and b.numbering.has(source) and Int.min_value() <= time <= a.time()
-  prove every listener in group_in_a { a.could_know(source, time, listener) }
 
   same_contacts_make_same_chains(a, b)
   prove every listener in group_in_b { b.could_know(source, time, listener) }

@@ -9,6 +9,7 @@ internal fn call_table_at<Member: Key + Ordered + Copy + Owned>(
   edit tracker: Tracker<Member>,
   time: Int,
 ) -> Table<Member> fails AlreadyPast {
+  claim terminates
   claim fails == (time < (old tracker).now())
   claim if fails { identical(tracker, old tracker) }
   claim if fails problem { problem == AlreadyPast { time, now: tracker.now() } }

@@ -52,14 +52,21 @@ With n members, the table takes about 8n² bytes, and a contact takes time in pr
 
 ## What's proved
 These hold for any contacts, under both chaining rules. core/chains.stet defines a chain.
-- `table_at` gives the table as of exactly the time that you ask for, with every contact that you've added. It fails only if that time has passed, and then changes nothing.
+- `table_at` gives the table as of exactly the time that you ask for, from all the contacts that were accepted. It fails only if that time has passed, and then changes nothing.
 - `latest_departure` is exact. Some chain of the contacts leaves at that time and has arrived, and no chain that has arrived leaves later.
-- `affected_by`, `known_to_all` and `known_to` have exactly the members and times that those chains give.
-- `members()` has exactly the members that you've added or named. Every List and Map is sorted by member, with no repeats.
+- `affected_by`, `known_to_all` and `known_to` have exactly the members and times that those chains give. A question fails only if it names a stranger.
+- `members()` has exactly the members that you've added, or named in an accepted contact. Every List and Map is sorted by member, with no repeats.
 - Nobody hears of a departure until the contact that left then, and a contact to the listener, have had their full transit times.
-- Two trackers with the same rule, members and contacts give the same answer to every question at the same time, whatever order the contacts came in and however often each was advanced.
+- Two trackers with the same rule, members and accepted contacts give the same answer to every question at the same time, whatever order the contacts came in and however often each was advanced.
 - `add` refuses a contact only for the three reasons above, gives a reason that's true, and then changes nothing. Otherwise it records just that contact. Advancing loses none, and always ends.
 
-The core numbers its members, and its proofs hold whatever their type is. The step from your members to those numbers is proved for four types: Int, Text, a tuple of those, and a record of those (proved.stet).
+**Where the proofs stop**
+- The core numbers its members, and its proofs hold whatever their type is. The step from your members to those numbers is proved for four types: Int, Text, a tuple of those and a record of those (proved.stet). Other types run the same code, with no proof of their own.
+- The proofs are about calls that return, so they don't cover running out of memory. They assume the claims of Stet's std and graph packages.
+- A few indexes and preconditions, on members' numbers and contacts' times, are checked at run time. So is one assumption about the graph package, in core/route.stet. Only a bug could make one panic.
 
-Only tested: speed. The tests also compare every kind of answer with a separate exact search, and test/scale.stet runs large inputs.
+## What's only tested
+- **That the proofs' definition of a chain is the intended one.** tests/exactness.tests compares every kind of answer with a separate exact search, for each of those four types of member.
+- **Speed.** An instant with more than 16 contacts that can chain has to settle in one pass after its route (core/spread.tests). test/scale.stet runs large inputs, and fails if a line of contacts takes over 30 times as long at one instant as it does over many. The other times and the memory sizes above were measured by hand, and nothing checks them.
+- **That a program which imports the package can be released.** test/importer.sh releases and runs one with seven types of member, and test/readme.sh runs the example above.
+- The wording of the failures' messages.

@@ -22,6 +22,15 @@ internal fn call_table_at<Member: Key + Ordered + Copy + Owned>(
   tracker.table_at(time)
 }
 
+// Keeping a table copies nothing, however many members and unfinished contacts its tracker has.
+internal fn keep_table<Member: Key + Ordered + Copy + Owned>(
+  table: Table<Member>,
+) -> Table<Member> {
+  claim never allocates
+
+  copy table
+}
+
 // Nobody hears of a departure unless a contact left the source just then, and both it and a contact
 // to the listener, which left no earlier, have had their full transit times.
 pub proof fn nothing_is_heard_early<Member: Key + Ordered + Copy + Owned>(

@@ -25,6 +25,7 @@ fn use_everything<Member: Key + Ordered + Copy + Owned>(
   tracker.add(contact)
   tracker.advance_to(contact.at)
   table = heard.call_table_at(edit tracker, contact.at)
+  _ = heard.keep_table(table)
   _ = table.members()
   _ = table.affected_by(contact.from, contact.at)
   _ = table.known_to_all()

@@ -64,6 +64,11 @@ UnknownMember is Shown {
 
 // Takes in contacts, and gives the table as of a time.
 pub type Tracker<Member: Key + Ordered + Copy + Owned> { table: Table<Member> }
+  // Whatever is called, the clock never goes back, and no contact that was accepted is lost.
+  claim every pub method {
+    @table.fold.now >= old @table.fold.now
+      and every leg in old @table.fold.history.legs { @table.fold.history.legs.has(leg) }
+  }
 
 // Who could have heard from whom, as of one time. Questions go through a Table, so that each has
 // to say what time it's about. A member's position in `numbering` is its number in the fold.

@@ -32,7 +32,7 @@ A time is an Int in any unit, such as hours or a Moment's `micros()`. A member i
 | `add(contact)` | Adds a `Contact { from, to, at, transit = 0, is_mutual = false }`. It fails with `BadContact` if `at` isn't after `now()`, if `transit` is negative, or if their sum doesn't fit in an Int. |
 | `add_member(member)` | Adds a member who may have no contacts. The others are added by their contacts. |
 | `advance_to(time)` | Declares that every contact at or before `time` is in, and folds them into the table. |
-| `table_at(time)` | Advances to `time`, and returns the `Table` as of then. It fails with `AlreadyPast` if `time` is before `now()`. |
+| `table_at(time)` | Advances to `time`, and returns the `Table` as of then, which you can keep. It fails with `AlreadyPast` if `time` is before `now()`. |
 | `now()` | The latest time that you've advanced to. |
 
 | On a `Table` | What it answers |
@@ -50,6 +50,8 @@ Contacts can come in any order, and wait until you advance past them. So in a lo
 
 With n members, the table takes about 8n² bytes, and a contact takes time in proportion to n. A contact that's in transit can hold another 8n bytes, and one that has arrived holds nothing. A million contacts took half a second among 1,000 members, and 9 seconds and 1 GB among 10,000.
 
+A Table shares its memory with the tracker, and holds none of the contacts that are waiting or in transit. If you keep one while the tracker goes on, it can come to hold 8n² bytes of its own. Stet can't tell whether memory is shared in a server's request, an isolated or pool task, JavaScript or Go. So there each advance and each new member also costs about ten contacts' time, and it pays to advance less often.
+
 ## What's proved
 These hold for any contacts, under both chaining rules. core/chains.stet defines a chain.
 - `table_at` gives the table as of exactly the time that you ask for, from all the contacts that were accepted. It fails only if that time has passed, and then changes nothing.
@@ -59,6 +61,7 @@ These hold for any contacts, under both chaining rules. core/chains.stet defines
 - Nobody hears of a departure until the contact that left then, and a contact to the listener, have had their full transit times.
 - Two trackers with the same rule, members and accepted contacts give the same answer to every question at the same time, whatever order the contacts came in and however often each was advanced.
 - `add` refuses a contact only for the three reasons above, gives a reason that's true, and then changes nothing. Otherwise it records just that contact. Advancing loses none, and always ends.
+- No method of a tracker loses an accepted contact or moves its clock back.
 
 **Where the proofs stop**
 - The core numbers its members, and its proofs hold whatever their type is. The step from your members to those numbers is proved for four types: Int, Text, a tuple of those and a record of those (proved.stet). Other types run the same code, with no proof of their own.
@@ -67,6 +70,6 @@ These hold for any contacts, under both chaining rules. core/chains.stet defines
 
 ## What's only tested
 - **That the proofs' definition of a chain is the intended one.** tests/exactness.tests compares every kind of answer with a separate exact search, for each of those four types of member.
-- **Speed.** An instant with more than 16 contacts that can chain has to settle in one pass after its route (core/spread.tests). test/scale.stet runs large inputs, and fails if a line of contacts takes over 30 times as long at one instant as it does over many. The other times and the memory sizes above were measured by hand, and nothing checks them.
-- **That a program which imports the package can be released.** test/importer.sh releases and runs one with seven types of member, and test/readme.sh runs the example above.
+- **Speed.** An instant with more than 16 contacts that can chain has to settle in one pass after its route (core/spread.tests). test/scale.stet runs large inputs, and fails if a line of contacts takes over 30 times as long at one instant as it does over many, or if replaying a log takes over 30 times as long when its tables are kept. The prover also checks that copying a Table allocates nothing. The other times and the memory sizes above were measured by hand, and nothing checks them.
+- **That a program which imports the package can be released.** test/importer.sh releases and runs one with seven types of member, and test/readme.sh runs the example above. test/misuse.sh checks that one can't write to a tracker through its table.
 - The wording of the failures' messages.

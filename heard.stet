@@ -15,6 +15,7 @@ part laws, proofs/order
 import ./core/chains { History }
 import ./core/fold { Fold }
 import ./core/leg { Leg, no_time }
+import ./core/snapshot { Snapshot }
 
 // What happens when several contacts begin at the same instant:
 // - With :any_hops, something can cross any number of them. It's the cautious choice for tracing
@@ -62,38 +63,47 @@ UnknownMember is Shown {
   fn text(self) -> Text { "there's no such member" }
 }
 
-// Takes in contacts, and gives the table as of a time.
-pub type Tracker<Member: Key + Ordered + Copy + Owned> { table: Table<Member> }
+// Takes in contacts, and gives the table as of a time. A member's position in `numbering` is its
+// number in the fold.
+pub type Tracker<Member: Key + Ordered + Copy + Owned> {
+  numbering: Frozen<Set<Member>>,
+  fold: Fold,
+}
+  claim @numbering.size == @fold.rows.size
+
   // Whatever is called, the clock never goes back, and no contact that was accepted is lost.
   claim every pub method {
-    @table.fold.now >= old @table.fold.now
-      and every leg in old @table.fold.history.legs { @table.fold.history.legs.has(leg) }
+    @fold.now >= old @fold.now
+      and every leg in old @fold.history.legs { @fold.history.legs.has(leg) }
   }
 
 // Who could have heard from whom, as of one time. Questions go through a Table, so that each has
-// to say what time it's about. A member's position in `numbering` is its number in the fold.
-pub type Table<Member: Key + Ordered + Copy + Owned> { numbering: Set<Member>, fold: Fold }
-  claim @numbering.size == @fold.rows.size
+// to say what time it's about. It never changes, whatever its tracker does afterward.
+pub type Table<Member: Key + Ordered + Copy + Owned> {
+  numbering: Frozen<Set<Member>>,
+  snapshot: Snapshot,
+}
+  claim @numbering.size == @snapshot.rows.size
 
 // The clock starts at `Int.min_value() + 1`, and a contact can be at any time after that.
 pub fn Tracker.new(chaining: Chaining) -> Tracker<Member> {
-  claim result.table.numbering.is_empty()
-  claim result.table.fold.history == History { chaining, legs: [] }
+  claim result.numbering.is_empty()
+  claim result.fold.history == History { chaining, legs: [] }
   claim result.now() == Int.min_value() + 1
 
-  Tracker { table: Table { numbering: Set(), fold: Fold.new(chaining) } }
+  Tracker { numbering: Frozen.of(Set<Member>()), fold: Fold.new(chaining) }
 }
 
 // The latest time that has been passed to `advance_to` or `table_at`.
-pub fn Tracker.now(self) -> Int { @table.fold.now }
+pub fn Tracker.now(self) -> Int { @fold.now }
 
 // Adds a member who may have no contacts, so that it counts as one of everyone. A member that's
 // named by a contact is added for you.
 pub fn Tracker.add_member(edit self, member: Member) {
-  claim @table.has_added([member], old @table)
-  claim @table.fold.history == old @table.fold.history and @now() == (old self).now()
+  claim @given().has_added([member], (old self).given())
+  claim @fold.history == old @fold.history and @now() == (old self).now()
 
-  _ = @table.enroll(member)
+  _ = @enroll(member)
 }
 
 // Adds a contact that's later than `now()`. Contacts can be added in any order.
@@ -102,8 +112,11 @@ pub fn Tracker.add(edit self, contact: Contact<Member>) fails BadContact {
 
   claim succeeds == (is_in_range and contact.at > (old self).now())
   claim if fails { identical(self, old self) }
-  claim if succeeds { @table.has_recorded(contact, old @table) }
-  claim if succeeds { @table.has_added([contact.from, contact.to], old @table) }
+  claim if succeeds { @given().has_recorded(contact, (old self).given()) }
+  claim if succeeds {
+    @given().has_added([contact.from, contact.to], (old self).given())
+  }
+
   claim @now() == (old self).now()
 
   // The reason that a refusal gives is true.
@@ -116,11 +129,11 @@ pub fn Tracker.add(edit self, contact: Contact<Member>) fails BadContact {
   arrives = departs.checked_add(contact.transit) else fail :arrival_overflows
   if departs <= @now() { fail :too_late(departs, @now()) }
 
-  sender = @table.enroll(contact.from)
-  receiver = @table.enroll(contact.to)
-  @table.fold.add(Leg { sender, receiver, departs, arrives })
+  sender = @enroll(contact.from)
+  receiver = @enroll(contact.to)
+  @fold.add(Leg { sender, receiver, departs, arrives })
   if contact.is_mutual {
-    @table.fold.add(Leg { sender: receiver, receiver: sender, departs, arrives })
+    @fold.add(Leg { sender: receiver, receiver: sender, departs, arrives })
   }
 }
 
@@ -128,32 +141,37 @@ pub fn Tracker.add(edit self, contact: Contact<Member>) fails BadContact {
 // and frees their memory. It does nothing if the clock is already past that time.
 pub fn Tracker.advance_to(edit self, time: Int) {
   claim terminates
-  claim @now() == max((old self).now(), time) and @table.has_same_contacts(old @table)
+  claim @now() == max((old self).now(), time) and identical(@given(), (old self).given())
 
-  @table.fold.advance_to(time)
+  @fold.advance_to(time)
 }
 
 // Advances to `time`, and returns the table as of then. That counts each chain of contacts that
 // has arrived at or before `time`.
-pub fn Tracker.table_at(edit self, time: Int) -> edit Table<Member> fails AlreadyPast {
-  // Its claims are on `call_table_at`, in laws.stet.
-  @stop_at(time)
-  @table
-}
-
-fn Tracker.stop_at(edit self, time: Int) {
+pub fn Tracker.table_at(edit self, time: Int) -> Table<Member> fails AlreadyPast {
+  claim terminates
   claim fails == (time < (old self).now())
   claim if fails { identical(self, old self) }
-  claim if succeeds {
-    @table.time() == time and @table.has_same_contacts(old @table)
-  }
+  claim if fails problem { problem == AlreadyPast { time, now: @now() } }
+  claim if succeeds { result.time() == time and @now() == time }
+  claim if succeeds { identical(result.given(), @given()) }
+  claim identical(@given(), (old self).given())
 
   if time < @now() { fail AlreadyPast { time, now: @now() } }
   @advance_to(time)
+  Table { numbering: @numbering, snapshot: @fold.snapshot() }
+}
+
+// Returns the member's number, and gives it one if it's new.
+fn Tracker.enroll(edit self, member: Member) -> Size {
+  if @numbering.position(member) is some(number) { return number }
+  _ = @numbering.edit_value(numbering => numbering.add(member))
+  @fold.add_member()
+  @numbering.size - 1
 }
 
 // The time that the table is as of.
-pub fn Table.time(self) -> Int { @fold.now }
+pub fn Table.time(self) -> Int { @snapshot.now }
 
 // Everyone who has been added or named by a contact, even a future one, in sorted order.
 pub fn Table.members(self) -> List<Member> {
@@ -176,7 +194,7 @@ pub fn Table.latest_departure(self, source: Member, listener: Member) -> Int? fa
     }
   }
 
-  departure = @fold.departure(@number_of(source), @number_of(listener))
+  departure = @snapshot.departure(@number_of(source), @number_of(listener))
   if departure == no_time { none } else { departure }
 }
 
@@ -196,7 +214,7 @@ pub fn Table.affected_by(self, source: Member, since: Int) -> List<Member> fails
     invariant affected.all_distinct(member => member)
     invariant every member in affected { @numbering.position(member) is some(n) and n < listener }
 
-    if @fold.is_affected(source_number, listener, since) {
+    if @snapshot.is_affected(source_number, listener, since) {
       affected.push(@numbering.key_at(listener))
     }
   }
@@ -229,16 +247,16 @@ fn Table.known_to_numbers(self, listeners: [Size]) -> Map<Member, Int> {
   claim every member, time in result {
     @numbering.position(member) is some(source)
       and time != no_time
-      and @fold.is_common(listeners, source, time)
+      and @snapshot.is_common(listeners, source, time)
   }
 
   claim every source in 0..@numbering.size {
-    result.has(@numbering.key_at(source)) or @fold.is_common(listeners, source, no_time)
+    result.has(@numbering.key_at(source)) or @snapshot.is_common(listeners, source, no_time)
   }
 
   claim is_ascending(result.keys())
 
-  common = @fold.common_departures(listeners)
+  common = @snapshot.common_departures(listeners)
   var known = List<(Member, Int)>()
   for source, departure in common {
     invariant known.all_distinct(pair => pair.0)
@@ -266,14 +284,6 @@ fn Table.number_of(self, member: Member) -> Size {
   @numbering.position(member) else fail UnknownMember {}
 }
 
-// Returns the member's number, and gives it one if it's new.
-fn Table.enroll(edit self, member: Member) -> Size {
-  if @numbering.position(member) is some(number) { return number }
-  @numbering.add(member)
-  @fold.add_member()
-  @numbering.size - 1
-}
-
 // The claims above are written in terms of these definitions, which are never compiled.
 
 // Whether the members are in sorted order, with no repeats.
@@ -286,7 +296,8 @@ spec fn is_ascending<Member: Exact + Ordered>(members: [Member]) -> Bool {
 spec fn Table.could_reach(self, source: Member, departure: Int, listener: Member) -> Bool {
   from = @numbering.position(source) else return false
   to = @numbering.position(listener) else return false
-  (from == to and departure == @fold.now) or @fold.history.reaches(from, departure, to, @fold.now)
+  (from == to and departure == @snapshot.now)
+    or @snapshot.history.reaches(from, departure, to, @snapshot.now)
 }
 
 // Whether the listener could know the source's state as of `since`, or later.
@@ -299,40 +310,47 @@ spec fn Table.could_know(self, source: Member, since: Int, listener: Member) -> 
 // Whether `known` has just the members whose state the whole group could know, each with the latest
 // time as of which it could.
 spec fn Table.is_known_to(self, group: [Member], known: Map<Member, Int>) -> Bool {
-  (every source, time in known { @numbering.has(source) and time <= @fold.now })
+  (every source, time in known { @numbering.has(source) and time <= @snapshot.now })
     and every source in @numbering {
-      every since in Int.min_value()..=@fold.now {
+      every since in Int.min_value()..=@snapshot.now {
         is_listed = known.get(source) is some(time) and time >= since
         is_listed == every listener in group { @could_know(source, since, listener) }
       }
     }
 }
 
+// All that a tracker has been given, or had been when a table was taken from it.
+spec data Given<Member: Key + Ordered + Copy + Owned> { numbering: Set<Member>, history: History }
+
+spec fn Tracker.given(self) -> Given<Member> {
+  Given { numbering: @numbering.value, history: @fold.history }
+}
+
+spec fn Table.given(self) -> Given<Member> {
+  Given { numbering: @numbering.value, history: @snapshot.history }
+}
+
 // Whether the history is the earlier one with the contact added, in both directions if it's mutual.
-spec fn Table.has_recorded(self, contact: Contact<Member>, before: Table<Member>) -> Bool {
+spec fn Given.has_recorded(self, contact: Contact<Member>, before: Given<Member>) -> Bool {
   from = @numbering.position(contact.from) else return false
   to = @numbering.position(contact.to) else return false
-  forward = @fold.history.legs.get(before.fold.history.legs.size) else return false
+  forward = @history.legs.get(before.history.legs.size) else return false
   backward = Leg { ..forward, sender: to, receiver: from }
-  one_way = before.fold.history.with_leg(forward)
+  one_way = before.history.with_leg(forward)
   forward.sender == from
     and forward.receiver == to
     and forward.departs == contact.at
     and forward.arrives == contact.at + contact.transit
-    and @fold.history == if contact.is_mutual { one_way.with_leg(backward) } else { one_way }
+    and @history == if contact.is_mutual { one_way.with_leg(backward) } else { one_way }
 }
 
 // Whether the members are the earlier ones and `added`. The earlier ones have to keep their
 // numbers, so that the history's legs mean what they did.
-spec fn Table.has_added(self, added: [Member], before: Table<Member>) -> Bool {
+spec fn Given.has_added(self, added: [Member], before: Given<Member>) -> Bool {
   (every member: Member {
     @numbering.has(member) == (before.numbering.has(member) or added.has(member))
   })
     and every member in before.numbering {
       @numbering.position(member) == before.numbering.position(member)
     }
-}
-
-spec fn Table.has_same_contacts(self, before: Table<Member>) -> Bool {
-  identical(@numbering, before.numbering) and @fold.history == before.fold.history
 }

@@ -84,7 +84,7 @@ test "an earlier table can't be had, but the same one can" {
 
 test "a table that's kept doesn't change with the tracker" {
   var tracker = tracker_of([Contact { from: "a", to: "b", at: 10 }], :one_hop)
-  earlier = copy tracker.table_at(10)
+  earlier = tracker.table_at(10)
   tracker.add(Contact { from: "a", to: "b", at: 20 })
   expect tracker.table_at(20).latest_departure("a", "b") == 20
   expect earlier.latest_departure("a", "b") == 10

@@ -3,25 +3,6 @@
 
 part of heard
 
-// `table_at` returns a place, so it can't have claims. These are its claims, on a call of it. The
-// table that it gives is the tracker's own, with the same contacts, as of exactly the given time.
-internal fn call_table_at<Member: Key + Ordered + Copy + Owned>(
-  edit tracker: Tracker<Member>,
-  time: Int,
-) -> Table<Member> fails AlreadyPast {
-  claim terminates
-  claim fails == (time < (old tracker).now())
-  claim if fails { identical(tracker, old tracker) }
-  claim if fails problem { problem == AlreadyPast { time, now: tracker.now() } }
-  claim if succeeds {
-    result.time() == time and result.has_same_contacts(old tracker.table)
-  }
-
-  claim if succeeds { identical(result, tracker.table) }
-
-  tracker.table_at(time)
-}
-
 // Keeping a table copies nothing, however many members and unfinished contacts its tracker has.
 internal fn keep_table<Member: Key + Ordered + Copy + Owned>(
   table: Table<Member>,
@@ -40,13 +21,13 @@ pub proof fn nothing_is_heard_early<Member: Key + Ordered + Copy + Owned>(
   departure: Int,
 ) {
   require source != listener, table.could_reach(source, departure, listener)
-  claim any first in table.fold.history.legs {
+  claim any first in table.snapshot.history.legs {
     table.numbering.key_at(first.sender) == source
       and first.departs == departure
       and first.arrives <= table.time()
   }
 
-  claim any last in table.fold.history.legs {
+  claim any last in table.snapshot.history.legs {
     table.numbering.key_at(last.receiver) == listener
       and departure <= last.departs
       and last.arrives <= table.time()
@@ -123,43 +104,46 @@ fn table_of<Member: Key + Ordered + Copy + Owned>(
   contacts: [Contact<Member>],
   time: Int,
 ) -> Table<Member> {
-  claim if succeeds { result.time() == time and result.fold.chaining == chaining }
-  claim if succeeds { result.holds_exactly(contacts) }
+  claim if succeeds {
+    result.time() == time and result.snapshot.history.chaining == chaining
+  }
+
+  claim if succeeds { result.given().holds_exactly(contacts) }
 
   var tracker = Tracker<Member>.new(chaining)
   for done, contact in contacts {
-    invariant tracker.table.fold.chaining == chaining
-    invariant tracker.table.holds_exactly(contacts[..done])
+    invariant tracker.fold.chaining == chaining
+    invariant tracker.given().holds_exactly(contacts[..done])
 
-    spec before = tracker.table
+    spec before = tracker.given()
     tracker.add(contact)
-    proof adding_holds_one_more(before, tracker.table, contacts[..done], contact)
+    proof adding_holds_one_more(before, tracker.given(), contacts[..done], contact)
     prove contacts[..done + 1] == contacts[..done] + [contact]
   }
 
   tracker.table_at(time)
 }
 
-// Whether the table's members and legs are those of the contacts, and no others.
-spec fn Table.holds_exactly(self, contacts: [Contact<Member>]) -> Bool {
+// Whether the members and legs are those of the contacts, and no others.
+spec fn Given.holds_exactly(self, contacts: [Contact<Member>]) -> Bool {
   (every member in @numbering {
     any contact in contacts { member == contact.from or member == contact.to }
   })
-    and (every leg in @fold.history.legs {
+    and (every leg in @history.legs {
       any contact in contacts {
         @goes(leg, contact.from, contact.to, contact)
           or contact.is_mutual and @goes(leg, contact.to, contact.from, contact)
       }
     })
     and every contact in contacts {
-      (any leg in @fold.history.legs { @goes(leg, contact.from, contact.to, contact) })
+      (any leg in @history.legs { @goes(leg, contact.from, contact.to, contact) })
         and (not contact.is_mutual
-          or any leg in @fold.history.legs { @goes(leg, contact.to, contact.from, contact) })
+          or any leg in @history.legs { @goes(leg, contact.to, contact.from, contact) })
     }
 }
 
 // Whether the leg goes from one member to the other, at the contact's times.
-spec fn Table.goes(self, leg: Leg, from: Member, to: Member, contact: Contact<Member>) -> Bool {
+spec fn Given.goes(self, leg: Leg, from: Member, to: Member, contact: Contact<Member>) -> Bool {
   @numbering.position(from) == leg.sender
     and @numbering.position(to) == leg.receiver
     and leg.departs == contact.at
@@ -171,7 +155,7 @@ spec fn were_told_the_same<Member: Key + Ordered + Copy + Owned>(
   b: Table<Member>,
 ) -> Bool {
   a.time() == b.time()
-    and a.fold.chaining == b.fold.chaining
+    and a.snapshot.history.chaining == b.snapshot.history.chaining
     and is_within(a, b)
     and is_within(b, a)
 }
@@ -181,12 +165,13 @@ spec fn is_within<Member: Key + Ordered + Copy + Owned>(
   a: Table<Member>,
   b: Table<Member>,
 ) -> Bool {
-  (every member in a.numbering { b.numbering.has(member) }) and every leg in a.fold.history.legs {
-    any same in b.fold.history.legs {
-      b.numbering.key_at(same.sender) == a.numbering.key_at(leg.sender)
-        and b.numbering.key_at(same.receiver) == a.numbering.key_at(leg.receiver)
-        and same.departs == leg.departs
-        and same.arrives == leg.arrives
+  (every member in a.numbering { b.numbering.has(member) })
+    and every leg in a.snapshot.history.legs {
+      any same in b.snapshot.history.legs {
+        b.numbering.key_at(same.sender) == a.numbering.key_at(leg.sender)
+          and b.numbering.key_at(same.receiver) == a.numbering.key_at(leg.receiver)
+          and same.departs == leg.departs
+          and same.arrives == leg.arrives
+      }
     }
-  }
 }

@@ -24,7 +24,7 @@ fn use_everything<Member: Key + Ordered + Copy + Owned>(
   tracker.add_member(contact.from)
   tracker.add(contact)
   tracker.advance_to(contact.at)
-  table = heard.call_table_at(edit tracker, contact.at)
+  table = tracker.table_at(contact.at)
   _ = heard.keep_table(table)
   _ = table.members()
   _ = table.affected_by(contact.from, contact.at)

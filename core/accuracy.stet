@@ -74,6 +74,12 @@ pub spec fn is_accurate(
     }
 }
 
+// The rows hold just what the legs that have arrived by now have carried.
+pub spec fn is_exact(history: History, rows: [Row], now: Int) -> Bool {
+  rows_are_real(history, rows, now, now)
+    and every leg in history.legs { leg.arrives > now or is_delivered(history, rows, leg) }
+}
+
 // Crossing the leg again would change nothing.
 pub spec fn is_settled(rows: [Row], leg: Leg) -> Bool {
   leg.sender < rows.size and leg.receiver < rows.size and every source: Size {

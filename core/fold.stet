@@ -9,6 +9,7 @@ import ./accuracy { is_accurate }
 import ./chains { History }
 import ./leg { Chaining, Leg, no_time }
 import ./row { Parcel, Row }
+import ./snapshot { Snapshot }
 import ./spread { spread }
 
 // The clock starts just after no_time, so that a member's knowledge of itself is always a real
@@ -20,7 +21,9 @@ pub type Fold {
 
   // Every leg that departs by this time has been folded in, and no more of those can be added.
   pub readonly now: Int,
-  pub readonly rows: List<Row>,
+
+  // Snapshots share these, so they're only copied if one is still in use when they change.
+  pub readonly rows: Frozen<List<Row>>,
   waiting: Heap<Leg>,
   in_transit: Heap<Parcel>,
 
@@ -29,12 +32,24 @@ pub type Fold {
 }
   claim @now >= start_time
   claim @history.chaining == @chaining
-  claim every leg in @history.legs { leg.sender < @rows.size and leg.receiver < @rows.size }
-  claim is_heap(@waiting.items(), departs_first) and is_heap(@in_transit.items(), arrives_first)
-  claim every leg in @waiting.items() { @history.legs.has(leg) and leg.departs > @now }
-  claim every leg in @history.legs { leg.departs <= @now or @waiting.items().has(leg) }
-  claim every parcel in @in_transit.items() { parcel.leg.arrives > @now }
-  claim is_accurate(@history, @rows, @in_transit.items(), @now, @now)
+  claim is_folded(@history, @rows.value, @waiting.items(), @in_transit.items(), @now)
+
+// Each leg is waiting, in transit or delivered, as it should be at `now`.
+spec fn is_folded(
+  history: History,
+  rows: [Row],
+  waiting: [Leg],
+  in_transit: [Parcel],
+  now: Int,
+) -> Bool {
+  (every leg in history.legs { leg.sender < rows.size and leg.receiver < rows.size })
+    and is_heap(waiting, departs_first)
+    and is_heap(in_transit, arrives_first)
+    and (every leg in waiting { history.legs.has(leg) and leg.departs > now })
+    and (every leg in history.legs { leg.departs <= now or waiting.has(leg) })
+    and (every parcel in in_transit { parcel.leg.arrives > now })
+    and is_accurate(history, rows, in_transit, now, now)
+}
 
 pub fn Fold.new(chaining: Chaining) -> Fold {
   claim result.chaining == chaining and result.now == start_time
@@ -44,7 +59,7 @@ pub fn Fold.new(chaining: Chaining) -> Fold {
   Fold {
     chaining,
     now: start_time,
-    rows: [],
+    rows: Frozen.of(List<Row>()),
     waiting: Heap(),
     in_transit: Heap(),
     history: proof_only(history),
@@ -56,7 +71,7 @@ pub fn Fold.add_member(edit self) {
   claim @rows.size == old @rows.size + 1
   claim @now == old @now and @history == old @history
 
-  @rows.push(Row.new())
+  @rows.edit_value(rows => rows.push(Row.new()))
 }
 
 pub fn Fold.add(edit self, leg: Leg) {
@@ -65,7 +80,7 @@ pub fn Fold.add(edit self, leg: Leg) {
   claim @history == (old @history).with_leg(leg)
   claim @now == old @now and @rows.size == old @rows.size
 
-  proof accuracy.later_leg_keeps_accuracy(@history, @rows, @in_transit.items(), @now, leg)
+  proof accuracy.later_leg_keeps_accuracy(@history, @rows.value, @in_transit.items(), @now, leg)
   @waiting.push(leg, departs_first)
   @history = proof_only(@history.with_leg(leg))
 }
@@ -76,88 +91,81 @@ pub fn Fold.advance_to(edit self, time: Int) {
   claim @now == max(old @now, time)
   claim @history == old @history and @rows.size == old @rows.size
 
-  while @now < time {
-    decreases time - @now
+  if time <= @now { return }
 
-    @fold_instant(if @waiting.peek() is some(next) { min(next.departs, time) } else { time })
-  }
+  // In a server's request, each edit_value copies the list, so one call covers all the instants.
+  @rows.edit_value(
+    rows => fold_until(edit rows, edit @waiting, edit @in_transit, @now, time, @chaining, @history)
+  )
+  @now = time
 }
 
-// The latest departure from the source that has reached the listener by now, or no_time.
-pub fn Fold.departure(self, source: Size, listener: Size) -> Int {
-  require listener < @rows.size
-  claim if source == listener { result == @now }
-  claim if source != listener and result != no_time {
-    @history.reaches(source, result, listener, @now)
-  }
+pub fn Fold.snapshot(self) -> Snapshot {
+  claim result.now == @now and result.history == @history and result.rows.size == @rows.size
 
-  claim every departure: Int {
-    if @history.reaches(source, departure, listener, @now) { no_time < departure <= result }
-  }
-
-  if source == listener { @now } else { @rows[listener].departure(source) }
+  Snapshot.new(@now, @rows, @history)
 }
 
-// Whether something that left the source at `since` or later could have reached the listener.
-pub fn Fold.is_affected(self, source: Size, listener: Size, since: Int) -> Bool {
-  require listener < @rows.size
+// Moves the clock from `start` to `end`, stopping at each departure.
+fn fold_until(
+  edit rows: [Row],
+  edit waiting: Heap<Leg>,
+  edit in_transit: Heap<Parcel>,
+  start: Int,
+  end: Int,
+  chaining: Chaining,
+  history: ProofOnly<History>,
+) {
+  proved require history.chaining == chaining, start <= end
+  proved require is_folded(history, rows, waiting.items(), in_transit.items(), start)
+  claim is_folded(history, rows, waiting.items(), in_transit.items(), end)
 
-  departure = @departure(source, listener)
-  departure != no_time and departure >= since
-}
+  var now = start
+  while now < end {
+    decreases end - now
+    invariant now <= end and is_folded(history, rows, waiting.items(), in_transit.items(), now)
 
-// For each source, the earliest of the listeners' departures, which is no_time if any of them has
-// none. With no listeners, it's now.
-pub fn Fold.common_departures(self, listeners: [Size]) -> List<Int> {
-  require listeners.all(listener => listener < @rows.size)
-  claim result.size == @rows.size
-  claim every source in 0..result.size { @is_common(listeners, source, result[source]) }
-
-  var common = List.filled(@rows.size, @now)
-  for listener in listeners {
-    for source in 0..common.size {
-      common[source] = min(common[source], @departure(source, listener))
-    }
+    instant = if waiting.peek() is some(next) { min(next.departs, end) } else { end }
+    fold_instant(edit rows, edit waiting, edit in_transit, edit now, instant, chaining, history)
   }
-
-  common
-}
-
-pub spec fn Fold.is_common(self, listeners: [Size], source: Size, time: Int) -> Bool {
-  time <= @now
-    and (every listener in listeners {
-      listener < @rows.size and time <= @departure(source, listener)
-    })
-    and (time == @now or any listener in listeners { time == @departure(source, listener) })
 }
 
 // Moves the clock to an instant, which can't be past the next departure.
-fn Fold.fold_instant(edit self, instant: Int) {
-  proved require @now < instant and every leg in @waiting.items() { leg.departs >= instant }
-  claim @now == instant
-  claim @history == old @history and @rows.size == old @rows.size
+fn fold_instant(
+  edit rows: [Row],
+  edit waiting: Heap<Leg>,
+  edit in_transit: Heap<Parcel>,
+  edit now: Int,
+  instant: Int,
+  chaining: Chaining,
+  history: ProofOnly<History>,
+) {
+  proved require history.chaining == chaining
+  proved require now < instant and every leg in waiting.items() { leg.departs >= instant }
+  proved require is_folded(history, rows, waiting.items(), in_transit.items(), now)
+  claim now == instant and is_folded(history, rows, waiting.items(), in_transit.items(), now)
 
-  deliver(edit @rows, edit @in_transit, instant, proof_only(instant - 1), @history)
-  legs = take_departures(edit @waiting, instant)
+  deliver(edit rows, edit in_transit, instant, proof_only(instant - 1), history)
+  legs = take_departures(edit waiting, instant)
 
-  spec rows_before = @rows
-  spread(edit @rows, legs.filter(leg => is_relayed_at_once(@chaining, leg)), instant, @history)
+  spec rows_before = rows
+  spread(edit rows, legs.filter(leg => is_relayed_at_once(chaining, leg)), instant, history)
 
   // No row changes while the other parcels are packed, so the order of the legs can't matter.
-  spec parcels_before = @in_transit.items()
-  dispatch(@rows, edit @in_transit, legs.filter(leg => not is_relayed_at_once(@chaining, leg)))
+  spec parcels_before = in_transit.items()
+  dispatch(rows, edit in_transit, legs.filter(leg => not is_relayed_at_once(chaining, leg)))
   proof accuracy.instant_keeps_accuracy(
-    @history,
+    history,
     instant,
     rows_before,
     parcels_before,
-    @rows,
-    @in_transit.items(),
+    rows,
+    in_transit.items(),
   )
 
   // Under :one_hop, some of those take no time.
-  deliver(edit @rows, edit @in_transit, instant, proof_only(instant), @history)
-  @now = instant
+  deliver(edit rows, edit in_transit, instant, proof_only(instant), history)
+  now = instant
 }
 
 // Whether what a leg brings can leave again by a leg that departs at the same instant.

@@ -12,31 +12,31 @@ fn fold_of(legs: [(Size, Size, Int, Int)], chaining: Chaining) -> Fold {
 test "news follows legs only in the order that they happened" {
   var fold = fold_of([(1, 2, 20, 20), (2, 3, 15, 15), (0, 1, 10, 10)], each(Chaining.all))
   fold.advance_to(30)
-  expect fold.departure(0, 2) == 10 and fold.departure(1, 2) == 20
-  expect fold.departure(0, 3) == no_time and fold.departure(2, 0) == no_time
-  expect fold.departure(0, 0) == 30
+  expect fold.snapshot().departure(0, 2) == 10 and fold.snapshot().departure(1, 2) == 20
+  expect fold.snapshot().departure(0, 3) == no_time and fold.snapshot().departure(2, 0) == no_time
+  expect fold.snapshot().departure(0, 0) == 30
 }
 
 test "a parcel counts from the instant that it arrives" {
   var fold = fold_of([(0, 1, 10, 15), (1, 2, 14, 14), (1, 3, 15, 15)], each(Chaining.all))
   fold.advance_to(14)
-  expect fold.departure(0, 1) == no_time
+  expect fold.snapshot().departure(0, 1) == no_time
   fold.advance_to(15)
-  expect fold.departure(0, 1) == 10 and fold.departure(0, 3) == 10
-  expect fold.departure(0, 2) == no_time
+  expect fold.snapshot().departure(0, 1) == 10 and fold.snapshot().departure(0, 3) == 10
+  expect fold.snapshot().departure(0, 2) == no_time
 }
 
 test "a slow parcel doesn't undo the one that overtook it" {
   var fold = fold_of([(0, 1, 10, 50), (0, 1, 20, 21)], each(Chaining.all))
   fold.advance_to(50)
-  expect fold.departure(0, 1) == 20
+  expect fold.snapshot().departure(0, 1) == 20
 }
 
 test "the clock never goes back" {
   var fold = fold_of([(0, 1, 10, 10)], each(Chaining.all))
   fold.advance_to(10)
   fold.advance_to(5)
-  expect fold.now == 10 and fold.departure(0, 1) == 10
+  expect fold.now == 10 and fold.snapshot().departure(0, 1) == 10
 }
 
 test "nothing is kept for a leg once it has arrived" {
@@ -49,13 +49,13 @@ test "legs at one instant chain only under :any_hops" {
   chaining = each(Chaining.all)
   var fold = fold_of([(2, 3, 10, 10), (1, 2, 10, 10), (0, 1, 10, 10)], chaining)
   fold.advance_to(10)
-  expect fold.departure(0, 1) == 10 and fold.departure(2, 3) == 10
-  expect fold.departure(0, 3) == if chaining == :any_hops { 10 } else { no_time }
+  expect fold.snapshot().departure(0, 1) == 10 and fold.snapshot().departure(2, 3) == 10
+  expect fold.snapshot().departure(0, 3) == if chaining == :any_hops { 10 } else { no_time }
 }
 
 test "a slow leg takes along what its sender hears at the same instant only under :any_hops" {
   chaining = each(Chaining.all)
   var fold = fold_of([(1, 2, 10, 15), (0, 1, 10, 10)], chaining)
   fold.advance_to(15)
-  expect fold.departure(0, 2) == if chaining == :any_hops { 10 } else { no_time }
+  expect fold.snapshot().departure(0, 2) == if chaining == :any_hops { 10 } else { no_time }
 }

@@ -10,16 +10,18 @@ proof fn more_contacts_keep_chains<Member: Key + Ordered + Copy + Owned>(
   departure: Int,
   listener: Member,
 ) {
-  require a.time() == b.time(), a.fold.chaining == b.fold.chaining, is_within(a, b)
+  require a.time() == b.time(),
+    a.snapshot.history.chaining == b.snapshot.history.chaining,
+    is_within(a, b)
   require a.could_reach(source, departure, listener)
   claim b.could_reach(source, departure, listener)
 
   numbers = a.numbering.keys().map(member => Size(b.numbering.position(member) else 0))
   if a.numbering.position(source) is some(from) and a.numbering.position(listener) is some(to) {
-    if a.fold.history.reaches(from, departure, to, a.time()) {
+    if a.snapshot.history.reaches(from, departure, to, a.time()) {
       chains.renumbering_keeps_chains(
-        a.fold.history,
-        b.fold.history,
+        a.snapshot.history,
+        b.snapshot.history,
         numbers,
         from,
         departure,
@@ -138,8 +140,8 @@ proof fn known_state_stays_known<Member: Key + Ordered + Copy + Owned>(
 }
 
 proof fn adding_holds_one_more<Member: Key + Ordered + Copy + Owned>(
-  before: Table<Member>,
-  after: Table<Member>,
+  before: Given<Member>,
+  after: Given<Member>,
   contacts: [Contact<Member>],
   contact: Contact<Member>,
 ) {
@@ -154,6 +156,8 @@ proof fn same_contacts_are_within<Member: Key + Ordered + Copy + Owned>(
   in_a: [Contact<Member>],
   in_b: [Contact<Member>],
 ) {
-  require a.holds_exactly(in_a), b.holds_exactly(in_b), every contact in in_a { in_b.has(contact) }
+  require a.given().holds_exactly(in_a),
+    b.given().holds_exactly(in_b),
+    every contact in in_a { in_b.has(contact) }
   claim is_within(a, b)
 }

@@ -1,0 +1,75 @@
+// What everyone had heard as of one time, and the questions that it answers.
+
+must only panic explicitly
+
+import ./accuracy { is_exact }
+import ./chains { History }
+import ./leg { no_time }
+import ./row { Row }
+
+// A snapshot has none of the legs that are waiting or in transit, so that keeping one never costs
+// more than its rows.
+pub type Snapshot {
+  pub readonly now: Int,
+  pub readonly rows: Frozen<List<Row>>,
+  pub readonly history: ProofOnly<History>,
+}
+  claim @now > no_time
+  claim every leg in @history.legs { leg.sender < @rows.size and leg.receiver < @rows.size }
+  claim is_exact(@history, @rows.value, @now)
+
+pub fn Snapshot.new(now: Int, rows: Frozen<List<Row>>, history: ProofOnly<History>) -> Snapshot {
+  proved require now > no_time
+  proved require every leg in history.legs { leg.sender < rows.size and leg.receiver < rows.size }
+  proved require is_exact(history, rows.value, now)
+
+  Snapshot { now, rows, history }
+}
+
+// The latest departure from the source that has reached the listener by now, or no_time.
+pub fn Snapshot.departure(self, source: Size, listener: Size) -> Int {
+  require listener < @rows.size
+  claim if source == listener { result == @now }
+  claim if source != listener and result != no_time {
+    @history.reaches(source, result, listener, @now)
+  }
+
+  claim every departure: Int {
+    if @history.reaches(source, departure, listener, @now) { no_time < departure <= result }
+  }
+
+  if source == listener { @now } else { @rows[listener].departure(source) }
+}
+
+// Whether something that left the source at `since` or later could have reached the listener.
+pub fn Snapshot.is_affected(self, source: Size, listener: Size, since: Int) -> Bool {
+  require listener < @rows.size
+
+  departure = @departure(source, listener)
+  departure != no_time and departure >= since
+}
+
+// For each source, the earliest of the listeners' departures, which is no_time if any of them has
+// none. With no listeners, it's now.
+pub fn Snapshot.common_departures(self, listeners: [Size]) -> List<Int> {
+  require listeners.all(listener => listener < @rows.size)
+  claim result.size == @rows.size
+  claim every source in 0..result.size { @is_common(listeners, source, result[source]) }
+
+  var common = List.filled(@rows.size, @now)
+  for listener in listeners {
+    for source in 0..common.size {
+      common[source] = min(common[source], @departure(source, listener))
+    }
+  }
+
+  common
+}
+
+pub spec fn Snapshot.is_common(self, listeners: [Size], source: Size, time: Int) -> Bool {
+  time <= @now
+    and (every listener in listeners {
+      listener < @rows.size and time <= @departure(source, listener)
+    })
+    and (time == @now or any listener in listeners { time == @departure(source, listener) })
+}

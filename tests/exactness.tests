@@ -96,6 +96,7 @@ fn expect_exact_steps<Member: Key + Ordered + Copy + Owned>(
   member: fn(Int) -> Member,
 ) {
   var tracker = Tracker<Member>.new(chaining), told = Told<Member> { chaining }, now = 0
+  var kept = List<(Table<Member>, Told<Member>, Int)>()
   tracker.advance_to(now)
   for step in steps {
     match step {
@@ -125,7 +126,9 @@ fn expect_exact_steps<Member: Key + Ordered + Copy + Owned>(
       }
       :ask(offset) => if offset >= 0 {
         now += offset
-        expect_exact(tracker.table_at(now), told, now)
+        table = tracker.table_at(now)
+        expect_exact(table, told, now)
+        kept.push((table, told, now))
       } else {
         expect tracker.table_at(now + offset) fails heard.AlreadyPast { .. }
       }
@@ -135,6 +138,9 @@ fn expect_exact_steps<Member: Key + Ordered + Copy + Owned>(
   }
 
   expect_exact(tracker.table_at(now + 7), told, now + 7)
+
+  // Tables share memory with their tracker, but nothing that it has done since shows in them.
+  for (table, told_then, time) in kept { expect_exact(table, told_then, time) }
 }
 
 // Generated lists are short, so this makes longer ones, with many contacts at each instant.

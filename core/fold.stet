@@ -123,6 +123,8 @@ fn fold_until(
   var now = start
   while now < end {
     decreases end - now
+
+    // This puts each waiting leg after `now`, so the clock always moves.
     invariant now <= end and is_folded(history, rows, waiting.items(), in_transit.items(), now)
 
     instant = if waiting.peek() is some(next) { min(next.departs, end) } else { end }

@@ -24,7 +24,7 @@ fn main() {
 
 demo/main.stet is a longer example, with a recall and a gossip protocol.
 
-A time is an Int in any unit, such as hours or a Moment's `micros()`. A member is a Text, a number, a tuple, or a record that says `is Ordered`. For a case of a variant, use its `name`.
+A time is an Int in any unit, such as hours or a Moment's `micros()`. A member is a Text, an integer, a tuple, or a record that says `is Ordered`. For a case of a variant, use its `name`.
 
 | On a `Tracker` | What it does |
 |-|-|
@@ -48,7 +48,7 @@ Lists and Maps are sorted by member. A question that names a stranger fails with
 ## Streaming
 Contacts can come in any order, and wait until you advance past them. So in a long stream, call `advance_to(contact.at - 1)` after each `add`, or `advance_to(contact.at - 61)` if contacts can be up to 60 late. Asking for `table_at(t)` closes the instant `t`, so while more contacts may come at `t`, ask for `t - 1`. To look ahead without closing anything, ask a `copy` of the tracker.
 
-With n members, the table takes about 8n² bytes, and a contact takes time in proportion to n. A contact that's in transit can hold another 8n bytes, and one that has arrived holds nothing. A million contacts took half a second among 1,000 members, and 9 seconds and 1 GB among 10,000.
+With n members, the table takes about 8n² bytes, and a contact takes time in proportion to n. A contact that's in transit can hold another 8n bytes, and one that's waiting holds 32. That room is reused once it has arrived, but the tracker's queues stay as large as they've ever been, so stream a long log if memory matters. A million contacts took half a second among 1,000 members, and 9 seconds and 1 GB among 10,000.
 
 A Table shares its memory with the tracker, and holds none of the contacts that are waiting or in transit. If you keep one while the tracker goes on, it can come to hold 8n² bytes of its own. Stet can't tell whether memory is shared in a server's request, an isolated or pool task, JavaScript or Go. So there each advance and each new member also costs about ten contacts' time, and it pays to advance less often.
 

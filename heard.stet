@@ -138,7 +138,7 @@ pub fn Tracker.add(edit self, contact: Contact<Member>) fails BadContact {
 }
 
 // Declares that every contact at or before `time` has been added, which folds them into the table
-// and frees their memory. It does nothing if the clock is already past that time.
+// and makes room for more. It does nothing if the clock is already past that time.
 pub fn Tracker.advance_to(edit self, time: Int) {
   claim terminates
   claim @now() == max((old self).now(), time) and identical(@given(), (old self).given())

@@ -1,10 +1,7 @@
 # Notes
 
 ## Open questions about the spec
-- **Is an arrival a "contact at the same instant"?** Say that a delivery leaves at 0 and arrives at 5, and its receiver has another contact at 5. We let it be passed on under both chaining rules, since its transit time has elapsed and the two contacts didn't begin together. So the rule only decides between contacts that begin at the same instant.
-- **May contacts come out of time order?** The spec only says that order doesn't matter within an instant. We accept any order, as long as a contact is later than the time that the user has advanced to or asked about. Any other is refused, since the table keeps no history to correct itself from.
-- **Who is "everyone"?** We take it to be every member that has been named so far, even by a contact that's still in the future. That errs toward saying that someone may not know yet. The user can name a smaller group. But it means that a future contact can change today's answer: after a to b at 1, `known_to_all` at 5 has a, and once a to c at 100 is added it has nobody. The alternative is to count a member only from its first contact.
-- **How many members must it handle?** We keep a dense table, of up to 8n² bytes even when few pairs are joined. One source with a contact to each of 20,000 others takes 13 MB if it was named first, and 3 GB if it was named last. Sparse rows would suit a large recall like that, and would slow down groups in which everyone hears from everyone.
+None.
 
 ## Rules that must always hold
 1. **Nobody who could have heard is missed.** If a chain of contacts could have carried something from a source to a member by now, the table has a departure at least as late as that chain's.
@@ -13,8 +10,16 @@
 4. **Contacts at the same instant chain only if I chose that.**
 5. **The order in which I give the contacts never changes an answer.**
 6. **A contact is either counted or refused.** It's never dropped silently, and a refusal changes nothing.
+7. **Every answer matches an exact search of the chains,** however few or many members each one has heard from.
+8. **The memory that I need follows my members, their joined pairs and my unfinished contacts.** A pair is joined when something from one could have reached the other. It doesn't depend much on the order in which I name members.
+9. **A tracker keeps nothing for a contact that has arrived,** so a stream can run for ever.
 
 ## Other rules
+- What was in transit and arrives at an instant can be passed on at that instant, under both chaining rules. The chaining rule only decides between contacts that begin at the same instant.
+- Contacts may come in any order while they're ahead of the clock. Any other is refused.
+- "Everyone" is every member named so far, even by a contact that's still in the future. Users throw away what everyone knows, so a member who's known to be coming counts.
+- It must handle 200,000 members, so long as few pairs of them are joined. A recall of that size takes under 200 MB and, with its questions, under 3 seconds. If one member hears from all the others, it may take 8 seconds.
+- Groups in which everyone hears from everyone matter too. The loads in test/scale.stet may take at most 1.5 times the time and memory that they did with a plain table of every pair.
 - A contact carries what its sender knew when it left, and not what the sender hears while it's in transit.
 - Something that's still in transit hasn't affected its receiver yet.
 - Nothing expires: a member can pass something on however long ago it heard it.

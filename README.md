@@ -39,7 +39,7 @@ A time is an Int in any unit, such as hours or a Moment's `micros()`. A member i
 |-|-|
 | `latest_departure(source, listener)` | The latest time that something could have left the source and reached the listener, or none. |
 | `affected_by(source, since)` | Who could have been reached by something that left the source at `since` or later, including the source. |
-| `known_to_all()` | A Map of the members whose state everyone could know, each with the latest time as of which they could. |
+| `known_to_all()` | A Map of the members whose state everyone could know, each with the latest time as of which they could. "Everyone" is every member named so far, even by a contact that's still in the future. To replay a log in which members join later, ask `known_to` about those who have joined. |
 | `known_to(group)` | The same, if only the group has to know. |
 | `members()`, `time()` | Who is in the table, and the time that it's as of. |
 

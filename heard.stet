@@ -224,7 +224,8 @@ pub fn Table.affected_by(self, source: Member, since: Int) -> List<Member> fails
 }
 
 // The members whose state everyone could already know, in sorted order. Each comes with the latest
-// time as of which everyone could know it.
+// time as of which everyone could know it. "Everyone" is all of `members()`, even one that only a
+// future contact has named. To leave out those who join later, use `known_to`.
 pub fn Table.known_to_all(self) -> Map<Member, Int> {
   claim @is_known_to(@numbering.keys(), result)
   claim is_ascending(result.keys())

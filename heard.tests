@@ -59,6 +59,29 @@ test "a member with no contacts keeps everyone from knowing, but not a group wit
   expect table.known_to(["a", "z"]) fails UnknownMember {}
 }
 
+test "a member who's only named by a future contact is one of everyone" {
+  contacts: List<Contact<Text>> = [
+    Contact { from: "a", to: "b", at: 1 },
+    Contact { from: "a", to: "c", at: 100 },
+  ]
+
+  var tracker = tracker_of(contacts, each(Chaining.all))
+  table = tracker.table_at(5)
+  expect table.known_to_all().is_empty()
+  expect table.known_to(["a", "b"]).into_list() == [("a", 1)]
+}
+
+test "what arrives at an instant can be passed on then, until that instant is closed" {
+  contacts: List<Contact<Text>> = [
+    Contact { from: "a", to: "b", at: 0, transit: 5 },
+    Contact { from: "b", to: "c", at: 5 },
+  ]
+
+  var tracker = tracker_of(contacts, each(Chaining.all))
+  expect tracker.table_at(5).latest_departure("a", "c") == 0
+  expect tracker.add(Contact { from: "c", to: "a", at: 5 }) fails :too_late(5, 5)
+}
+
 test "a tracker with no members has empty answers" {
   var tracker = Tracker<Text>.new(:one_hop)
   table = tracker.table_at(0)

@@ -71,5 +71,6 @@ These hold for any contacts, under both chaining rules. core/chains.stet defines
 ## What's only tested
 - **That the proofs' definition of a chain is the intended one.** tests/exactness.tests compares every kind of answer with a separate exact search, for each of those four types of member.
 - **Speed.** An instant with more than 16 contacts that can chain has to settle in one pass after its route (core/spread.tests). test/scale.stet runs large inputs, and fails if a line of contacts takes over 30 times as long at one instant as it does over many, or if replaying a log takes over 30 times as long when its tables are kept. The prover also checks that copying a Table allocates nothing. The other times and the memory sizes above were measured by hand, and nothing checks them.
+- **Memory.** test/memory.stet fails if a stream of ten million contacts takes 4 MB more than its first 100,000 do.
 - **That a program which imports the package can be released.** test/importer.sh releases and runs one with seven types of member, and test/readme.sh runs the example above. test/misuse.sh checks that one can't write to a tracker through its table.
 - The wording of the failures' messages.

@@ -56,11 +56,33 @@ pub fn Snapshot.common_departures(self, listeners: [Size]) -> List<Int> {
   claim result.size == @rows.size
   claim every source in 0..result.size { @is_common(listeners, source, result[source]) }
 
+  // A source is dropped once a listener hasn't heard from it, so that the time follows the joined
+  // pairs and not the square of the members.
   var common = List.filled(@rows.size, @now)
-  for listener in listeners {
-    for source in 0..common.size {
+  var sources = List.filled_by(@rows.size, source => Size(source))
+  for done, listener in listeners {
+    invariant common.size == @rows.size
+    invariant every source in sources { source < common.size }
+    invariant every source in 0..common.size {
+      @is_common(listeners[..done], source, common[source])
+        and (common[source] == no_time or sources.has(source))
+    }
+
+    spec before = common
+    for position, source in sources {
+      invariant every other in 0..common.size {
+        common[other]
+          == if sources[..position].has(other) {
+            min(before[other], @departure(other, listener))
+          } else {
+            before[other]
+          }
+      }
+
       common[source] = min(common[source], @departure(source, listener))
     }
+
+    sources.retain(source => common[source] != no_time)
   }
 
   common

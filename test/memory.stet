@@ -1,18 +1,35 @@
-// Checks how much memory large inputs take, and their answers. A process's peak memory never goes
-// down, so this script runs each load in a new copy of itself, which prints what it used.
+// Checks the answers to large inputs, and the memory and time that they take. A process's peak
+// memory never goes down, so this script runs each load in a new copy of itself.
 
 import exec
 import heard { Chaining, Contact, Tracker }
 import unix { Process }
 
-type Load = stream | one_hop_stream
+type Load = lot_then_shops | stream | one_hop_stream
 data Usage { bytes: Int, cpu: Duration }
 
 data WrongAnswer {}
 data NotMeasured {}
 data TooLarge { load: Load, size: Int, bytes: Int, limit: Int }
+data TooSlow { load: Load, ms: Int, limit_ms: Int }
 
 const megabyte = 1_000_000
+
+// Member 0 is a lot that's sent to every shop.
+fn lot_to_shops(shops: Int) -> Bool {
+  var tracker = Tracker<Int>.new(:any_hops)
+  tracker.add_member(0)
+  for shop in 1..=shops { tracker.add_member(shop) }
+  for shop in 1..=shops {
+    tracker.add(Contact { from: 0, to: shop, at: 1, transit: 2 })
+  }
+
+  on_the_road = tracker.table_at(2).affected_by(0, since: 1)
+  table = tracker.table_at(3)
+  on_the_road == [0]
+    and table.affected_by(0, since: 1).size == shops + 1
+    and table.known_to_all().into_list() == [(0, 1)]
+}
 
 // Ten members pass news around a ring. Only under :one_hop do these contacts go through the queue
 // of those in transit.
@@ -29,6 +46,7 @@ fn stream(contacts: Int, chaining: Chaining) -> Bool {
 
 fn run_here(load: Load, size: Int) {
   is_right = match load {
+    :lot_then_shops => lot_to_shops(size)
     :stream => stream(size, :any_hops)
     :one_hop_stream => stream(size, :one_hop)
   }
@@ -52,6 +70,16 @@ fn expect_memory_under(limit: Int, load: Load, size: Int) -> ignorable Usage {
   usage
 }
 
+// The small size comes first, since memory that grew with the square of the members would fill the
+// machine at the large one. The time is the processor's, which other work doesn't add to.
+fn expect_recall_fits(load: Load, time_limit: Duration = 3s) {
+  expect_memory_under(10 * megabyte, load, 10_000)
+  usage = expect_memory_under(200 * megabyte, load, 200_000)
+  if usage.cpu >= time_limit {
+    fail TooSlow { load, ms: usage.cpu.ms(), limit_ms: time_limit.ms() }
+  }
+}
+
 // Keeping a single byte for each contact would be over the limit.
 fn expect_steady_stream(load: Load) {
   expect_memory_under(measure(load, 100_000).bytes + 4 * megabyte, load, 10_000_000)
@@ -63,6 +91,7 @@ fn main() {
     return
   }
 
+  expect_recall_fits(:lot_then_shops)
   expect_steady_stream(:stream)
   expect_steady_stream(:one_hop_stream)
 }

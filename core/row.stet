@@ -2,14 +2,15 @@
 
 must only panic explicitly
 
+import ./departures { Departures }
 import ./leg { Leg, no_time }
+import ./sparse { Entry }
 
-// For each source, the latest departure that has reached a member. A row ends at the last source
-// that it has heard from, so a new member doesn't make the other rows grow.
+// For each source, the latest departure that has reached a member.
 //
 // Copies share their memory until one of them changes. A member that sends to a thousand others
 // therefore has one copy of its row in transit, and not a thousand.
-pub type Row { departures: Frozen<List<Int>> }
+pub type Row { departures: Frozen<Departures> }
 
 // A leg, with its sender's row as it was at the departure.
 pub data Parcel { leg: Leg, row: Row }
@@ -17,13 +18,11 @@ pub data Parcel { leg: Leg, row: Row }
 pub fn Row.new() -> Row {
   claim every source: Size { result.departure(source) == no_time }
 
-  Row { departures: Frozen.of(List<Int>()) }
+  Row { departures: Frozen.of(Departures.new()) }
 }
 
 // Returns no_time if nothing from the source has reached this member.
-pub fn Row.departure(self, source: Size) -> Int {
-  if source < @departures.size { @departures[source] } else { no_time }
-}
+pub fn Row.departure(self, source: Size) -> Int { @departures.get(source) }
 
 // The latest departure from the source that a parcel brings, counting the parcel's own.
 pub spec fn Parcel.departure(self, source: Size) -> Int {
@@ -43,18 +42,13 @@ pub fn Row.receive(edit self, parcel: Parcel) -> Bool {
   sent = parcel.row.departures.value
 
   // Looking first saves copying a shared row that wouldn't change.
-  if @departure(leg.sender) >= leg.departs and not has_news(sent, @departures.value) {
+  if @departure(leg.sender) >= leg.departs and not sent.has_news_for(@departures.value) {
     return false
   }
 
-  @departures.edit_value(known => {
-    known.grow_to(max(sent.size, leg.sender + 1), no_time)
-    known.shrink_to_fit()  // Spare room in every row could double the table's memory.
-    keep_later(edit known, sent)
-    known[leg.sender] = max(known[leg.sender], leg.departs)
-  })
-
-  proof news_uses_room((old self).departures.value, @departures.value)
+  own = Entry { source: leg.sender, departure: leg.departs }
+  @departures.edit_value(known => known.merge(sent, own))
+  proof news_uses_room((old self).departures.value, @departures.value, source_count)
   true
 }
 
@@ -62,41 +56,33 @@ pub fn Row.receive(edit self, parcel: Parcel) -> Bool {
 pub spec fn Row.room(self) -> Int {
   claim result >= 0
 
-  room_in(@departures.value)
+  room_in(@departures.value, source_count)
 }
 
-// A list has at most 2^56 items, and each can rise fewer than 2^64 times.
-spec fn room_in(departures: [Int]) -> Int {
-  ((1 << 56) - departures.size) * (1 << 64) + departures.sum(time => Int.max_value() - time)
+// How many values a Size can have.
+const source_count = (1 << 56) + 1
+
+// How far the departures from the first sources could still rise.
+spec fn room_in(departures: Departures, sources: Int) -> Int {
+  opaque
+
+  claim result >= 0
+
+  if not 0 < sources <= source_count { return 0 }
+  room_in(departures, sources - 1) + Int.max_value() - departures.latest(sources - 1)
 }
 
-proof fn news_uses_room(before: [Int], after: [Int]) {
-  require before.size <= after.size, every i in 0..before.size { before[i] <= after[i] }
-  require every time in after { time >= no_time }
-  claim room_in(after) <= room_in(before)
-  claim before == after or room_in(after) < room_in(before)
-  decreases after.size
-
-  if after.size > 0 {
-    news_uses_room(before[..min(before.size, after.size - 1)], after[..after.size - 1])
-  }
-}
-
-fn has_news(sent: [Int], known: [Int]) -> Bool {
-  claim result == (sent.size > known.size or any i in 0..sent.size { sent[i] > known[i] })
-
-  if sent.size > known.size { return true }
-  for source, departure in sent {
-    if departure > known[source] { return true }
+proof fn news_uses_room(before: Departures, after: Departures, sources: Int) {
+  require 0 <= sources <= source_count
+  require every source: Size { before.latest(source) <= after.latest(source) }
+  claim room_in(after, sources) <= room_in(before, sources)
+  claim every source: Size {
+    if source < sources and before.latest(source) < after.latest(source) {
+      room_in(after, sources) < room_in(before, sources)
+    }
   }
 
-  false
-}
+  decreases sources
 
-simd fn keep_later(edit known: [Int], sent: [Int]) {
-  require sent.size <= known.size
-  claim every i in 0..sent.size { known[i] == max((old known)[i], sent[i]) }
-  claim every i in sent.size..known.size { known[i] == (old known)[i] }
-
-  for source in 0..sent.size { known[source] = max(known[source], sent[source]) }
+  if sources > 0 { news_uses_room(before, after, sources - 1) }
 }

@@ -182,6 +182,36 @@ fn expect_exact_when_busy<Member: Key + Ordered + Copy + Owned>(
   for time in [0, 2, 5] { expect_exact(tracker.table_at(time), told, time) }
 }
 
+// Where a member comes among the others decides how the departures from it are stored.
+test "members who are scattered among idle ones agree with the search" (
+  chaining: Chaining,
+  seed: u32,
+) {
+  var rng = random.new(seed), tracker = Tracker<Int>.new(chaining)
+  contacts = busy_contacts(edit rng, n => n)
+  active = Set.of(contacts.flat_map(contact => [contact.from, contact.to])).keys().sorted()
+  var members = active + List.filled_by(rng.below(200), n => -1 - n)
+  rng.shuffle(edit members)
+  for member in members { tracker.add_member(member) }
+  for contact in contacts { tracker.add(contact) }
+
+  for time in [0, 2, 5] {
+    table = tracker.table_at(time)
+    var latest = search.latest_departures(chaining, contacts, time)
+    for member in active { latest[(member, member)] = time }
+    for source in active {
+      for listener in active {
+        expect table.latest_departure(source, listener) == latest.get((source, listener))
+      }
+
+      affected = active.filter(listener => latest.has((source, listener)))
+      expect table.affected_by(source, since: 0) == affected
+      group = active.last_items(1) + [source]
+      expect table.known_to(group).into_list() == known_to(group, active, latest)
+    }
+  }
+}
+
 test "every three contacts among three members and two instants agree with the search" {
   chaining = each(Chaining.all)
   choices = List.filled_by(24, n => Contact<Int> {

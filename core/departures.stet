@@ -1,0 +1,109 @@
+// A departure for each source, in memory that follows how many sources have one, whatever their
+// numbers are.
+
+must only panic explicitly
+
+import ./leg { no_time }
+import ./sparse { Entry, is_sorted }
+
+// Each of the first sources has a slot in `dense`, which is quick to merge. The others have an
+// entry in `sparse` if they've been heard from, and otherwise cost nothing.
+pub type Departures { dense: List<Int>, sparse: List<Entry> }
+  claim is_sorted(@sparse) and every entry in @sparse { entry.source >= @dense.size }
+
+// An entry is as large as two slots. But it's several times as slow to merge, so slots are worth
+// having even when only a quarter of them are used.
+const slots_per_source = 4
+
+pub fn Departures.new() -> Departures {
+  claim every source: Size { result.latest(source) == no_time }
+
+  Departures { dense: [], sparse: [] }
+}
+
+pub spec fn Departures.latest(self, source: Size) -> Int {
+  claim no_time <= result <= Int.max_value()
+
+  if source < @dense.size { @dense[source] } else { sparse.latest(@sparse, source) }
+}
+
+// Returns no_time if the source hasn't been heard from.
+pub fn Departures.get(self, source: Size) -> Int {
+  claim result == @latest(source)
+
+  if source < @dense.size { @dense[source] } else { sparse.departure_in(@sparse, source) }
+}
+
+pub fn Departures.has_news_for(self, known: Departures) -> Bool {
+  claim result == any source: Size { @latest(source) > known.latest(source) }
+
+  in_both = min(@dense.size, known.dense.size)
+  for source in 0..in_both {
+    if @dense[source] > known.dense[source] { return true }
+  }
+
+  for source in in_both..@dense.size {
+    if @dense[source] > known.get(source) { return true }
+  }
+
+  split = sparse.seek(@sparse, 0, known.dense.size)
+  @sparse[..split].any(entry => entry.departure > known.dense[entry.source])
+    or sparse.has_news(@sparse[split..], known.sparse)
+}
+
+// Keeps the latest departure for each source, counting those in `sent` and one more.
+pub fn Departures.merge(edit self, sent: Departures, extra: Entry) {
+  claim every source: Size {
+    merged = max((old self).latest(source), sent.latest(source))
+    @latest(source) == if source == extra.source { max(merged, extra.departure) } else { merged }
+  }
+
+  @widen(sent.dense.size)
+  keep_later(edit @dense, sent.dense)
+  @take_in(sent.sparse)
+  @take_in([extra])
+
+  if @sparse.last() is some(last) and last.source - @dense.size < slots_per_source * @sparse.size {
+    @widen(last.source + 1)
+  }
+}
+
+// Gives a slot to each source below `size`.
+fn Departures.widen(edit self, size: Size) {
+  claim @dense.size == max(size, old @dense.size)
+  claim every source: Size { @latest(source) == (old self).latest(source) }
+
+  if size <= @dense.size { return }
+  entries = replace(edit @sparse, [])
+  @dense.reserve_exact(size - @dense.size)  // Spare room could double the table's memory.
+  @dense.grow_to(size, no_time)
+  @take_in(entries)
+}
+
+fn Departures.take_in(edit self, entries: [Entry]) {
+  proved require is_sorted(entries)
+  claim @dense.size == old @dense.size
+  claim every source: Size {
+    @latest(source) == max((old self).latest(source), sparse.latest(entries, source))
+  }
+
+  split = sparse.seek(entries, 0, @dense.size)
+  for done, entry in entries[..split] {
+    invariant @dense.size == old @dense.size
+    invariant every source in 0..@dense.size {
+      @dense[source] == max((old @dense)[source], sparse.latest(entries[..done], source))
+    }
+
+    @dense[entry.source] = max(@dense[entry.source], entry.departure)
+  }
+
+  sparse.keep_later(edit @sparse, entries[split..])
+}
+
+simd fn keep_later(edit known: [Int], sent: [Int]) {
+  require sent.size <= known.size
+  claim every i in 0..sent.size { known[i] == max((old known)[i], sent[i]) }
+  claim every i in sent.size..known.size { known[i] == (old known)[i] }
+
+  for source in 0..sent.size { known[source] = max(known[source], sent[source]) }
+}

@@ -5,7 +5,16 @@ import exec
 import heard { Chaining, Contact, Tracker }
 import unix { Process }
 
-type Load = lot_then_shops | stream | one_hop_stream
+type Load =
+  | lot_then_shops
+  | shops_then_lot
+  | lots_on_pallets
+  | group_then_idle
+  | idle_then_group
+  | farms_to_depot
+  | stream
+  | one_hop_stream
+
 data Usage { bytes: Int, cpu: Duration }
 
 data WrongAnswer {}
@@ -14,11 +23,12 @@ data TooLarge { load: Load, size: Int, bytes: Int, limit: Int }
 data TooSlow { load: Load, ms: Int, limit_ms: Int }
 
 const megabyte = 1_000_000
+const recall_size = 200_000
 
 // Member 0 is a lot that's sent to every shop.
-fn lot_to_shops(shops: Int) -> Bool {
+fn lot_to_shops(shops: Int, is_lot_first: Bool) -> Bool {
   var tracker = Tracker<Int>.new(:any_hops)
-  tracker.add_member(0)
+  if is_lot_first { tracker.add_member(0) }
   for shop in 1..=shops { tracker.add_member(shop) }
   for shop in 1..=shops {
     tracker.add(Contact { from: 0, to: shop, at: 1, transit: 2 })
@@ -29,6 +39,58 @@ fn lot_to_shops(shops: Int) -> Bool {
   on_the_road == [0]
     and table.affected_by(0, since: 1).size == shops + 1
     and table.known_to_all().into_list() == [(0, 1)]
+}
+
+// Each lot goes from one of twenty tanks to a pallet of its own.
+fn lots_on_pallets(lots: Int) -> Bool {
+  var tracker = Tracker<Text>.new(:any_hops)
+  for lot in 1..=lots {
+    tracker.add(Contact { from: "tank {lot % 20}", to: "lot {lot}", at: lot })
+    tracker.add(Contact { from: "lot {lot}", to: "pallet {lot}", at: lot + 1 })
+    tracker.advance_to(lot)
+  }
+
+  table = tracker.table_at(lots + 1)
+  table.affected_by("tank 0", since: 1).size == 1 + 2 * (lots / 20)
+    and table.latest_departure("tank 0", "pallet {lots}") == lots
+    and table.latest_departure("tank 1", "pallet {lots}") is none
+    and table.known_to_all().is_empty()
+}
+
+// A small group all hear from each other, among 200 times as many members who have no contacts.
+fn group_among_idle(idle: Int, is_group_first: Bool) -> Bool {
+  var tracker = Tracker<Int>.new(:any_hops)
+  group = List.filled_by(idle / 200, n => idle + 1 + n)
+  if is_group_first {
+    for member in group { tracker.add_member(member) }
+  }
+
+  for member in 1..=idle { tracker.add_member(member) }
+  for from in group[..group.size - 1] {
+    tracker.add(Contact { from, to: from + 1, at: 1, is_mutual: true })
+  }
+
+  table = tracker.table_at(1)
+  table.known_to(group).into_list() == group.map(member => (member, 1))
+    and table.known_to_all().is_empty()
+}
+
+// A depot hears from every farm, in a scattered order, and then tells a shop.
+fn farms_to_depot(farms: Int) -> Bool {
+  var tracker = Tracker<Int>.new(:any_hops)
+  (depot, shop, end) = (-1, -2, farms + 1)
+  for farm in 0..farms { tracker.add_member(farm) }
+  for n in 0..farms {
+    tracker.add(Contact { from: 7919 * n % farms, to: depot, at: n + 1 })
+  }
+
+  tracker.add(Contact { from: depot, to: shop, at: end })
+
+  known = tracker.table_at(end).known_to([shop])
+  known.size == farms + 2
+    and known.count((farm, time) => farm == 7919 * (time - 1) % farms and time < end) == farms
+    and known.get(depot) == end
+    and known.get(shop) == end
 }
 
 // Ten members pass news around a ring. Only under :one_hop do these contacts go through the queue
@@ -46,7 +108,12 @@ fn stream(contacts: Int, chaining: Chaining) -> Bool {
 
 fn run_here(load: Load, size: Int) {
   is_right = match load {
-    :lot_then_shops => lot_to_shops(size)
+    :lot_then_shops => lot_to_shops(size, is_lot_first: true)
+    :shops_then_lot => lot_to_shops(size, is_lot_first: false)
+    :lots_on_pallets => lots_on_pallets(size / 2)
+    :group_then_idle => group_among_idle(size, is_group_first: true)
+    :idle_then_group => group_among_idle(size, is_group_first: false)
+    :farms_to_depot => farms_to_depot(size)
     :stream => stream(size, :any_hops)
     :one_hop_stream => stream(size, :one_hop)
   }
@@ -72,11 +139,22 @@ fn expect_memory_under(limit: Int, load: Load, size: Int) -> ignorable Usage {
 
 // The small size comes first, since memory that grew with the square of the members would fill the
 // machine at the large one. The time is the processor's, which other work doesn't add to.
-fn expect_recall_fits(load: Load, time_limit: Duration = 3s) {
-  expect_memory_under(10 * megabyte, load, 10_000)
-  usage = expect_memory_under(200 * megabyte, load, 200_000)
+fn expect_recall_fits(load: Load, time_limit: Duration = 3s) -> ignorable Usage {
+  expect_memory_under(10 * megabyte, load, recall_size / 20)
+  usage = expect_memory_under(200 * megabyte, load, recall_size)
   if usage.cpu >= time_limit {
     fail TooSlow { load, ms: usage.cpu.ms(), limit_ms: time_limit.ms() }
+  }
+
+  usage
+}
+
+// The loads differ only in the order that they name their members, and the first is the cheaper.
+fn expect_either_order_fits(first: Load, second: Load) {
+  limit = 2 * expect_recall_fits(first).bytes
+  bytes = expect_recall_fits(second).bytes
+  if bytes >= limit {
+    fail TooLarge { load: second, size: recall_size, bytes, limit }
   }
 }
 
@@ -91,7 +169,10 @@ fn main() {
     return
   }
 
-  expect_recall_fits(:lot_then_shops)
+  expect_either_order_fits(:lot_then_shops, :shops_then_lot)
+  expect_recall_fits(:lots_on_pallets)
+  expect_either_order_fits(:group_then_idle, :idle_then_group)
+  expect_recall_fits(:farms_to_depot, time_limit: 8s)
   expect_steady_stream(:stream)
   expect_steady_stream(:one_hop_stream)
 }

@@ -15,8 +15,15 @@ pub type Departures { dense: List<Int>, sparse: List<Entry> }
 // having even when only a quarter of them are used.
 const slots_per_source = 4
 
+// Whether this takes at most 32 bytes for each source that has been heard from. Only the slots need
+// counting, since each entry is a real departure from a source of its own.
+pub spec fn Departures.is_compact(self) -> Bool { 8 * @dense.size <= 32 * used_slots(@dense) }
+
+spec fn used_slots(slots: [Int]) -> Int { slots.count(departure => departure != no_time) }
+
 pub fn Departures.new() -> Departures {
   claim every source: Size { result.latest(source) == no_time }
+  claim result.is_compact()
 
   Departures { dense: [], sparse: [] }
 }
@@ -58,13 +65,19 @@ pub fn Departures.merge(edit self, sent: Departures, extra: Entry) {
     @latest(source) == if source == extra.source { max(merged, extra.departure) } else { merged }
   }
 
+  claim if (old self).is_compact() and sent.is_compact() { @is_compact() }
+
   @widen(sent.dense.size)
   keep_later(edit @dense, sent.dense)
   @take_in(sent.sparse)
   @take_in([extra])
+  proof slots_stay_used(old @dense, @dense)
+  proof slots_stay_used(sent.dense, @dense)
 
   if @sparse.last() is some(last) and last.source - @dense.size < slots_per_source * @sparse.size {
+    spec before = self
     @widen(last.source + 1)
+    proof entries_use_slots(before.dense, before.sparse, @dense)
   }
 }
 
@@ -106,4 +119,34 @@ simd fn keep_later(edit known: [Int], sent: [Int]) {
   claim every i in sent.size..known.size { known[i] == (old known)[i] }
 
   for source in 0..sent.size { known[source] = max(known[source], sent[source]) }
+}
+
+proof fn slots_stay_used(before: [Int], after: [Int]) {
+  require before.size <= after.size
+  require every i in 0..before.size { before[i] == no_time or after[i] != no_time }
+  claim used_slots(before) <= used_slots(after)
+  decreases after.size
+
+  if after.size > 0 {
+    slots_stay_used(before[..min(before.size, after.size - 1)], after[..after.size - 1])
+  }
+}
+
+// Each entry that's moved to a slot uses one more.
+proof fn entries_use_slots(before: [Int], entries: [Entry], after: [Int]) {
+  require before.size <= after.size, is_sorted(entries)
+  require every i in 0..before.size { before[i] == no_time or after[i] != no_time }
+  require every entry in entries {
+    before.size <= entry.source < after.size and after[entry.source] != no_time
+  }
+
+  claim used_slots(before) + entries.size <= used_slots(after)
+  decreases entries.size
+
+  if entries.last() is some(last) {
+    entries_use_slots(before, entries[..entries.size - 1], after[..last.source])
+    slots_stay_used(after[..last.source + 1], after)
+  } else {
+    slots_stay_used(before, after)
+  }
 }

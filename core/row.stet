@@ -11,6 +11,7 @@ import ./sparse { Entry }
 // Copies share their memory until one of them changes. A member that sends to a thousand others
 // therefore has one copy of its row in transit, and not a thousand.
 pub type Row { departures: Frozen<Departures> }
+  claim @departures.is_compact()
 
 // A leg, with its sender's row as it was at the departure.
 pub data Parcel { leg: Leg, row: Row }

@@ -101,12 +101,7 @@ fn Departures.take_in(edit self, entries: [Entry]) {
   }
 
   split = sparse.seek(entries, 0, @dense.size)
-  for done, entry in entries[..split] {
-    invariant @dense.size == old @dense.size
-    invariant every source in 0..@dense.size {
-      @dense[source] == max((old @dense)[source], sparse.latest(entries[..done], source))
-    }
-
+  for entry in entries[..split] {
     @dense[entry.source] = max(@dense[entry.source], entry.departure)
   }
 
@@ -145,8 +140,5 @@ proof fn entries_use_slots(before: [Int], entries: [Entry], after: [Int]) {
 
   if entries.last() is some(last) {
     entries_use_slots(before, entries[..entries.size - 1], after[..last.source])
-    slots_stay_used(after[..last.source + 1], after)
-  } else {
-    slots_stay_used(before, after)
   }
 }

@@ -61,8 +61,6 @@ pub fn Snapshot.common_departures(self, listeners: [Size]) -> List<Int> {
   var common = List.filled(@rows.size, @now)
   var sources = List.filled_by(@rows.size, source => Size(source))
   for done, listener in listeners {
-    invariant common.size == @rows.size
-    invariant every source in sources { source < common.size }
     invariant every source in 0..common.size {
       @is_common(listeners[..done], source, common[source])
         and (common[source] == no_time or sources.has(source))

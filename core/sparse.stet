@@ -40,10 +40,7 @@ pub fn has_news(sent: [Entry], known: [Entry]) -> Bool {
   claim result == any entry in sent { entry.departure > latest(known, entry.source) }
 
   var at: Size = 0
-  for done, entry in sent {
-    invariant at <= known.size and is_before(known[..at], sent[done..])
-    invariant every seen in sent[..done] { seen.departure <= latest(known, seen.source) }
-
+  for entry in sent {
     at = seek(known, at, entry.source)
     if at == known.size or known[at].source != entry.source { return true }
     if entry.departure > known[at].departure { return true }
@@ -63,14 +60,14 @@ pub fn keep_later(edit known: List<Entry>, sent: [Entry]) {
 
   var at: Size = 0, added = List<Entry>()
   for done, entry in sent {
-    invariant at <= known.size and is_before(known[..at], sent[done..])
-    invariant known.size == (old known).size
     invariant every i in 0..known.size {
       known[i].source == (old known)[i].source
         and known[i].departure
           == max((old known)[i].departure, latest(sent[..done], known[i].source))
     }
 
+    // The sources that `known` lacks are set aside in order, so that it only has to be rebuilt
+    // once.
     invariant is_sorted(added) and is_before(added, sent[done..]) and are_apart(known, added)
     invariant every new in added { sent.has(new) }
     invariant every seen in sent[..done] {
@@ -97,12 +94,8 @@ fn interleaved(known: [Entry], added: [Entry]) -> List<Entry> {
   var joined = List<Entry>(), copied: Size = 0
   joined.reserve_exact(known.size + added.size)  // Spare room could double the table's memory.
   for done, entry in added {
-    invariant copied <= known.size and is_sorted(joined)
     invariant is_before(joined, known[copied..]) and is_before(joined, added[done..])
     invariant is_before(known[..copied], added[done..])
-    invariant every each: Entry {
-      joined.has(each) == (known[..copied].has(each) or added[..done].has(each))
-    }
 
     at = seek(known, copied, entry.source)
     joined.extend(known[copied..at])

@@ -48,9 +48,24 @@ Lists and Maps are sorted by member. A question that names a stranger fails with
 ## Streaming
 Contacts can come in any order, and wait until you advance past them. So in a long stream, call `advance_to(contact.at - 1)` after each `add`, or `advance_to(contact.at - 61)` if contacts can be up to 60 late. Asking for `table_at(t)` closes the instant `t`, so while more contacts may come at `t`, ask for `t - 1`. To look ahead without closing anything, ask a `copy` of the tracker.
 
-With n members, the table takes about 8n² bytes, and a contact takes time in proportion to n. A contact that's in transit can hold another 8n bytes, and one that's waiting holds 32. That room is reused once it has arrived, but the tracker's queues stay as large as they've ever been, so stream a long log if memory matters. A million contacts took half a second among 1,000 members, and 9 seconds and 1 GB among 10,000.
+## Costs
+A pair of members is *joined* when something from one could have reached the other. A table takes about 200 bytes for each member, and 8 to 32 for each joined pair. The order in which you name members only decides where in that range it falls. A group that's named first, and in which everyone hears from everyone, takes 8.
 
-A Table shares its memory with the tracker, and holds none of the contacts that are waiting or in transit. If you keep one while the tracker goes on, it can come to hold 8n² bytes of its own. Stet can't tell whether memory is shared in a server's request, an isolated or pool task, JavaScript or Go. So there each advance and each new member also costs about ten contacts' time, and it pays to advance less often.
+A contact takes time in proportion to how many its two members have heard from. `affected_by` looks at each member once. `known_to_all` and `known_to` look at each member, and at most once at each joined pair whose listener is in the group. Each then sorts its answer.
+
+| Load | Time | Memory |
+|-|-|-|
+| One lot is sent to 200,000 shops, whichever is named first | 0.06 s | 44 MB |
+| 100,000 lots each go from a tank to their own pallet | 0.05 s | 40 MB |
+| 1,000 members all hear from each other, after 200,000 idle ones | 0.06 s | 46 MB |
+| A depot hears from 200,000 farms, in a scattered order | 0.5 s | 38 MB |
+| Ten million contacts among 10 members | 0.8 s | 2 MB |
+| A million random contacts among 1,000 members | 0.5 s | 14 MB |
+| A million random contacts among 10,000 members | 8 s | 900 MB |
+
+Nothing is kept for a contact that has arrived, and one that's waiting holds 32 bytes. One that's in transit holds 40, and keeps what its sender knew when it left. That's shared until the sender hears something new, and then costs as much as the sender's own joined pairs did. So if a depot hears from 5,000 farms and sends a truck after each, it takes 100 MB to have all of those on the road at once. The room is reused once they've arrived, but the tracker's queues stay as large as they've ever been, so stream a long log if memory matters.
+
+A Table shares its memory with the tracker, and holds none of the contacts that are waiting or in transit. If you keep one while the tracker goes on, it can come to hold a whole table's memory of its own, and the next advance copies the list of members. Stet can't tell whether memory is shared in a server's request, an isolated or pool task, JavaScript or Go. So there each advance and each new member takes time in proportion to the number of members, and it pays to advance less often. Adding 10,000 members takes 0.6 s there, and that grows with their square.
 
 ## What's proved
 These hold for any contacts, under both chaining rules. core/chains.stet defines a chain.
@@ -62,6 +77,7 @@ These hold for any contacts, under both chaining rules. core/chains.stet defines
 - Two trackers with the same rule, members and accepted contacts give the same answer to every question at the same time, whatever order the contacts came in and however often each was advanced.
 - `add` refuses a contact only for the three reasons above, gives a reason that's true, and then changes nothing. Otherwise it records just that contact. Advancing loses none, and always ends.
 - No method of a tracker loses an accepted contact or moves its clock back.
+- What a member has heard is stored in at most 32 bytes for each member that it has heard from, however they're numbered. That counts the items in its lists. The lists' spare room, and the rest of a tracker's memory, are only tested.
 
 **Where the proofs stop**
 - The core numbers its members, and its proofs hold whatever their type is. The step from your members to those numbers is proved for four types: Int, Text, a tuple of those and a record of those (proved.stet). Other types run the same code, with no proof of their own.
@@ -69,8 +85,8 @@ These hold for any contacts, under both chaining rules. core/chains.stet defines
 - A few indexes and preconditions, on members' numbers and contacts' times, are checked at run time. So is one assumption about the graph package, in core/route.stet. Only a bug could make one panic.
 
 ## What's only tested
-- **That the proofs' definition of a chain is the intended one.** tests/exactness.tests compares every kind of answer with a separate exact search, for each of those four types of member.
-- **Speed.** An instant with more than 16 contacts that can chain has to settle in one pass after its route (core/spread.tests). test/scale.stet runs large inputs, and fails if a line of contacts takes over 30 times as long at one instant as it does over many, or if replaying a log takes over 30 times as long when its tables are kept. The prover also checks that copying a Table allocates nothing. The other times and the memory sizes above were measured by hand, and nothing checks them.
-- **Memory.** test/memory.stet fails if a stream of ten million contacts takes 4 MB more than its first 100,000 do.
+- **That the proofs' definition of a chain is the intended one.** tests/exactness.tests compares every kind of answer with a separate exact search, for each of those four types of member. It also compares the answers for members who are scattered among idle ones.
+- **Speed.** An instant with more than 16 contacts that can chain has to settle in one pass after its route (core/spread.tests). test/scale.stet runs large inputs, and fails if a line of contacts takes over 30 times as long at one instant as it does over many, or if replaying a log takes over 30 times as long when its tables are kept. The prover also checks that copying a Table allocates nothing.
+- **Memory, and the speed of a large recall.** test/memory.stet runs the first five loads under Costs, and checks their answers. It fails if one of the four recalls takes 200 MB, or 3 seconds of processor time (8 for the depot), or if naming the lot or the group last doubles the memory. It also fails if the ten million contacts take 4 MB more than their first 100,000 do. The figures under Costs were measured by hand, and only those limits are checked.
 - **That a program which imports the package can be released.** test/importer.sh releases and runs one with seven types of member, and test/readme.sh runs the example above. test/misuse.sh checks that one can't write to a tracker through its table.
 - The wording of the failures' messages.

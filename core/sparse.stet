@@ -66,8 +66,7 @@ pub fn keep_later(edit known: List<Entry>, sent: [Entry]) {
           == max((old known)[i].departure, latest(sent[..done], known[i].source))
     }
 
-    // The sources that `known` lacks are set aside in order, so that it only has to be rebuilt
-    // once.
+    // The sources that `known` lacks are set aside in order, so it's only rebuilt once.
     invariant is_sorted(added) and is_before(added, sent[done..]) and are_apart(known, added)
     invariant every new in added { sent.has(new) }
     invariant every seen in sent[..done] {

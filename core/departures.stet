@@ -58,11 +58,16 @@ pub fn Departures.has_news_for(self, known: Departures) -> Bool {
     or sparse.has_news(@sparse[split..], known.sparse)
 }
 
-// Keeps the latest departure for each source, counting those in `sent` and one more.
-pub fn Departures.merge(edit self, sent: Departures, extra: Entry) {
+// Keeps the latest departure for each source, counting those in `sent` and any extra one.
+pub fn Departures.merge(edit self, sent: Departures, extra: Entry? = none) {
   claim every source: Size {
     merged = max((old self).latest(source), sent.latest(source))
-    @latest(source) == if source == extra.source { max(merged, extra.departure) } else { merged }
+    @latest(source)
+      == if extra is some(entry) and source == entry.source {
+        max(merged, entry.departure)
+      } else {
+        merged
+      }
   }
 
   claim if (old self).is_compact() and sent.is_compact() { @is_compact() }
@@ -70,7 +75,7 @@ pub fn Departures.merge(edit self, sent: Departures, extra: Entry) {
   @widen(sent.dense.size)
   keep_later(edit @dense, sent.dense)
   @take_in(sent.sparse)
-  @take_in([extra])
+  if extra is some(entry) { @take_in([entry]) }
   proof slots_stay_used(old @dense, @dense)
   proof slots_stay_used(sent.dense, @dense)
 

@@ -53,6 +53,18 @@ pub fn Row.receive(edit self, parcel: Parcel) -> Bool {
   true
 }
 
+// Keeps the later of the two rows' departures from each source.
+pub fn Row.merge(edit self, other: Row) {
+  claim every source: Size {
+    @departure(source) == max((old self).departure(source), other.departure(source))
+  }
+
+  // Looking first saves copying a shared row that wouldn't change.
+  if other.departures.has_news_for(@departures.value) {
+    @departures.edit_value(known => known.merge(other.departures.value))
+  }
+}
+
 // Every piece of news makes this smaller, which is why news can't circulate forever.
 pub spec fn Row.room(self) -> Int {
   claim result >= 0

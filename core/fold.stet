@@ -24,24 +24,22 @@ pub type Fold {
 
   // Snapshots share these, so they're only copied if one is still in use when they change.
   pub readonly rows: Frozen<List<Row>>,
-  waiting: Heap<Leg>,
-  in_transit: Heap<Parcel>,
+  queues: Queues,
 
   // Only the proofs have this. The running program keeps nothing for a leg that has arrived.
   pub readonly history: ProofOnly<History>,
 }
   claim @now >= start_time
   claim @history.chaining == @chaining
-  claim is_folded(@history, @rows.value, @waiting.items(), @in_transit.items(), @now)
+  claim is_folded(@history, @rows.value, @queues, @now)
+
+// What's still ahead of the clock, with the earliest first.
+type Queues { waiting: Heap<Leg>, in_transit: Heap<Parcel> }
 
 // Each leg is waiting, in transit or delivered, as it should be at `now`.
-spec fn is_folded(
-  history: History,
-  rows: [Row],
-  waiting: [Leg],
-  in_transit: [Parcel],
-  now: Int,
-) -> Bool {
+spec fn is_folded(history: History, rows: [Row], queues: Queues, now: Int) -> Bool {
+  waiting = queues.waiting.items()
+  in_transit = queues.in_transit.items()
   (every leg in history.legs { leg.sender < rows.size and leg.receiver < rows.size })
     and is_heap(waiting, departs_first)
     and is_heap(in_transit, arrives_first)
@@ -60,8 +58,7 @@ pub fn Fold.new(chaining: Chaining) -> Fold {
     chaining,
     now: start_time,
     rows: Frozen.of(List<Row>()),
-    waiting: Heap(),
-    in_transit: Heap(),
+    queues: Queues { waiting: Heap(), in_transit: Heap() },
     history: proof_only(history),
   }
 }
@@ -80,8 +77,14 @@ pub fn Fold.add(edit self, leg: Leg) {
   claim @history == (old @history).with_leg(leg)
   claim @now == old @now and @rows.size == old @rows.size
 
-  proof accuracy.later_leg_keeps_accuracy(@history, @rows.value, @in_transit.items(), @now, leg)
-  @waiting.push(leg, departs_first)
+  proof accuracy.later_leg_keeps_accuracy(
+    @history,
+    @rows.value,
+    @queues.in_transit.items(),
+    @now,
+    leg,
+  )
+  @queues.waiting.push(leg, departs_first)
   @history = proof_only(@history.with_leg(leg))
 }
 
@@ -94,9 +97,7 @@ pub fn Fold.advance_to(edit self, time: Int) {
   if time <= @now { return }
 
   // In a server's request, each edit_value copies the list, so one call covers all the instants.
-  @rows.edit_value(
-    rows => fold_until(edit rows, edit @waiting, edit @in_transit, @now, time, @chaining, @history)
-  )
+  @rows.edit_value(rows => fold_until(edit rows, edit @queues, @now, time, @chaining, @history))
   @now = time
 }
 
@@ -109,64 +110,62 @@ pub fn Fold.snapshot(self) -> Snapshot {
 // Moves the clock from `start` to `end`, stopping at each departure.
 fn fold_until(
   edit rows: [Row],
-  edit waiting: Heap<Leg>,
-  edit in_transit: Heap<Parcel>,
+  edit queues: Queues,
   start: Int,
   end: Int,
   chaining: Chaining,
   history: ProofOnly<History>,
 ) {
   proved require history.chaining == chaining, start <= end
-  proved require is_folded(history, rows, waiting.items(), in_transit.items(), start)
-  claim is_folded(history, rows, waiting.items(), in_transit.items(), end)
+  proved require is_folded(history, rows, queues, start)
+  claim is_folded(history, rows, queues, end)
 
   var now = start
   while now < end {
     decreases end - now
 
     // This puts each waiting leg after `now`, so the clock always moves.
-    invariant now <= end and is_folded(history, rows, waiting.items(), in_transit.items(), now)
+    invariant now <= end and is_folded(history, rows, queues, now)
 
-    instant = if waiting.peek() is some(next) { min(next.departs, end) } else { end }
-    fold_instant(edit rows, edit waiting, edit in_transit, edit now, instant, chaining, history)
+    instant = if queues.waiting.peek() is some(next) { min(next.departs, end) } else { end }
+    fold_instant(edit rows, edit queues, edit now, instant, chaining, history)
   }
 }
 
 // Moves the clock to an instant, which can't be past the next departure.
 fn fold_instant(
   edit rows: [Row],
-  edit waiting: Heap<Leg>,
-  edit in_transit: Heap<Parcel>,
+  edit queues: Queues,
   edit now: Int,
   instant: Int,
   chaining: Chaining,
   history: ProofOnly<History>,
 ) {
   proved require history.chaining == chaining
-  proved require now < instant and every leg in waiting.items() { leg.departs >= instant }
-  proved require is_folded(history, rows, waiting.items(), in_transit.items(), now)
-  claim now == instant and is_folded(history, rows, waiting.items(), in_transit.items(), now)
+  proved require now < instant and every leg in queues.waiting.items() { leg.departs >= instant }
+  proved require is_folded(history, rows, queues, now)
+  claim now == instant and is_folded(history, rows, queues, now)
 
-  deliver(edit rows, edit in_transit, instant, proof_only(instant - 1), history)
-  legs = take_departures(edit waiting, instant)
+  deliver(edit rows, edit queues.in_transit, instant, proof_only(instant - 1), history)
+  legs = take_departures(edit queues.waiting, instant)
 
   spec rows_before = rows
   spread(edit rows, legs.filter(leg => is_relayed_at_once(chaining, leg)), instant, history)
 
   // No row changes while the other parcels are packed, so the order of the legs can't matter.
-  spec parcels_before = in_transit.items()
-  dispatch(rows, edit in_transit, legs.filter(leg => not is_relayed_at_once(chaining, leg)))
+  spec parcels_before = queues.in_transit.items()
+  dispatch(rows, edit queues.in_transit, legs.filter(leg => not is_relayed_at_once(chaining, leg)))
   proof accuracy.instant_keeps_accuracy(
     history,
     instant,
     rows_before,
     parcels_before,
     rows,
-    in_transit.items(),
+    queues.in_transit.items(),
   )
 
   // Under :one_hop, some of those take no time.
-  deliver(edit rows, edit in_transit, instant, proof_only(instant), history)
+  deliver(edit rows, edit queues.in_transit, instant, proof_only(instant), history)
   now = instant
 }
 

@@ -42,7 +42,7 @@ test "the clock never goes back" {
 test "nothing is kept for a leg once it has arrived" {
   var fold = fold_of([(0, 1, 10, 12), (1, 2, 11, 11)], each(Chaining.all))
   fold.advance_to(12)
-  expect fold.waiting.is_empty() and fold.in_transit.is_empty()
+  expect fold.queues.waiting.is_empty() and fold.queues.in_transit.is_empty()
 }
 
 test "legs at one instant chain only under :any_hops" {

@@ -69,7 +69,7 @@ pub type Tracker<Member: Key + Ordered + Copy + Owned> {
   numbering: Frozen<Set<Member>>,
   fold: Fold,
 }
-  claim @numbering.size == @fold.rows.size
+  claim @numbering.size == @fold.rows.held.size
 
   // Whatever is called, the clock never goes back, and no contact that was accepted is lost.
   claim every pub method {
@@ -83,7 +83,7 @@ pub type Table<Member: Key + Ordered + Copy + Owned> {
   numbering: Frozen<Set<Member>>,
   snapshot: Snapshot,
 }
-  claim @numbering.size == @snapshot.rows.size
+  claim @numbering.size == @snapshot.rows.held.size
 
 // The clock starts at `Int.min_value() + 1`, and a contact can be at any time after that.
 pub fn Tracker.new(chaining: Chaining) -> Tracker<Member> {

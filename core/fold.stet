@@ -2,15 +2,17 @@
 //
 // A leg waits until the clock gets to its departure. It then becomes a parcel, which holds its
 // sender's row as it was at that instant, and that's delivered when the clock gets to its arrival.
+// A cleaning waits too, and then sets its member's row aside.
 
 must only panic explicitly
 
 import ./accuracy { is_accurate }
 import ./chains { History }
-import ./leg { Chaining, Leg, no_time }
+import ./leg { Chaining, Cleaning, Leg, no_time }
 import ./row { Parcel, Row }
 import ./snapshot { Snapshot }
 import ./spread { spread }
+import ./washed { Rows, Washed }
 
 // The clock starts just after no_time, so that a member's knowledge of itself is always a real
 // time.
@@ -19,22 +21,22 @@ pub const start_time = no_time + 1
 pub type Fold {
   pub readonly chaining: Chaining,
 
-  // Every leg that departs by this time has been folded in, and no more of those can be added.
+  // Every departure and cleaning by this time has been folded in, and no more can be added.
   pub readonly now: Int,
 
   // Snapshots share these, so they're only copied if one is still in use when they change.
-  pub readonly rows: Frozen<List<Row>>,
+  pub readonly rows: Frozen<Rows>,
   queues: Queues,
 
-  // Only the proofs have this. The running program keeps nothing for a leg that has arrived.
+  // Only the proofs have this. The running program keeps no past leg or cleaning.
   pub readonly history: ProofOnly<History>,
 }
   claim @now >= start_time
   claim @history.chaining == @chaining
-  claim is_folded(@history, @rows.value, @queues, @now)
+  claim is_folded(@history, @rows.held, @queues, @now)
 
 // What's still ahead of the clock, with the earliest first.
-type Queues { waiting: Heap<Leg>, in_transit: Heap<Parcel> }
+type Queues { waiting: Heap<Leg>, in_transit: Heap<Parcel>, cleanings: Heap<Cleaning> }
 
 // Each leg is waiting, in transit or delivered, as it should be at `now`.
 spec fn is_folded(history: History, rows: [Row], queues: Queues, now: Int) -> Bool {
@@ -51,35 +53,35 @@ spec fn is_folded(history: History, rows: [Row], queues: Queues, now: Int) -> Bo
 
 pub fn Fold.new(chaining: Chaining) -> Fold {
   claim result.chaining == chaining and result.now == start_time
-  claim result.rows.is_empty() and result.history.legs.is_empty()
+  claim result.rows.held.is_empty() and result.history.legs.is_empty()
 
   spec history = History { chaining, legs: [] }
   Fold {
     chaining,
     now: start_time,
-    rows: Frozen.of(List<Row>()),
-    queues: Queues { waiting: Heap(), in_transit: Heap() },
+    rows: Frozen.of(Rows { held: [], washed: Washed.new() }),
+    queues: Queues { waiting: Heap(), in_transit: Heap(), cleanings: Heap() },
     history: proof_only(history),
   }
 }
 
 // The new member gets the next number.
 pub fn Fold.add_member(edit self) {
-  claim @rows.size == old @rows.size + 1
+  claim @rows.held.size == old @rows.held.size + 1
   claim @now == old @now and @history == old @history
 
-  @rows.edit_value(rows => rows.push(Row.new()))
+  @rows.edit_value(rows => rows.held.push(Row.new()))
 }
 
 pub fn Fold.add(edit self, leg: Leg) {
   require @now < leg.departs
-  require leg.sender < @rows.size, leg.receiver < @rows.size
+  require leg.sender < @rows.held.size, leg.receiver < @rows.held.size
   claim @history == (old @history).with_leg(leg)
-  claim @now == old @now and @rows.size == old @rows.size
+  claim @now == old @now and @rows.held.size == old @rows.held.size
 
   proof accuracy.later_leg_keeps_accuracy(
     @history,
-    @rows.value,
+    @rows.held,
     @queues.in_transit.items(),
     @now,
     leg,
@@ -88,28 +90,48 @@ pub fn Fold.add(edit self, leg: Leg) {
   @history = proof_only(@history.with_leg(leg))
 }
 
+pub fn Fold.clean(edit self, cleaning: Cleaning) {
+  require @now < cleaning.at, cleaning.member < @rows.held.size
+  claim @now == old @now and @rows.held.size == old @rows.held.size
+
+  @queues.cleanings.push(cleaning, happens_first)
+}
+
 // Moves the clock forward. It does nothing if the clock is already at that time or past it.
 pub fn Fold.advance_to(edit self, time: Int) {
   claim terminates
   claim @now == max(old @now, time)
-  claim @history == old @history and @rows.size == old @rows.size
+  claim @history == old @history and @rows.held.size == old @rows.held.size
 
   if time <= @now { return }
 
   // In a server's request, each edit_value copies the list, so one call covers all the instants.
-  @rows.edit_value(rows => fold_until(edit rows, edit @queues, @now, time, @chaining, @history))
+  @rows.edit_value(
+    rows => fold_until(
+      edit rows.held,
+      edit rows.washed,
+      edit @queues,
+      @now,
+      time,
+      @chaining,
+      @history,
+    )
+  )
   @now = time
 }
 
 pub fn Fold.snapshot(self) -> Snapshot {
-  claim result.now == @now and result.history == @history and result.rows.size == @rows.size
+  claim result.now == @now
+    and result.history == @history
+    and result.rows.held.size == @rows.held.size
 
   Snapshot.new(@now, @rows, @history)
 }
 
-// Moves the clock from `start` to `end`, stopping at each departure.
+// Moves the clock from `start` to `end`, stopping at each departure and cleaning.
 fn fold_until(
   edit rows: [Row],
+  edit washed: Washed,
   edit queues: Queues,
   start: Int,
   end: Int,
@@ -124,17 +146,23 @@ fn fold_until(
   while now < end {
     decreases end - now
 
-    // This puts each waiting leg after `now`, so the clock always moves.
+    // This puts each waiting leg and cleaning after `now`, so the clock always moves.
     invariant now <= end and is_folded(history, rows, queues, now)
 
-    instant = if queues.waiting.peek() is some(next) { min(next.departs, end) } else { end }
-    fold_instant(edit rows, edit queues, edit now, instant, chaining, history)
+    var instant = end
+    if queues.waiting.peek() is some(leg) { instant = min(instant, leg.departs) }
+    if queues.cleanings.peek() is some(cleaning) { instant = min(instant, cleaning.at) }
+    fold_instant(edit rows, edit washed, edit queues, edit now, instant, chaining, history)
   }
 }
 
-// Moves the clock to an instant, which can't be past the next departure.
+// Moves the clock to an instant, which can't be past the next departure or cleaning.
+//
+// A tie never breaks a chain. So a member is cleaned after the instant's legs have left it, and all
+// that arrives at that instant is then delivered again.
 fn fold_instant(
   edit rows: [Row],
+  edit washed: Washed,
   edit queues: Queues,
   edit now: Int,
   instant: Int,
@@ -146,15 +174,28 @@ fn fold_instant(
   proved require is_folded(history, rows, queues, now)
   claim now == instant and is_folded(history, rows, queues, now)
 
-  deliver(edit rows, edit queues.in_transit, instant, proof_only(instant - 1), history)
+  cleaned = take_cleanings(edit queues.cleanings, instant)
+  has_cleaning = not cleaned.is_empty()
+  arrivals = deliver(
+    edit rows,
+    edit queues.in_transit,
+    instant,
+    has_cleaning,
+    proof_only(instant - 1),
+    history,
+  )
   legs = take_departures(edit queues.waiting, instant)
 
   spec rows_before = rows
   spread(edit rows, legs.filter(leg => is_relayed_at_once(chaining, leg)), instant, history)
 
-  // No row changes while the other parcels are packed, so the order of the legs can't matter.
+  // No row changes while the parcels are packed, so the order of the legs can't matter.
   spec parcels_before = queues.in_transit.items()
-  dispatch(rows, edit queues.in_transit, legs.filter(leg => not is_relayed_at_once(chaining, leg)))
+  dispatch(
+    rows,
+    edit queues.in_transit,
+    legs.filter(leg => has_cleaning or not is_relayed_at_once(chaining, leg)),
+  )
   proof accuracy.instant_keeps_accuracy(
     history,
     instant,
@@ -164,8 +205,13 @@ fn fold_instant(
     queues.in_transit.items(),
   )
 
-  // Under :one_hop, some of those take no time.
-  deliver(edit rows, edit queues.in_transit, instant, proof_only(instant), history)
+  if has_cleaning {
+    wash(edit rows, edit washed, cleaned)
+    for parcel in arrivals { queues.in_transit.push(parcel, arrives_first) }
+  }
+
+  // This delivers those, and the new parcels that take no time.
+  deliver(edit rows, edit queues.in_transit, instant, false, proof_only(instant), history)
   now = instant
 }
 
@@ -193,6 +239,22 @@ fn take_departures(edit waiting: Heap<Leg>, time: Int) -> List<Leg> {
   legs
 }
 
+// Removes the cleanings that happen by `time`, and returns their members.
+fn take_cleanings(edit cleanings: Heap<Cleaning>, time: Int) -> List<Size> {
+  var members = List<Size>()
+  while cleanings.peek() is some(next) and next.at <= time {
+    members.push(next.member)
+    cleanings.pop(happens_first)
+  }
+
+  members
+}
+
+// Leaves each of the members holding nothing.
+fn wash(edit rows: [Row], edit washed: Washed, members: [Size]) {
+  for member in members { washed.add(member, replace(edit rows[member], Row.new())) }
+}
+
 // Puts a parcel in transit for each leg.
 fn dispatch(rows: [Row], edit in_transit: Heap<Parcel>, legs: [Leg]) {
   spec before = (old in_transit).items()
@@ -214,14 +276,16 @@ fn dispatch(rows: [Row], edit in_transit: Heap<Parcel>, legs: [Leg]) {
   }
 }
 
-// Hands each parcel that arrives by `time` to its receiver.
+// Hands each parcel that arrives by `time` to its receiver. If a cleaning is about to happen, it
+// returns those that arrive just then.
 fn deliver(
   edit rows: [Row],
   edit in_transit: Heap<Parcel>,
   time: Int,
+  has_cleaning: Bool,
   departed_by: ProofOnly<Int>,
   history: ProofOnly<History>,
-) {
+) -> ignorable List<Parcel> {
   proved require is_heap(in_transit.items(), arrives_first)
   proved require every leg in history.legs { leg.receiver < rows.size }
   proved require is_accurate(history, rows, in_transit.items(), departed_by, time)
@@ -229,11 +293,16 @@ fn deliver(
   claim is_accurate(history, rows, in_transit.items(), departed_by, time)
   claim every parcel in in_transit.items() { parcel.leg.arrives > time }
 
+  var arrivals = List<Parcel>()
   while in_transit.peek() is some(next) and next.leg.arrives <= time {
     _ = rows[next.leg.receiver].receive(next)
+    if has_cleaning and next.leg.arrives == time { arrivals.push(next) }
     in_transit.pop(arrives_first)
   }
+
+  arrivals
 }
 
 fn departs_first(a: Leg, b: Leg) -> Bool { a.departs < b.departs }
 fn arrives_first(a: Parcel, b: Parcel) -> Bool { a.leg.arrives < b.leg.arrives }
+fn happens_first(a: Cleaning, b: Cleaning) -> Bool { a.at < b.at }

@@ -59,3 +59,30 @@ test "a slow leg takes along what its sender hears at the same instant only unde
   fold.advance_to(15)
   expect fold.snapshot().departure(0, 2) == if chaining == :any_hops { 10 } else { no_time }
 }
+
+test "a cleaned member doesn't hold or pass on what it had, though it was reached" {
+  var fold = fold_of([(0, 1, 10, 10), (1, 2, 12, 12)], each(Chaining.all))
+  fold.clean(Cleaning { member: 1, at: 11 })
+  fold.advance_to(12)
+  snapshot = fold.snapshot()
+  expect snapshot.held(0, 1) == no_time and snapshot.departure(0, 1) == 10
+  expect snapshot.departure(0, 2) == no_time and snapshot.held(1, 2) == 12
+  expect snapshot.held(1, 1) == 12 and fold.queues.cleanings.is_empty()
+}
+
+test "a leg that leaves at the instant of a cleaning carries what its sender had" {
+  var fold = fold_of([(0, 1, 10, 10), (1, 2, 11, each(11, 15))], each(Chaining.all))
+  fold.clean(Cleaning { member: 1, at: 11 })
+  fold.advance_to(15)
+  expect fold.snapshot().held(0, 1) == no_time and fold.snapshot().held(0, 2) == 10
+}
+
+test "what arrives at the instant of a cleaning stays, even if it wasn't news" {
+  arrives = each(19, 20)
+  var fold =
+    fold_of([(0, 2, 1, 1), (0, 1, 5, 5), (2, 1, each(10, arrives), arrives)], each(Chaining.all))
+  fold.clean(Cleaning { member: 1, at: 20 })
+  fold.advance_to(20)
+  expect fold.snapshot().held(0, 1) == if arrives == 20 { 1 } else { no_time }
+  expect fold.snapshot().departure(0, 1) == 5
+}

@@ -7,6 +7,9 @@ pub type Chaining = any_hops | one_hop
 pub data Leg { sender: Size, receiver: Size, departs: Int, arrives: Int }
   where no_time < departs <= arrives
 
+// Washes out what reached `member` before `at`. What leaves at that instant still carries it.
+pub data Cleaning { member: Size, at: Int }
+
 // Stands for "no departure". It's before every real one, so taking the later of two times needs no
 // special case.
 pub const no_time = Int.min_value()

@@ -5,30 +5,35 @@ must only panic explicitly
 import ./accuracy { is_exact }
 import ./chains { History }
 import ./leg { no_time }
-import ./row { Row }
+import ./washed { Rows }
 
 // A snapshot has none of the legs that are waiting or in transit, so that keeping one never costs
 // more than its rows.
 pub type Snapshot {
   pub readonly now: Int,
-  pub readonly rows: Frozen<List<Row>>,
+  pub readonly rows: Frozen<Rows>,
   pub readonly history: ProofOnly<History>,
 }
   claim @now > no_time
-  claim every leg in @history.legs { leg.sender < @rows.size and leg.receiver < @rows.size }
-  claim is_exact(@history, @rows.value, @now)
+  claim every leg in @history.legs {
+    leg.sender < @rows.held.size and leg.receiver < @rows.held.size
+  }
+  claim is_exact(@history, @rows.held, @now)
 
-pub fn Snapshot.new(now: Int, rows: Frozen<List<Row>>, history: ProofOnly<History>) -> Snapshot {
+pub fn Snapshot.new(now: Int, rows: Frozen<Rows>, history: ProofOnly<History>) -> Snapshot {
   proved require now > no_time
-  proved require every leg in history.legs { leg.sender < rows.size and leg.receiver < rows.size }
-  proved require is_exact(history, rows.value, now)
+  proved require every leg in history.legs {
+    leg.sender < rows.held.size and leg.receiver < rows.held.size
+  }
+
+  proved require is_exact(history, rows.held, now)
 
   Snapshot { now, rows, history }
 }
 
 // The latest departure from the source that has reached the listener by now, or no_time.
 pub fn Snapshot.departure(self, source: Size, listener: Size) -> Int {
-  require listener < @rows.size
+  require listener < @rows.held.size
   claim if source == listener { result == @now }
   claim if source != listener and result != no_time {
     @history.reaches(source, result, listener, @now)
@@ -38,28 +43,35 @@ pub fn Snapshot.departure(self, source: Size, listener: Size) -> Int {
     if @history.reaches(source, departure, listener, @now) { no_time < departure <= result }
   }
 
-  if source == listener { @now } else { @rows[listener].departure(source) }
+  max(@held(source, listener), @rows.washed.departure(source, listener))
+}
+
+// The latest departure from the source that the listener could still hold, or no_time.
+pub fn Snapshot.held(self, source: Size, listener: Size) -> Int {
+  require listener < @rows.held.size
+
+  if source == listener { @now } else { @rows.held[listener].departure(source) }
 }
 
 // Whether something that left the source at `since` or later could have reached the listener.
 pub fn Snapshot.is_affected(self, source: Size, listener: Size, since: Int) -> Bool {
-  require listener < @rows.size
+  require listener < @rows.held.size
 
   departure = @departure(source, listener)
   departure != no_time and departure >= since
 }
 
-// For each source, the earliest of the listeners' departures, which is no_time if any of them has
-// none. With no listeners, it's now.
+// For each source, the earliest of the departures that the listeners hold, which is no_time if any
+// of them has none. With no listeners, it's now.
 pub fn Snapshot.common_departures(self, listeners: [Size]) -> List<Int> {
-  require listeners.all(listener => listener < @rows.size)
-  claim result.size == @rows.size
+  require listeners.all(listener => listener < @rows.held.size)
+  claim result.size == @rows.held.size
   claim every source in 0..result.size { @is_common(listeners, source, result[source]) }
 
-  // A source is dropped once a listener hasn't heard from it, so that the time follows the joined
+  // A source is dropped once a listener holds nothing from it, so that the time follows the joined
   // pairs and not the square of the members.
-  var common = List.filled(@rows.size, @now)
-  var sources = List.filled_by(@rows.size, source => Size(source))
+  var common = List.filled(@rows.held.size, @now)
+  var sources = List.filled_by(@rows.held.size, source => Size(source))
   for done, listener in listeners {
     invariant every source in 0..common.size {
       @is_common(listeners[..done], source, common[source])
@@ -71,13 +83,13 @@ pub fn Snapshot.common_departures(self, listeners: [Size]) -> List<Int> {
       invariant every other in 0..common.size {
         common[other]
           == if sources[..position].has(other) {
-            min(before[other], @departure(other, listener))
+            min(before[other], @held(other, listener))
           } else {
             before[other]
           }
       }
 
-      common[source] = min(common[source], @departure(source, listener))
+      common[source] = min(common[source], @held(source, listener))
     }
 
     sources.retain(source => common[source] != no_time)
@@ -89,7 +101,7 @@ pub fn Snapshot.common_departures(self, listeners: [Size]) -> List<Int> {
 pub spec fn Snapshot.is_common(self, listeners: [Size], source: Size, time: Int) -> Bool {
   time <= @now
     and (every listener in listeners {
-      listener < @rows.size and time <= @departure(source, listener)
+      listener < @rows.held.size and time <= @held(source, listener)
     })
-    and (time == @now or any listener in listeners { time == @departure(source, listener) })
+    and (time == @now or any listener in listeners { time == @held(source, listener) })
 }

@@ -6,6 +6,9 @@ must only panic explicitly
 import ./leg { no_time }
 import ./row { Row }
 
+// What each member could still hold, and what it has lost to cleanings.
+pub data Rows { held: List<Row>, washed: Washed }
+
 // A member has no row here until it's cleaned, and then has one however often that happens.
 pub type Washed { rows: Map<Size, Row> }
 

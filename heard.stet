@@ -1,5 +1,6 @@
 // Folds timed contacts into a table of how recently each member could have been influenced by each
-// other, respecting the order in which the contacts happened.
+// other, respecting the order in which the contacts happened. A member can be cleaned, which breaks
+// the chains that are waiting there, and only unbroken chains count.
 //
 // A time is an Int in any unit that you like, such as days, seconds or a Moment's `micros()`. A
 // member is any value that can be a Map's key and be sorted, such as a Text or an Int.
@@ -14,7 +15,7 @@ part laws, proofs/order
 
 import ./core/chains { History }
 import ./core/fold { Fold }
-import ./core/leg { Leg, no_time }
+import ./core/leg { Cleaning, Leg, no_time }
 import ./core/snapshot { Snapshot }
 
 // What happens when several contacts begin at the same instant:
@@ -48,6 +49,15 @@ BadContact is Shown {
   }
 }
 
+// A cleaning wasn't recorded, since it wasn't ahead of the clock.
+pub data LateCleaning { at: Int, now: Int }
+
+LateCleaning is Shown {
+  fn text(self) -> Text {
+    "the cleaning at {@at} is too late, since the clock is at {@now}"
+  }
+}
+
 // A table was asked for at a time that the clock has passed. Earlier tables aren't kept.
 pub data AlreadyPast { time: Int, now: Int }
 
@@ -55,16 +65,16 @@ AlreadyPast is Shown {
   fn text(self) -> Text { "there's no table for {@time}, since the clock is at {@now}" }
 }
 
-// A question named someone who has never been added or had a contact. It fails so that a misspelled
-// source doesn't look like one that affected nobody.
+// A question named someone who has never been added, cleaned or in a contact. It fails so that a
+// misspelled source doesn't look like one that affected nobody.
 pub data UnknownMember {}
 
 UnknownMember is Shown {
   fn text(self) -> Text { "there's no such member" }
 }
 
-// Takes in contacts, and gives the table as of a time. A member's position in `numbering` is its
-// number in the fold.
+// Takes in contacts and cleanings, and gives the table as of a time. A member's position in
+// `numbering` is its number in the fold.
 pub type Tracker<Member: Key + Ordered + Copy + Owned> {
   numbering: Frozen<Set<Member>>,
   fold: Fold,
@@ -85,7 +95,8 @@ pub type Table<Member: Key + Ordered + Copy + Owned> {
 }
   claim @numbering.size == @snapshot.rows.held.size
 
-// The clock starts at `Int.min_value() + 1`, and a contact can be at any time after that.
+// The clock starts at `Int.min_value() + 1`, and a contact or cleaning can be at any time after
+// that.
 pub fn Tracker.new(chaining: Chaining) -> Tracker<Member> {
   claim result.numbering.is_empty()
   claim result.fold.history == History { chaining, legs: [] }
@@ -98,7 +109,7 @@ pub fn Tracker.new(chaining: Chaining) -> Tracker<Member> {
 pub fn Tracker.now(self) -> Int { @fold.now }
 
 // Adds a member who may have no contacts, so that it counts as one of everyone. A member that's
-// named by a contact is added for you.
+// named by a contact or a cleaning is added for you.
 pub fn Tracker.add_member(edit self, member: Member) {
   claim @given().has_added([member], (old self).given())
   claim @fold.history == old @fold.history and @now() == (old self).now()
@@ -137,8 +148,18 @@ pub fn Tracker.add(edit self, contact: Contact<Member>) fails BadContact {
   }
 }
 
-// Declares that every contact at or before `time` has been added, which folds them into the table
-// and makes room for more. It does nothing if the clock is already past that time.
+// Records a cleaning that's later than `now()`, in any order with the contacts. From then on, the
+// member neither holds nor passes on what reached it before, though it's still the source of its
+// own state. What leaves it at just that time still carries all that it had, and what arrives then
+// stays.
+pub fn Tracker.clean(edit self, member: Member, at: Int) fails LateCleaning {
+  if at <= @now() { fail LateCleaning { at, now: @now() } }
+  number = @enroll(member)
+  @fold.clean(Cleaning { member: number, at })
+}
+
+// Declares that every contact and cleaning at or before `time` is in, which folds them into the
+// table and makes room for more. It does nothing if the clock is already past that time.
 pub fn Tracker.advance_to(edit self, time: Int) {
   claim terminates
   claim @now() == max((old self).now(), time) and identical(@given(), (old self).given())
@@ -173,7 +194,7 @@ fn Tracker.enroll(edit self, member: Member) -> Size {
 // The time that the table is as of.
 pub fn Table.time(self) -> Int { @snapshot.now }
 
-// Everyone who has been added or named by a contact, even a future one, in sorted order.
+// Everyone who has been added, or named by a contact or cleaning (even a future one), sorted.
 pub fn Table.members(self) -> List<Member> {
   claim every member: Member { result.has(member) == @numbering.has(member) }
   claim is_ascending(result)
@@ -183,6 +204,7 @@ pub fn Table.members(self) -> List<Member> {
 
 // The latest time that something could have left `source` and still have reached `listener`, or
 // none if nothing could have. A member knows its own state, so for itself that's the table's time.
+// A listener that has been cleaned since was still reached.
 pub fn Table.latest_departure(self, source: Member, listener: Member) -> Int? fails UnknownMember {
   claim succeeds == (@numbering.has(source) and @numbering.has(listener))
   claim if succeeds and result is some(latest) { @could_reach(source, latest, listener) }
@@ -199,7 +221,7 @@ pub fn Table.latest_departure(self, source: Member, listener: Member) -> Int? fa
 }
 
 // Who could have been reached by something that left `source` at `since` or later, in sorted order.
-// That includes the source itself, unless `since` is in the future.
+// That includes those who've been cleaned since, and the source, unless `since` is in the future.
 pub fn Table.affected_by(self, source: Member, since: Int) -> List<Member> fails UnknownMember {
   claim succeeds == @numbering.has(source)
   claim if succeeds {
@@ -225,7 +247,9 @@ pub fn Table.affected_by(self, source: Member, since: Int) -> List<Member> fails
 
 // The members whose state everyone could already know, in sorted order. Each comes with the latest
 // time as of which everyone could know it. "Everyone" is all of `members()`, even one that only a
-// future contact has named. To leave out those who join later, use `known_to`.
+// future contact or cleaning has named. To leave out those who join later, use `known_to`.
+//
+// This goes by what each could still hold, so a cleaning can make a time go back.
 pub fn Table.known_to_all(self) -> Map<Member, Int> {
   claim @is_known_to(@numbering.keys(), result)
   claim is_ascending(result.keys())

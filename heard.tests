@@ -137,6 +137,8 @@ test "failures say what went wrong" {
   expect "{late}" == "the contact at 3 is too late, since the clock is at 5"
   expect "{BadContact.negative_transit}" == "the contact's transit time is negative"
   expect "{BadContact.arrival_overflows}" == "the contact's arrival time doesn't fit in an Int"
+  late_cleaning = LateCleaning { at: 3, now: 5 }
+  expect "{late_cleaning}" == "the cleaning at 3 is too late, since the clock is at 5"
   expect "{AlreadyPast { time: 3, now: 5 }}" == "there's no table for 3, since the clock is at 5"
   expect "{UnknownMember {}}" == "there's no such member"
 }
@@ -157,4 +159,52 @@ test "looking ahead in a copy leaves the instant open in the original" {
   expect ahead.table_at(10).affected_by("b", since: 0) == ["b", "c"]
   tracker.add(Contact { from: "a", to: "b", at: 10 })
   expect tracker.table_at(10).latest_departure("a", "c") == 10
+}
+
+test "a cleaning stops what was in a vat, which was still reached" {
+  contacts: List<Contact<Text>> = [
+    Contact { from: "delivery", to: "vat", at: 1 },
+    Contact { from: "vat", to: "lot1", at: 2 },
+    Contact { from: "vat", to: "lot2", at: 4 },
+  ]
+
+  var tracker = tracker_of(contacts, each(Chaining.all))
+  tracker.clean("vat", at: 3)
+  table = tracker.table_at(4)
+  expect table.affected_by("delivery", 0) == ["delivery", "lot1", "vat"]
+  expect table.latest_departure("delivery", "vat") == 1
+  expect table.latest_departure("delivery", "lot2") is none
+  expect table.affected_by("vat", 0) == ["lot1", "lot2", "vat"]
+}
+
+test "a cleaning names its member, unless it's too late" {
+  var tracker = tracker_of([Contact { from: "a", to: "b", at: 1 }], each(Chaining.all))
+  tracker.advance_to(5)
+  expect tracker.clean("b", at: 5) fails LateCleaning { at: 5, now: 5 }
+  expect tracker.clean("z", at: 4) fails LateCleaning { at: 4, now: 5 }
+  table = tracker.table_at(5)
+  expect table.members() == ["a", "b"]
+
+  tracker.clean("c", at: 9)
+  tracker.clean("c", at: 9)
+  expect tracker.table_at(5).members() == ["a", "b", "c"]
+  expect tracker.table_at(5).known_to_all().is_empty()
+}
+
+test "what's known to all goes back when a member is cleaned" {
+  contacts: List<Contact<Text>> = [
+    Contact { from: "a", to: "b", at: 1 },
+    Contact { from: "a", to: "c", at: 4 },
+    Contact { from: "a", to: "b", at: 5 },
+    Contact { from: "c", to: "b", at: 8 },
+  ]
+
+  var tracker = tracker_of(contacts, each(Chaining.all))
+  tracker.clean("b", at: 7)
+  expect tracker.table_at(6).known_to_all().into_list() == [("a", 4)]
+  expect tracker.table_at(7).known_to_all().is_empty()
+  expect tracker.table_at(7).known_to(["a", "c"]).into_list() == [("a", 4)]
+  table = tracker.table_at(8)
+  expect table.known_to_all().into_list() == [("a", 4)]
+  expect table.latest_departure("a", "b") == 5
 }

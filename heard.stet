@@ -15,7 +15,7 @@ part laws, proofs/order
 
 import ./core/chains { History }
 import ./core/fold { Fold }
-import ./core/leg { Cleaning, Leg, no_time }
+import ./core/leg { Cleaning, Leg, Scope, no_time }
 import ./core/snapshot { Snapshot }
 
 // What happens when several contacts begin at the same instant:
@@ -216,8 +216,13 @@ pub fn Table.latest_departure(self, source: Member, listener: Member) -> Int? fa
     }
   }
 
-  departure = @snapshot.departure(@number_of(source), @number_of(listener))
-  if departure == no_time { none } else { departure }
+  @latest(source, listener, :ever_reached)
+}
+
+// Like `latest_departure`, but it only counts what the listener could still hold, which is what it
+// hasn't been cleaned of since that arrived. A member always holds its own state.
+pub fn Table.latest_held(self, source: Member, listener: Member) -> Int? fails UnknownMember {
+  @latest(source, listener, :still_held)
 }
 
 // Who could have been reached by something that left `source` at `since` or later, in sorted order.
@@ -230,19 +235,12 @@ pub fn Table.affected_by(self, source: Member, since: Int) -> List<Member> fails
 
   claim if succeeds { is_ascending(result) }
 
-  source_number = @number_of(source)
-  var affected = List<Member>()
-  for listener in 0..@numbering.size {
-    invariant affected.all_distinct(member => member)
-    invariant every member in affected { @numbering.position(member) is some(n) and n < listener }
+  @listeners(source, since, :ever_reached)
+}
 
-    if @snapshot.is_affected(source_number, listener, since) {
-      affected.push(@numbering.key_at(listener))
-    }
-  }
-
-  affected.sort()
-  affected
+// Like `affected_by`, but it only has those who could still hold what reached them.
+pub fn Table.holders_of(self, source: Member, since: Int) -> List<Member> fails UnknownMember {
+  @listeners(source, since, :still_held)
 }
 
 // The members whose state everyone could already know, in sorted order. Each comes with the latest
@@ -265,6 +263,27 @@ pub fn Table.known_to(self, group: [Member]) -> Map<Member, Int> fails UnknownMe
   claim if succeeds { is_ascending(result.keys()) }
 
   @known_to_numbers(group.map(member => @number_of(member)))
+}
+
+fn Table.latest(self, source: Member, listener: Member, scope: Scope) -> Int? {
+  departure = @snapshot.departure(@number_of(source), @number_of(listener), scope)
+  if departure == no_time { none } else { departure }
+}
+
+fn Table.listeners(self, source: Member, since: Int, scope: Scope) -> List<Member> {
+  source_number = @number_of(source)
+  var affected = List<Member>()
+  for listener in 0..@numbering.size {
+    invariant affected.all_distinct(member => member)
+    invariant every member in affected { @numbering.position(member) is some(n) and n < listener }
+
+    if @snapshot.is_affected(source_number, listener, since, scope) {
+      affected.push(@numbering.key_at(listener))
+    }
+  }
+
+  affected.sort()
+  affected
 }
 
 fn Table.known_to_numbers(self, listeners: [Size]) -> Map<Member, Int> {

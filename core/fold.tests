@@ -9,34 +9,42 @@ fn fold_of(legs: [(Size, Size, Int, Int)], chaining: Chaining) -> Fold {
   fold
 }
 
+fn Fold.reached(self, source: Size, listener: Size) -> Int {
+  @snapshot().departure(source, listener, :ever_reached)
+}
+
+fn Fold.held(self, source: Size, listener: Size) -> Int {
+  @snapshot().departure(source, listener, :still_held)
+}
+
 test "news follows legs only in the order that they happened" {
   var fold = fold_of([(1, 2, 20, 20), (2, 3, 15, 15), (0, 1, 10, 10)], each(Chaining.all))
   fold.advance_to(30)
-  expect fold.snapshot().departure(0, 2) == 10 and fold.snapshot().departure(1, 2) == 20
-  expect fold.snapshot().departure(0, 3) == no_time and fold.snapshot().departure(2, 0) == no_time
-  expect fold.snapshot().departure(0, 0) == 30
+  expect fold.reached(0, 2) == 10 and fold.reached(1, 2) == 20
+  expect fold.reached(0, 3) == no_time and fold.reached(2, 0) == no_time
+  expect fold.reached(0, 0) == 30
 }
 
 test "a parcel counts from the instant that it arrives" {
   var fold = fold_of([(0, 1, 10, 15), (1, 2, 14, 14), (1, 3, 15, 15)], each(Chaining.all))
   fold.advance_to(14)
-  expect fold.snapshot().departure(0, 1) == no_time
+  expect fold.reached(0, 1) == no_time
   fold.advance_to(15)
-  expect fold.snapshot().departure(0, 1) == 10 and fold.snapshot().departure(0, 3) == 10
-  expect fold.snapshot().departure(0, 2) == no_time
+  expect fold.reached(0, 1) == 10 and fold.reached(0, 3) == 10
+  expect fold.reached(0, 2) == no_time
 }
 
 test "a slow parcel doesn't undo the one that overtook it" {
   var fold = fold_of([(0, 1, 10, 50), (0, 1, 20, 21)], each(Chaining.all))
   fold.advance_to(50)
-  expect fold.snapshot().departure(0, 1) == 20
+  expect fold.reached(0, 1) == 20
 }
 
 test "the clock never goes back" {
   var fold = fold_of([(0, 1, 10, 10)], each(Chaining.all))
   fold.advance_to(10)
   fold.advance_to(5)
-  expect fold.now == 10 and fold.snapshot().departure(0, 1) == 10
+  expect fold.now == 10 and fold.reached(0, 1) == 10
 }
 
 test "nothing is kept for a leg once it has arrived" {
@@ -49,32 +57,31 @@ test "legs at one instant chain only under :any_hops" {
   chaining = each(Chaining.all)
   var fold = fold_of([(2, 3, 10, 10), (1, 2, 10, 10), (0, 1, 10, 10)], chaining)
   fold.advance_to(10)
-  expect fold.snapshot().departure(0, 1) == 10 and fold.snapshot().departure(2, 3) == 10
-  expect fold.snapshot().departure(0, 3) == if chaining == :any_hops { 10 } else { no_time }
+  expect fold.reached(0, 1) == 10 and fold.reached(2, 3) == 10
+  expect fold.reached(0, 3) == if chaining == :any_hops { 10 } else { no_time }
 }
 
 test "a slow leg takes along what its sender hears at the same instant only under :any_hops" {
   chaining = each(Chaining.all)
   var fold = fold_of([(1, 2, 10, 15), (0, 1, 10, 10)], chaining)
   fold.advance_to(15)
-  expect fold.snapshot().departure(0, 2) == if chaining == :any_hops { 10 } else { no_time }
+  expect fold.reached(0, 2) == if chaining == :any_hops { 10 } else { no_time }
 }
 
 test "a cleaned member doesn't hold or pass on what it had, though it was reached" {
   var fold = fold_of([(0, 1, 10, 10), (1, 2, 12, 12)], each(Chaining.all))
   fold.clean(Cleaning { member: 1, at: 11 })
   fold.advance_to(12)
-  snapshot = fold.snapshot()
-  expect snapshot.held(0, 1) == no_time and snapshot.departure(0, 1) == 10
-  expect snapshot.departure(0, 2) == no_time and snapshot.held(1, 2) == 12
-  expect snapshot.held(1, 1) == 12 and fold.queues.cleanings.is_empty()
+  expect fold.held(0, 1) == no_time and fold.reached(0, 1) == 10
+  expect fold.reached(0, 2) == no_time and fold.held(1, 2) == 12
+  expect fold.held(1, 1) == 12 and fold.queues.cleanings.is_empty()
 }
 
 test "a leg that leaves at the instant of a cleaning carries what its sender had" {
   var fold = fold_of([(0, 1, 10, 10), (1, 2, 11, each(11, 15))], each(Chaining.all))
   fold.clean(Cleaning { member: 1, at: 11 })
   fold.advance_to(15)
-  expect fold.snapshot().held(0, 1) == no_time and fold.snapshot().held(0, 2) == 10
+  expect fold.held(0, 1) == no_time and fold.held(0, 2) == 10
 }
 
 test "what arrives at the instant of a cleaning stays, even if it wasn't news" {
@@ -83,6 +90,6 @@ test "what arrives at the instant of a cleaning stays, even if it wasn't news" {
     fold_of([(0, 2, 1, 1), (0, 1, 5, 5), (2, 1, each(10, arrives), arrives)], each(Chaining.all))
   fold.clean(Cleaning { member: 1, at: 20 })
   fold.advance_to(20)
-  expect fold.snapshot().held(0, 1) == if arrives == 20 { 1 } else { no_time }
-  expect fold.snapshot().departure(0, 1) == 5
+  expect fold.held(0, 1) == if arrives == 20 { 1 } else { no_time }
+  expect fold.reached(0, 1) == 5
 }

@@ -4,7 +4,7 @@ must only panic explicitly
 
 import ./accuracy { is_exact }
 import ./chains { History }
-import ./leg { no_time }
+import ./leg { Scope, no_time }
 import ./washed { Rows }
 
 // A snapshot has none of the legs that are waiting or in transit, so that keeping one never costs
@@ -31,8 +31,9 @@ pub fn Snapshot.new(now: Int, rows: Frozen<Rows>, history: ProofOnly<History>) -
   Snapshot { now, rows, history }
 }
 
-// The latest departure from the source that has reached the listener by now, or no_time.
-pub fn Snapshot.departure(self, source: Size, listener: Size) -> Int {
+// The latest departure from the source that has reached the listener by now, or that it could still
+// hold. It's no_time if there's none.
+pub fn Snapshot.departure(self, source: Size, listener: Size, scope: Scope) -> Int {
   require listener < @rows.held.size
   claim if source == listener { result == @now }
   claim if source != listener and result != no_time {
@@ -43,21 +44,20 @@ pub fn Snapshot.departure(self, source: Size, listener: Size) -> Int {
     if @history.reaches(source, departure, listener, @now) { no_time < departure <= result }
   }
 
-  max(@held(source, listener), @rows.washed.departure(source, listener))
+  if source == listener { return @now }
+  held = @rows.held[listener].departure(source)
+  match scope {
+    :ever_reached => max(held, @rows.washed.departure(source, listener))
+    :still_held => held
+  }
 }
 
-// The latest departure from the source that the listener could still hold, or no_time.
-pub fn Snapshot.held(self, source: Size, listener: Size) -> Int {
+// Whether something that left the source at `since` or later could have reached the listener, or
+// could still be there.
+pub fn Snapshot.is_affected(self, source: Size, listener: Size, since: Int, scope: Scope) -> Bool {
   require listener < @rows.held.size
 
-  if source == listener { @now } else { @rows.held[listener].departure(source) }
-}
-
-// Whether something that left the source at `since` or later could have reached the listener.
-pub fn Snapshot.is_affected(self, source: Size, listener: Size, since: Int) -> Bool {
-  require listener < @rows.held.size
-
-  departure = @departure(source, listener)
+  departure = @departure(source, listener, scope)
   departure != no_time and departure >= since
 }
 
@@ -83,13 +83,13 @@ pub fn Snapshot.common_departures(self, listeners: [Size]) -> List<Int> {
       invariant every other in 0..common.size {
         common[other]
           == if sources[..position].has(other) {
-            min(before[other], @held(other, listener))
+            min(before[other], @departure(other, listener, :still_held))
           } else {
             before[other]
           }
       }
 
-      common[source] = min(common[source], @held(source, listener))
+      common[source] = min(common[source], @departure(source, listener, :still_held))
     }
 
     sources.retain(source => common[source] != no_time)
@@ -101,7 +101,8 @@ pub fn Snapshot.common_departures(self, listeners: [Size]) -> List<Int> {
 pub spec fn Snapshot.is_common(self, listeners: [Size], source: Size, time: Int) -> Bool {
   time <= @now
     and (every listener in listeners {
-      listener < @rows.held.size and time <= @held(source, listener)
+      listener < @rows.held.size and time <= @departure(source, listener, :still_held)
     })
-    and (time == @now or any listener in listeners { time == @held(source, listener) })
+    and (time == @now
+      or any listener in listeners { time == @departure(source, listener, :still_held) })
 }

@@ -2,7 +2,7 @@
 
 import heard { Chaining, Contact, Table, Tracker }
 import random
-import ./search
+import ./search { Cleaning }
 
 // There are few members and times, so that contacts often chain and tie.
 type Who = Int where 0 <= it < 5
@@ -12,6 +12,7 @@ type Offset = Int where -1 <= it <= 4
 // A step's time is an offset from the tracker's clock, so some steps are too late.
 type Step =
   | add(from: Who, to: Who, offset: Offset, transit: Ticks, is_mutual: Bool)
+  | clean(Who, Offset)
   | join(Who)
   | advance(Offset)
   | ask(Offset)
@@ -21,6 +22,7 @@ data Told<Member: Key + Ordered + Copy + Owned> {
   chaining: Chaining,
   members: Set<Member> = Set(),
   contacts: List<Contact<Member>> = [],
+  cleanings: List<Cleaning<Member>> = [],
 }
 
 fn Told.add(edit self, contact: Contact<Member>) {
@@ -28,32 +30,45 @@ fn Told.add(edit self, contact: Contact<Member>) {
   @contacts.push(contact)
 }
 
+fn Told.clean(edit self, cleaning: Cleaning<Member>) {
+  @members.add(cleaning.member)
+  @cleanings.push(cleaning)
+}
+
 fn expect_exact<Member: Key + Ordered + Copy + Owned>(
   table: Table<Member>,
   told: Told<Member>,
   time: Int,
 ) {
-  var latest = search.latest_departures(told.chaining, told.contacts, time)
-  for member in told.members { latest[(member, member)] = time }
+  members = told.members.keys().sorted()
+  latest = search.latest_departures(told.chaining, told.contacts, told.cleanings, members, time)
 
   expect table.time() == time
-  members = told.members.keys().sorted()
   expect table.members() == members
   for source in members {
     for listener in members {
-      expect table.latest_departure(source, listener) == latest.get((source, listener))
+      expect table.latest_departure(source, listener) == latest.reached.get((source, listener))
+      expect table.latest_held(source, listener) == latest.held.get((source, listener))
     }
 
     for since in time - 4..=time + 1 {
-      affected =
-        members.filter(listener => latest.get((source, listener)) is some(t) and t >= since)
-      expect table.affected_by(source, since) == affected
+      expect table.affected_by(source, since) == listeners(source, since, members, latest.reached)
+      expect table.holders_of(source, since) == listeners(source, since, members, latest.held)
     }
   }
 
-  expect table.known_to_all().into_list() == known_to(members, members, latest)
+  expect table.known_to_all().into_list() == known_to(members, members, latest.held)
   group = members.last_items(2)
-  expect table.known_to(group).into_list() == known_to(group, members, latest)
+  expect table.known_to(group).into_list() == known_to(group, members, latest.held)
+}
+
+fn listeners<Member: Key + Ordered + Copy + Owned>(
+  source: Member,
+  since: Int,
+  members: [Member],
+  latest: Map<(Member, Member), Int>,
+) -> List<Member> {
+  members.filter(listener => latest.get((source, listener)) is some(t) and t >= since)
 }
 
 fn known_to<Member: Key + Ordered + Copy + Owned>(
@@ -116,6 +131,12 @@ fn expect_exact_steps<Member: Key + Ordered + Copy + Owned>(
           expect tracker.add(contact) fails :too_late(_, _)
         }
       }
+      :clean(who, offset) => if offset > 0 {
+        tracker.clean(member(who), at: now + offset)
+        told.clean(Cleaning { member: member(who), at: now + offset })
+      } else {
+        expect tracker.clean(member(who), at: now + offset) fails heard.LateCleaning { .. }
+      }
       :join(who) => {
         tracker.add_member(member(who))
         told.members.add(member(who))
@@ -159,6 +180,17 @@ fn busy_contacts<Member: Owned>(
   })
 }
 
+// Cleans members that the contacts name, while those are under way. A third of the lists are empty.
+fn busy_cleanings<Member: Key + Copy + Owned>(
+  edit rng: random.Rng,
+  contacts: [Contact<Member>],
+) -> List<Cleaning<Member>> {
+  List.filled_by(rng.below(3) * contacts.size / 4, _ => {
+    contact = contacts[rng.below(contacts.size)]
+    Cleaning<Member> { member: contact.to, at: contact.at + rng.below(3) }
+  })
+}
+
 test "busy instants agree with the search, in any order" (chaining: Chaining, seed: u32) {
   expect_exact_when_busy(chaining, seed, int_member)
 }
@@ -174,11 +206,18 @@ fn expect_exact_when_busy<Member: Key + Ordered + Copy + Owned>(
 ) {
   var rng = random.new(seed), told = Told<Member> { chaining }
   var contacts = busy_contacts(edit rng, member)
+  var cleanings = busy_cleanings(edit rng, contacts)
   for contact in contacts { told.add(contact) }
+  for cleaning in cleanings { told.clean(cleaning) }
 
   rng.shuffle(edit contacts)
+  rng.shuffle(edit cleanings)
   var tracker = Tracker<Member>.new(chaining)
-  for contact in contacts { tracker.add(contact) }
+  for position, contact in contacts {
+    if cleanings.get(position) is some(cleaning) { tracker.clean(cleaning.member, cleaning.at) }
+    tracker.add(contact)
+  }
+
   for time in [0, 2, 5] { expect_exact(tracker.table_at(time), told, time) }
 }
 
@@ -189,25 +228,27 @@ test "members who are scattered among idle ones agree with the search" (
 ) {
   var rng = random.new(seed), tracker = Tracker<Int>.new(chaining)
   contacts = busy_contacts(edit rng, n => n)
+  cleanings = busy_cleanings(edit rng, contacts)
   active = Set.of(contacts.flat_map(contact => [contact.from, contact.to])).keys().sorted()
   var members = active + List.filled_by(rng.below(200), n => -1 - n)
   rng.shuffle(edit members)
   for member in members { tracker.add_member(member) }
   for contact in contacts { tracker.add(contact) }
+  for cleaning in cleanings { tracker.clean(cleaning.member, cleaning.at) }
 
   for time in [0, 2, 5] {
     table = tracker.table_at(time)
-    var latest = search.latest_departures(chaining, contacts, time)
-    for member in active { latest[(member, member)] = time }
+    latest = search.latest_departures(chaining, contacts, cleanings, active, time)
     for source in active {
       for listener in active {
-        expect table.latest_departure(source, listener) == latest.get((source, listener))
+        expect table.latest_departure(source, listener) == latest.reached.get((source, listener))
+        expect table.latest_held(source, listener) == latest.held.get((source, listener))
       }
 
-      affected = active.filter(listener => latest.has((source, listener)))
-      expect table.affected_by(source, since: 0) == affected
+      expect table.affected_by(source, since: 0) == listeners(source, 0, active, latest.reached)
+      expect table.holders_of(source, since: 0) == listeners(source, 0, active, latest.held)
       group = active.last_items(1) + [source]
-      expect table.known_to(group).into_list() == known_to(group, active, latest)
+      expect table.known_to(group).into_list() == known_to(group, active, latest.held)
     }
   }
 }
@@ -233,6 +274,33 @@ test "every three contacts among three members and two instants agree with the s
 
         for time in 0..=2 { expect_exact(tracker.table_at(time), told, time) }
       }
+    }
+  }
+}
+
+// Member 0 tells the vat at 0, so that it has something to lose. The other contacts include the
+// vat's to itself, and leave and arrive before, at and after its cleaning.
+test "every two contacts around a cleaning agree with the search" {
+  chaining = each(Chaining.all)
+  vat = 1
+  choices = List.filled_by(54, n => Contact<Int> {
+    from: n % 3,
+    to: 1 + n / 3 % 2,
+    at: 1 + n / 6 % 3,
+    transit: n / 18,
+  })
+
+  for position, first in choices {
+    for second in choices[position..] {
+      var tracker = Tracker<Int>.new(chaining), told = Told<Int> { chaining }
+      tracker.clean(vat, at: 2)
+      told.clean(Cleaning { member: vat, at: 2 })
+      for contact in [Contact<Int> { from: 0, to: vat, at: 0 }, first, second] {
+        tracker.add(contact)
+        told.add(contact)
+      }
+
+      for time in [2, 3, 5] { expect_exact(tracker.table_at(time), told, time) }
     }
   }
 }

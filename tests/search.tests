@@ -1,7 +1,9 @@
-// A slow, exact search of chains of contacts, written from SPEC.md. It shares no code with the
-// package, and must stay that way.
+// A slow, exact search of chains of contacts, written from SPEC.md and the owner's rules for
+// cleanings. It shares no code with the package, and must stay that way.
 
 import heard { Chaining, Contact }
+
+pub data Cleaning<Member: Key + Copy + Owned> { member: Member, at: Int }
 
 data Hop<Member: Key + Copy + Owned> { from: Member, to: Member, leaves: Int, lands: Int }
 
@@ -24,44 +26,71 @@ fn hops_of<Member: Key + Copy + Owned>(contacts: [Contact<Member>]) -> List<Hop<
 
 fn can_come_next<Member: Key + Copy + Owned>(
   chaining: Chaining,
+  cleanings: [Cleaning<Member>],
   hop: Hop<Member>,
   next: Hop<Member>,
 ) -> Bool {
   if next.from != hop.to or next.leaves < hop.lands { return false }
+  if cleanings.any(
+    cleaning => cleaning.member == hop.to and hop.lands < cleaning.at < next.leaves
+  ) {
+    return false
+  }
+
   next.leaves != hop.leaves or chaining == :any_hops
 }
 
-// The last hop of each chain that begins with `first`.
+// The last hop of each unbroken chain that begins with `first`.
 fn chain_ends<Member: Key + Copy + Owned>(
   chaining: Chaining,
+  cleanings: [Cleaning<Member>],
   hops: [Hop<Member>],
   first: Hop<Member>,
 ) -> Set<Hop<Member>> {
   var ends = Set.of([first]), to_extend: List<Hop<Member>> = [first]
   while to_extend.pop() is some(hop) {
     for next in hops {
-      if can_come_next(chaining, hop, next) and ends.add(next) { to_extend.push(next) }
+      if can_come_next(chaining, cleanings, hop, next) and ends.add(next) { to_extend.push(next) }
     }
   }
 
   ends
 }
 
-// The latest departure for each (source, listener) that a chain has joined by `time`.
+// The latest departure for each (source, listener) that an unbroken chain has joined, and the
+// latest that the listener could still hold.
+pub data Latest<Member: Key + Copy + Owned> {
+  reached: Map<(Member, Member), Int> = Map(),
+  held: Map<(Member, Member), Int> = Map(),
+}
+
 pub fn latest_departures<Member: Key + Copy + Owned>(
   chaining: Chaining,
   contacts: [Contact<Member>],
+  cleanings: [Cleaning<Member>],
+  members: [Member],
   time: Int,
-) -> Map<(Member, Member), Int> {
+) -> Latest<Member> {
   hops = hops_of(contacts)
-  var latest = Map<(Member, Member), Int>()
+  var latest = Latest<Member> {}
   for first in hops {
-    for last in chain_ends(chaining, hops, first) {
+    for last in chain_ends(chaining, cleanings, hops, first) {
       if last.lands > time { continue }
-      edit best = latest.get_or_insert((first.from, last.to), first.leaves)
-      best = max(best, first.leaves)
+      raise(edit latest.reached.get_or_insert((first.from, last.to), first.leaves), first.leaves)
+      if not cleanings.any(
+        cleaning => cleaning.member == last.to and last.lands < cleaning.at <= time
+      ) {
+        raise(edit latest.held.get_or_insert((first.from, last.to), first.leaves), first.leaves)
+      }
     }
+  }
+
+  for member in members {
+    latest.reached[(member, member)] = time
+    latest.held[(member, member)] = time
   }
 
   latest
 }
+
+fn raise(edit best: Int, departure: Int) { best = max(best, departure) }

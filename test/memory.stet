@@ -12,8 +12,12 @@ type Load =
   | group_then_idle
   | idle_then_group
   | farms_to_depot
+  | washed_tanks
+  | washed_depot
   | stream
   | one_hop_stream
+  | cleaned_stream
+  | one_hop_cleaned_stream
 
 data Usage { bytes: Int, cpu: Duration }
 
@@ -93,6 +97,42 @@ fn farms_to_depot(farms: Int) -> Bool {
     and known.get(shop) == end
 }
 
+// Each delivery goes through one of twenty tanks to its own lot, and the tank is then washed.
+fn washed_tanks(deliveries: Int) -> Bool {
+  var tracker = Tracker<Text>.new(:any_hops)
+  for n in 1..=deliveries {
+    tank = "tank {n % 20}"
+    tracker.add(Contact { from: "delivery {n}", to: tank, at: 3 * n })
+    tracker.add(Contact { from: tank, to: "lot {n}", at: 3 * n + 1 })
+    tracker.clean(tank, at: 3 * n + 2)
+    tracker.advance_to(3 * n + 2)
+  }
+
+  table = tracker.table_at(3 * deliveries + 2)
+  table.affected_by("delivery 20", since: 0) == ["delivery 20", "lot 20", "tank 0"]
+    and table.holders_of("delivery 20", since: 0) == ["delivery 20", "lot 20"]
+    and table.affected_by("tank 0", since: 0).size == 1 + deliveries / 20
+    and table.known_to_all().is_empty()
+}
+
+// A depot hears from every farm, in a scattered order, and sends a truck and is washed after each.
+// All of the trucks are on the road at once, but none carries more than its own farm's milk.
+fn washed_depot(farms: Int) -> Bool {
+  var tracker = Tracker<Int>.new(:any_hops)
+  (depot, shop, end) = (-1, -2, 4 * farms)
+  for farm in 0..farms { tracker.add_member(farm) }
+  for n in 0..farms {
+    tracker.add(Contact { from: 7919 * n % farms, to: depot, at: 2 * n })
+    tracker.add(Contact { from: depot, to: shop, at: 2 * n, transit: 2 * farms })
+    tracker.clean(depot, at: 2 * n + 1)
+  }
+
+  table = tracker.table_at(end)
+  table.known_to([shop]).size == farms + 2
+    and table.known_to([depot]).into_list() == [(depot, end)]
+    and table.latest_departure(7919, depot) == 2
+}
+
 // Ten members pass news around a ring. Only under :one_hop do these contacts go through the queue
 // of those in transit.
 fn stream(contacts: Int, chaining: Chaining) -> Bool {
@@ -106,6 +146,21 @@ fn stream(contacts: Int, chaining: Chaining) -> Bool {
   table.latest_departure(0, 1) == contacts and table.latest_departure(1, 0) == contacts - 9
 }
 
+// The same ring, but each member is cleaned once it has passed the news on.
+fn cleaned_stream(rounds: Int, chaining: Chaining) -> Bool {
+  var tracker = Tracker<Int>.new(chaining)
+  for n in 1..=rounds {
+    tracker.add(Contact { from: n % 10, to: (n + 1) % 10, at: 2 * n })
+    tracker.clean(n % 10, at: 2 * n + 1)
+    tracker.advance_to(2 * n)
+  }
+
+  table = tracker.table_at(2 * rounds + 1)
+  table.latest_departure(1, 0) == 2 * rounds - 18
+    and table.latest_held(1, 0) is none
+    and table.latest_held(2, 1) == 2 * rounds - 16
+}
+
 fn run_here(load: Load, size: Int) {
   is_right = match load {
     :lot_then_shops => lot_to_shops(size, is_lot_first: true)
@@ -114,8 +169,12 @@ fn run_here(load: Load, size: Int) {
     :group_then_idle => group_among_idle(size, is_group_first: true)
     :idle_then_group => group_among_idle(size, is_group_first: false)
     :farms_to_depot => farms_to_depot(size)
+    :washed_tanks => washed_tanks(size / 2)
+    :washed_depot => washed_depot(size)
     :stream => stream(size, :any_hops)
     :one_hop_stream => stream(size, :one_hop)
+    :cleaned_stream => cleaned_stream(size, :any_hops)
+    :one_hop_cleaned_stream => cleaned_stream(size, :one_hop)
   }
 
   if not is_right { fail WrongAnswer {} }
@@ -158,9 +217,9 @@ fn expect_either_order_fits(first: Load, second: Load) {
   }
 }
 
-// Keeping a single byte for each contact would be over the limit.
-fn expect_steady_stream(load: Load) {
-  expect_memory_under(measure(load, 100_000).bytes + 4 * megabyte, load, 10_000_000)
+// Keeping a single byte for each contact or cleaning would be over the limit.
+fn expect_steady_stream(load: Load, size: Int) {
+  expect_memory_under(measure(load, 100_000).bytes + 4 * megabyte, load, size)
 }
 
 fn main() {
@@ -173,6 +232,10 @@ fn main() {
   expect_recall_fits(:lots_on_pallets)
   expect_either_order_fits(:group_then_idle, :idle_then_group)
   expect_recall_fits(:farms_to_depot, time_limit: 8s)
-  expect_steady_stream(:stream)
-  expect_steady_stream(:one_hop_stream)
+  expect_recall_fits(:washed_tanks)
+  expect_recall_fits(:washed_depot, time_limit: 8s)
+  expect_steady_stream(:stream, 10_000_000)
+  expect_steady_stream(:one_hop_stream, 10_000_000)
+  expect_steady_stream(:cleaned_stream, 5_000_000)
+  expect_steady_stream(:one_hop_cleaned_stream, 5_000_000)
 }

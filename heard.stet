@@ -81,10 +81,11 @@ pub type Tracker<Member: Key + Ordered + Copy + Owned> {
 }
   claim @numbering.size == @fold.rows.held.size
 
-  // Whatever is called, the clock never goes back, and no contact that was accepted is lost.
+  // Whatever is called, the clock never goes back, and no accepted contact or cleaning is lost.
   claim every pub method {
     @fold.now >= old @fold.now
-      and every leg in old @fold.history.legs { @fold.history.legs.has(leg) }
+      and (every leg in old @fold.history.legs { @fold.history.legs.has(leg) })
+      and every cleaning in old @fold.history.cleanings { @fold.history.cleanings.has(cleaning) }
   }
 
 // Who could have heard from whom, as of one time. Questions go through a Table, so that each has
@@ -99,7 +100,7 @@ pub type Table<Member: Key + Ordered + Copy + Owned> {
 // that.
 pub fn Tracker.new(chaining: Chaining) -> Tracker<Member> {
   claim result.numbering.is_empty()
-  claim result.fold.history == History { chaining, legs: [] }
+  claim result.fold.history == History { chaining, legs: [], cleanings: [] }
   claim result.now() == Int.min_value() + 1
 
   Tracker { numbering: Frozen.of(Set<Member>()), fold: Fold.new(chaining) }
@@ -153,6 +154,16 @@ pub fn Tracker.add(edit self, contact: Contact<Member>) fails BadContact {
 // own state. What leaves it at just that time still carries all that it had, and what arrives then
 // stays.
 pub fn Tracker.clean(edit self, member: Member, at: Int) fails LateCleaning {
+  claim succeeds == (at > (old self).now())
+  claim if fails { identical(self, old self) }
+  claim if fails problem { problem == LateCleaning { at, now: @now() } }
+  claim if succeeds {
+    @given().has_recorded_cleaning(member, at, (old self).given())
+  }
+
+  claim if succeeds { @given().has_added([member], (old self).given()) }
+  claim @now() == (old self).now()
+
   if at <= @now() { fail LateCleaning { at, now: @now() } }
   number = @enroll(member)
   @fold.clean(Cleaning { member: number, at })
@@ -207,14 +218,7 @@ pub fn Table.members(self) -> List<Member> {
 // A listener that has been cleaned since was still reached.
 pub fn Table.latest_departure(self, source: Member, listener: Member) -> Int? fails UnknownMember {
   claim succeeds == (@numbering.has(source) and @numbering.has(listener))
-  claim if succeeds and result is some(latest) { @could_reach(source, latest, listener) }
-  claim if succeeds {
-    every departure: Int {
-      if @could_reach(source, departure, listener) {
-        result is some(latest) and departure <= latest
-      }
-    }
-  }
+  claim if succeeds { @is_latest(source, listener, :ever_reached, result) }
 
   @latest(source, listener, :ever_reached)
 }
@@ -222,6 +226,9 @@ pub fn Table.latest_departure(self, source: Member, listener: Member) -> Int? fa
 // Like `latest_departure`, but it only counts what the listener could still hold, which is what it
 // hasn't been cleaned of since that arrived. A member always holds its own state.
 pub fn Table.latest_held(self, source: Member, listener: Member) -> Int? fails UnknownMember {
+  claim succeeds == (@numbering.has(source) and @numbering.has(listener))
+  claim if succeeds { @is_latest(source, listener, :still_held, result) }
+
   @latest(source, listener, :still_held)
 }
 
@@ -230,7 +237,9 @@ pub fn Table.latest_held(self, source: Member, listener: Member) -> Int? fails U
 pub fn Table.affected_by(self, source: Member, since: Int) -> List<Member> fails UnknownMember {
   claim succeeds == @numbering.has(source)
   claim if succeeds {
-    every member: Member { result.has(member) == @could_know(source, since, member) }
+    every member: Member {
+      result.has(member) == @could_know(source, since, member, :ever_reached)
+    }
   }
 
   claim if succeeds { is_ascending(result) }
@@ -240,6 +249,15 @@ pub fn Table.affected_by(self, source: Member, since: Int) -> List<Member> fails
 
 // Like `affected_by`, but it only has those who could still hold what reached them.
 pub fn Table.holders_of(self, source: Member, since: Int) -> List<Member> fails UnknownMember {
+  claim succeeds == @numbering.has(source)
+  claim if succeeds {
+    every member: Member {
+      result.has(member) == @could_know(source, since, member, :still_held)
+    }
+  }
+
+  claim if succeeds { is_ascending(result) }
+
   @listeners(source, since, :still_held)
 }
 
@@ -271,6 +289,15 @@ fn Table.latest(self, source: Member, listener: Member, scope: Scope) -> Int? {
 }
 
 fn Table.listeners(self, source: Member, since: Int, scope: Scope) -> List<Member> {
+  claim succeeds == @numbering.has(source)
+  claim if succeeds {
+    every member: Member {
+      result.has(member) == @could_know(source, since, member, scope)
+    }
+  }
+
+  claim if succeeds { is_ascending(result) }
+
   source_number = @number_of(source)
   var affected = List<Member>()
   for listener in 0..@numbering.size {
@@ -335,30 +362,53 @@ spec fn is_ascending<Member: Exact + Ordered>(members: [Member]) -> Bool {
   members.strictly_sorted((a, b) => a < b)
 }
 
-// Whether some chain of the contacts leaves the source at `departure`, and has arrived at the
-// listener. The chain with no contacts leaves and arrives at the table's time.
-spec fn Table.could_reach(self, source: Member, departure: Int, listener: Member) -> Bool {
+// Whether some unbroken chain of the contacts leaves the source at `departure`, and has arrived at
+// the listener. For :still_held, the listener also hasn't been cleaned since. The chain with no
+// contacts leaves and arrives at the table's time.
+spec fn Table.could_reach(
+  self,
+  source: Member,
+  departure: Int,
+  listener: Member,
+  scope: Scope,
+) -> Bool {
   from = @numbering.position(source) else return false
   to = @numbering.position(listener) else return false
   (from == to and departure == @snapshot.now)
-    or @snapshot.history.reaches(from, departure, to, @snapshot.now)
+    or @snapshot.history.reaches(from, departure, to, @snapshot.now, scope)
+}
+
+// Whether the answer is the latest departure of such a chain, or none if there isn't one.
+spec fn Table.is_latest(
+  self,
+  source: Member,
+  listener: Member,
+  scope: Scope,
+  answer: Int?,
+) -> Bool {
+  (if answer is some(latest) { @could_reach(source, latest, listener, scope) } else { true })
+    and every departure: Int {
+      if @could_reach(source, departure, listener, scope) {
+        answer is some(latest) and departure <= latest
+      }
+    }
 }
 
 // Whether the listener could know the source's state as of `since`, or later.
-spec fn Table.could_know(self, source: Member, since: Int, listener: Member) -> Bool {
+spec fn Table.could_know(self, source: Member, since: Int, listener: Member, scope: Scope) -> Bool {
   any departure: Int {
-    departure >= since and @could_reach(source, departure, listener)
+    departure >= since and @could_reach(source, departure, listener, scope)
   }
 }
 
-// Whether `known` has just the members whose state the whole group could know, each with the latest
-// time as of which it could.
+// Whether `known` has just the members whose state the whole group could still hold, each with the
+// latest time as of which it could.
 spec fn Table.is_known_to(self, group: [Member], known: Map<Member, Int>) -> Bool {
   (every source, time in known { @numbering.has(source) and time <= @snapshot.now })
     and every source in @numbering {
       every since in Int.min_value()..=@snapshot.now {
         is_listed = known.get(source) is some(time) and time >= since
-        is_listed == every listener in group { @could_know(source, since, listener) }
+        is_listed == every listener in group { @could_know(source, since, listener, :still_held) }
       }
     }
 }
@@ -388,8 +438,17 @@ spec fn Given.has_recorded(self, contact: Contact<Member>, before: Given<Member>
     and @history == if contact.is_mutual { one_way.with_leg(backward) } else { one_way }
 }
 
+// Whether the history is the earlier one with the cleaning added.
+spec fn Given.has_recorded_cleaning(self, member: Member, at: Int, before: Given<Member>) -> Bool {
+  number = @numbering.position(member) else return false
+  cleaning = @history.cleanings.get(before.history.cleanings.size) else return false
+  cleaning.member == number
+    and cleaning.at == at
+    and @history == before.history.with_cleaning(cleaning)
+}
+
 // Whether the members are the earlier ones and `added`. The earlier ones have to keep their
-// numbers, so that the history's legs mean what they did.
+// numbers, so that the history means what it did.
 spec fn Given.has_added(self, added: [Member], before: Given<Member>) -> Bool {
   (every member: Member {
     @numbering.has(member) == (before.numbering.has(member) or added.has(member))

@@ -20,7 +20,7 @@ pub proof fn nothing_is_heard_early<Member: Key + Ordered + Copy + Owned>(
   listener: Member,
   departure: Int,
 ) {
-  require source != listener, table.could_reach(source, departure, listener)
+  require source != listener, table.could_reach(source, departure, listener, :ever_reached)
   claim any first in table.snapshot.history.legs {
     table.numbering.key_at(first.sender) == source
       and first.departs == departure
@@ -34,8 +34,8 @@ pub proof fn nothing_is_heard_early<Member: Key + Ordered + Copy + Owned>(
   }
 }
 
-// Two tables for the same time that were given the same contacts give the same answers, whatever
-// the order of those contacts, and however often either tracker was advanced along the way.
+// Two tables for the same time that were given the same contacts and cleanings give the same
+// answers, whatever the order of those, and however often either tracker was advanced on the way.
 pub proof fn order_never_matters<Member: Key + Ordered + Copy + Owned>(
   a: Table<Member>,
   b: Table<Member>,
@@ -49,6 +49,7 @@ pub proof fn order_never_matters<Member: Key + Ordered + Copy + Owned>(
 
   claim if a.numbering.has(source) and a.numbering.has(listener) {
     a.latest_departure(source, listener) == b.latest_departure(source, listener)
+      and a.latest_held(source, listener) == b.latest_held(source, listener)
   } by {
     // Each is the latest departure of a chain, and both tables have the same chains.
     same_contacts_make_same_chains(a, b)
@@ -59,6 +60,13 @@ pub proof fn order_never_matters<Member: Key + Ordered + Copy + Owned>(
   } by {
     same_contacts_make_same_chains(a, b)
     sorted_lists_agree(a.affected_by(source, since), b.affected_by(source, since))
+  }
+
+  claim if a.numbering.has(source) {
+    a.holders_of(source, since) == b.holders_of(source, since)
+  } by {
+    same_contacts_make_same_chains(a, b)
+    sorted_lists_agree(a.holders_of(source, since), b.holders_of(source, since))
   }
 
   claim a.known_to_all().entry_list() == b.known_to_all().entry_list() by {
@@ -81,65 +89,98 @@ pub proof fn order_never_matters<Member: Key + Ordered + Copy + Owned>(
   }
 }
 
-// That law applies to what users really do. Adding the same contacts in another order, or with
-// repeats, makes a table that it covers.
+internal type Event<Member: Owned> = contact(Contact<Member>) | cleaning(member: Member, at: Int)
+
+// That law applies to what users really do. Giving the same contacts and cleanings in another
+// order, or with repeats, makes a table that it covers.
 internal fn add_in_two_orders<Member: Key + Ordered + Copy + Owned>(
   chaining: Chaining,
-  first: [Contact<Member>],
-  second: [Contact<Member>],
+  first: [Event<Member>],
+  second: [Event<Member>],
   time: Int,
 ) -> (Table<Member>, Table<Member>) {
-  require first.all(contact => second.has(contact)), second.all(contact => first.has(contact))
+  require first.all(event => second.has(event)), second.all(event => first.has(event))
   claim if succeeds { were_told_the_same(result.0, result.1) }
 
   a = table_of(chaining, first, time)
   b = table_of(chaining, second, time)
-  proof same_contacts_are_within(a, b, first, second)
-  proof same_contacts_are_within(b, a, second, first)
+  proof same_events_are_within(a, b, first, second)
+  proof same_events_are_within(b, a, second, first)
   (a, b)
 }
 
 fn table_of<Member: Key + Ordered + Copy + Owned>(
   chaining: Chaining,
-  contacts: [Contact<Member>],
+  events: [Event<Member>],
   time: Int,
 ) -> Table<Member> {
   claim if succeeds {
     result.time() == time and result.snapshot.history.chaining == chaining
   }
 
-  claim if succeeds { result.given().holds_exactly(contacts) }
+  claim if succeeds { result.given().holds_exactly(events) }
 
   var tracker = Tracker<Member>.new(chaining)
-  for done, contact in contacts {
+  for done, event in events {
     invariant tracker.fold.chaining == chaining
-    invariant tracker.given().holds_exactly(contacts[..done])
+    invariant tracker.given().holds_exactly(events[..done])
 
     spec before = tracker.given()
-    tracker.add(contact)
-    proof adding_holds_one_more(before, tracker.given(), contacts[..done], contact)
-    prove contacts[..done + 1] == contacts[..done] + [contact]
+    match event {
+      :contact(contact) => {
+        tracker.add(contact)
+        proof adding_holds_one_more(before, tracker.given(), events[..done], contact)
+      }
+      :cleaning(member, at) => {
+        tracker.clean(member, at)
+        proof cleaning_holds_one_more(before, tracker.given(), events[..done], member, at)
+      }
+    }
+
+    prove events[..done + 1] == events[..done] + [event]
   }
 
   tracker.table_at(time)
 }
 
-// Whether the members and legs are those of the contacts, and no others.
-spec fn Given.holds_exactly(self, contacts: [Contact<Member>]) -> Bool {
+// Whether the members, legs and cleanings are those of the events, and no others.
+spec fn Given.holds_exactly(self, events: [Event<Member>]) -> Bool {
   (every member in @numbering {
-    any contact in contacts { member == contact.from or member == contact.to }
+    any event in events {
+      match event {
+        :contact(contact) => member == contact.from or member == contact.to
+        :cleaning(cleaned, _) => member == cleaned
+      }
+    }
   })
     and (every leg in @history.legs {
-      any contact in contacts {
-        @goes(leg, contact.from, contact.to, contact)
-          or contact.is_mutual and @goes(leg, contact.to, contact.from, contact)
+      any event in events {
+        event is :contact(contact)
+          and (@goes(leg, contact.from, contact.to, contact)
+            or contact.is_mutual and @goes(leg, contact.to, contact.from, contact))
       }
     })
-    and every contact in contacts {
-      (any leg in @history.legs { @goes(leg, contact.from, contact.to, contact) })
-        and (not contact.is_mutual
-          or any leg in @history.legs { @goes(leg, contact.to, contact.from, contact) })
+    and (every cleaning in @history.cleanings {
+      any event in events {
+        event is :cleaning(member, at) and @cleans(cleaning, member, at)
+      }
+    })
+    and every event in events {
+      match event {
+        :contact(contact) => (any leg in @history.legs {
+          @goes(leg, contact.from, contact.to, contact)
+        })
+          and (not contact.is_mutual
+            or any leg in @history.legs { @goes(leg, contact.to, contact.from, contact) })
+        :cleaning(member, at) => any cleaning in @history.cleanings {
+          @cleans(cleaning, member, at)
+        }
+      }
     }
+}
+
+spec fn Given.cleans(self, cleaning: Cleaning, member: Member, at: Int) -> Bool {
+  @numbering.position(member) == cleaning.member and cleaning.at == at
 }
 
 // Whether the leg goes from one member to the other, at the contact's times.
@@ -160,12 +201,18 @@ spec fn were_told_the_same<Member: Key + Ordered + Copy + Owned>(
     and is_within(b, a)
 }
 
-// Whether `b` has every member that `a` has, and every leg, going by the members' names.
+// Whether `b` has every member that `a` has, and every leg and cleaning, going by their names.
 spec fn is_within<Member: Key + Ordered + Copy + Owned>(
   a: Table<Member>,
   b: Table<Member>,
 ) -> Bool {
   (every member in a.numbering { b.numbering.has(member) })
+    and (every cleaning in a.snapshot.history.cleanings {
+      any same in b.snapshot.history.cleanings {
+        b.numbering.key_at(same.member) == a.numbering.key_at(cleaning.member)
+          and same.at == cleaning.at
+      }
+    })
     and every leg in a.snapshot.history.legs {
       any same in b.snapshot.history.legs {
         b.numbering.key_at(same.sender) == a.numbering.key_at(leg.sender)

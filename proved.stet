@@ -23,14 +23,22 @@ fn use_everything<Member: Key + Ordered + Copy + Owned>(
   var tracker = Tracker<Member>.new(chaining)
   tracker.add_member(contact.from)
   tracker.add(contact)
+  tracker.clean(contact.to, contact.at)
   tracker.advance_to(contact.at)
   table = tracker.table_at(contact.at)
   _ = heard.keep_table(table)
   _ = table.members()
   _ = table.affected_by(contact.from, contact.at)
+  _ = table.holders_of(contact.from, contact.at)
+  _ = table.latest_held(contact.from, contact.to)
   _ = table.known_to_all()
   _ = table.known_to([contact.to])
-  _ = heard.add_in_two_orders(chaining, [contact], [contact], contact.at)
+  _ = heard.add_in_two_orders<Member>(
+    chaining,
+    [:contact(contact)],
+    [:contact(contact)],
+    contact.at,
+  )
 
   // No proof here needs this law. Citing it has it proved for this type of member.
   proof heard.order_never_matters(table, table, contact.from, contact.to, contact.at, [contact.to])

@@ -1,16 +1,19 @@
 // What it takes for rows and parcels to agree with the chains, and why each step of the fold keeps
 // that. None of this is compiled.
 
-import ./chains { Chain, History, can_follow, leg_carries_its_own, next_leg_carries }
-import ./leg { Leg, no_time }
+import ./chains { Chain, History, leg_carries_its_own, next_leg_carries }
+import ./leg { Cleaning, Leg, no_time }
 import ./row { Parcel, Row }
+import ./washed { Washed }
 
-// Every departure in the rows was brought by a chain whose last leg departed and arrived in time.
+// Every departure in the rows was brought by a chain whose last leg departed and arrived in time,
+// and hasn't been washed out since.
 pub spec fn rows_are_real(
   history: History,
   rows: [Row],
   departed_by: Int,
   arrived_by: Int,
+  cleaned_by: Int,
 ) -> Bool {
   every listener in 0..rows.size {
     every source: Size {
@@ -19,6 +22,7 @@ pub spec fn rows_are_real(
         last.receiver == listener
           and last.departs <= departed_by
           and last.arrives <= arrived_by
+          and not history.is_washed_out(last, cleaned_by)
           and history.carries(source, departure, last)
       }
     }
@@ -53,31 +57,59 @@ pub spec fn is_delivered(history: History, rows: [Row], leg: Leg) -> Bool {
   }
 }
 
-// The rows and the parcels hold just what the legs that departed by `departed_by` have carried.
+pub spec fn has_parcel(parcels: [Parcel], leg: Leg) -> Bool {
+  any parcel in parcels { parcel.leg == leg }
+}
+
+// The rows and the parcels hold just what the legs that departed by `departed_by` have carried,
+// less what was washed out by `cleaned_by`.
 pub spec fn is_accurate(
   history: History,
   rows: [Row],
   parcels: [Parcel],
   departed_by: Int,
+  cleaned_by: Int,
   now: Int,
 ) -> Bool {
-  rows_are_real(history, rows, departed_by, now)
+  rows_are_real(history, rows, departed_by, now, cleaned_by)
     and (every parcel in parcels {
       parcel.leg.departs <= departed_by
+        and not history.is_washed_out(parcel.leg, cleaned_by)
         and parcel_is_real(history, parcel)
         and parcel_is_full(history, parcel)
     })
     and every leg in history.legs {
       leg.departs > departed_by
-        or is_delivered(history, rows, leg)
-        or any parcel in parcels { parcel.leg == leg }
+        or has_parcel(parcels, leg)
+        or history.is_washed_out(leg, cleaned_by)
+        or leg.arrives <= now and is_delivered(history, rows, leg)
     }
 }
 
-// The rows hold just what the legs that have arrived by now have carried.
+// The rows hold just what the legs that have arrived by now have carried, less what was washed out.
 pub spec fn is_exact(history: History, rows: [Row], now: Int) -> Bool {
-  rows_are_real(history, rows, now, now)
-    and every leg in history.legs { leg.arrives > now or is_delivered(history, rows, leg) }
+  rows_are_real(history, rows, now, now, now) and every leg in history.legs {
+    leg.arrives > now or history.is_washed_out(leg, now) or is_delivered(history, rows, leg)
+  }
+}
+
+// Every departure in `washed` has reached its member, and none that was washed out by now is later.
+pub spec fn accounts_for_cleanings(history: History, washed: Washed, now: Int) -> Bool {
+  (every listener: Size {
+    every source: Size {
+      departure = washed.departure(source, listener)
+      departure == no_time or history.reaches(source, departure, listener, now, :ever_reached)
+    }
+  })
+    and every leg in history.legs {
+      not history.is_washed_out(leg, now) or every source: Size {
+        every departure: Int {
+          if history.carries(source, departure, leg) {
+            departure <= washed.departure(source, leg.receiver)
+          }
+        }
+      }
+    }
 }
 
 // Crossing the leg again would change nothing.
@@ -98,16 +130,16 @@ pub spec fn nothing_is_forgotten(before: [Row], after: [Row]) -> Bool {
 // The rows have nothing that a leg may not take along at `instant`.
 pub spec fn is_safe_to_send(history: History, rows: [Row], instant: Int) -> Bool {
   departed_by = if history.chaining == :any_hops { instant } else { instant - 1 }
-  rows_are_real(history, rows, departed_by, instant)
+  rows_are_real(history, rows, departed_by, instant, instant - 1)
 }
 
-// The rows have all that a leg may take along at `instant`: what has arrived from earlier instants,
-// and what has spread in this one if that may chain.
+// The rows have all that a leg may take along at `instant`: what has arrived from earlier instants
+// and wasn't washed out in one, and what has spread in this one if that may chain.
 pub spec fn is_ready_to_send(history: History, rows: [Row], instant: Int) -> Bool {
   every leg in history.legs {
     if leg.arrives <= instant {
       if leg.departs < instant {
-        is_delivered(history, rows, leg)
+        history.is_washed_out(leg, instant - 1) or is_delivered(history, rows, leg)
       } else {
         history.chaining == :one_hop or is_settled(rows, leg)
       }
@@ -126,7 +158,7 @@ pub proof fn packed_parcel_is_real(history: History, rows: [Row], leg: Leg) {
     departure == no_time or history.carries(source, departure, leg)
   } by {
     prove every last in history.legs {
-      if can_follow(history.chaining, last, leg)
+      if history.can_follow(last, leg)
           and history.carries(source, rows[leg.sender].departure(source), last) {
         history.carries(source, rows[leg.sender].departure(source), leg)
       }
@@ -168,27 +200,30 @@ proof fn chain_is_packed(history: History, rows: [Row], chain: Chain, last: Leg)
   }
 }
 
-pub proof fn later_leg_keeps_accuracy(
+pub proof fn future_keeps_accuracy(
   history: History,
+  longer: History,
   rows: [Row],
+  washed: Washed,
   parcels: [Parcel],
   now: Int,
-  later: Leg,
 ) {
-  require is_accurate(history, rows, parcels, now, now), now < later.departs
-  claim is_accurate(history.with_leg(later), rows, parcels, now, now)
+  require history.has_same_past(longer, now)
+  require is_accurate(history, rows, parcels, now, now, now),
+    accounts_for_cleanings(history, washed, now)
+  claim is_accurate(longer, rows, parcels, now, now, now)
+  claim accounts_for_cleanings(longer, washed, now)
 
   prove every last in history.legs {
     every source: Size {
       every departure: Int {
         last.departs > now
-          or history.with_leg(later).carries(source, departure, last)
-            == history.carries(source, departure, last)
+          or longer.carries(source, departure, last) == history.carries(source, departure, last)
       }
     }
   } by {
     if last.departs <= now {
-      chains.later_leg_changes_nothing(history, later, source, departure, last)
+      chains.future_changes_nothing(history, longer, source, departure, last)
     }
   }
 }
@@ -203,7 +238,7 @@ pub proof fn instant_keeps_accuracy(
   rows: [Row],
   parcels: [Parcel],
 ) {
-  require is_accurate(history, rows_before, parcels_before, instant - 1, instant)
+  require is_accurate(history, rows_before, parcels_before, instant - 1, instant - 1, instant)
   require every parcel in parcels_before { parcel.leg.arrives > instant and parcels.has(parcel) }
   require nothing_is_forgotten(rows_before, rows), is_safe_to_send(history, rows, instant)
   require every leg in history.legs {
@@ -212,7 +247,7 @@ pub proof fn instant_keeps_accuracy(
         and if history.chaining == :any_hops and leg.arrives == instant {
           is_settled(rows, leg)
         } else {
-          any parcel in parcels { parcel.leg == leg }
+          has_parcel(parcels, leg)
         }
     }
   }
@@ -224,7 +259,7 @@ pub proof fn instant_keeps_accuracy(
         and parcel.row == rows[parcel.leg.sender]
   }
 
-  claim is_accurate(history, rows, parcels, instant, instant)
+  claim is_accurate(history, rows, parcels, instant, instant - 1, instant)
 
   prove every leg in history.legs {
     if leg.departs == instant {
@@ -234,5 +269,71 @@ pub proof fn instant_keeps_accuracy(
   } by {
     packed_parcel_is_real(history, rows, leg)
     packed_parcel_is_full(history, rows, leg)
+  }
+}
+
+// Whether the members' rows have been moved to `washed`, and nothing else has changed.
+pub spec fn were_washed(
+  members: [Size],
+  rows_before: [Row],
+  washed_before: Washed,
+  rows: [Row],
+  washed: Washed,
+) -> Bool {
+  rows.size == rows_before.size and every listener: Size {
+    every source: Size {
+      held = if listener < rows.size { rows_before[listener].departure(source) } else { no_time }
+      lost = washed_before.departure(source, listener)
+      if members.has(listener) {
+        listener < rows.size
+          and rows[listener].departure(source) == no_time
+          and washed.departure(source, listener) == max(held, lost)
+      } else {
+        (listener >= rows.size or rows[listener].departure(source) == held)
+          and washed.departure(source, listener) == lost
+      }
+    }
+  }
+}
+
+// Washing the members who are cleaned at an instant loses nothing that should stay, so long as each
+// leg that arrives there at that instant has a parcel that's yet to be delivered.
+pub proof fn washing_keeps_accuracy(
+  history: History,
+  instant: Int,
+  members: [Size],
+  rows_before: [Row],
+  washed_before: Washed,
+  parcels_before: [Parcel],
+  rows: [Row],
+  washed: Washed,
+  parcels: [Parcel],
+) {
+  require every cleaning in history.cleanings {
+    cleaning.at != instant or members.has(cleaning.member)
+  }
+
+  require every member in members { history.cleanings.has(Cleaning { member, at: instant }) }
+  require were_washed(members, rows_before, washed_before, rows, washed)
+  require is_accurate(history, rows_before, parcels_before, instant, instant - 1, instant)
+  require accounts_for_cleanings(history, washed_before, instant - 1)
+  require every parcel in parcels_before { parcels.has(parcel) }
+  require every parcel in parcels {
+    parcel.leg.departs <= instant <= parcel.leg.arrives
+      and parcel_is_real(history, parcel)
+      and parcel_is_full(history, parcel)
+  }
+
+  require every leg in history.legs {
+    if leg.arrives == instant and members.has(leg.receiver) { has_parcel(parcels, leg) }
+  }
+
+  claim is_accurate(history, rows, parcels, instant, instant, instant)
+  claim accounts_for_cleanings(history, washed, instant)
+
+  prove every leg in history.legs {
+    history.is_washed_out(leg, instant)
+      == (history.is_washed_out(leg, instant - 1)
+        or leg.arrives < instant and members.has(leg.receiver))
   }
 }

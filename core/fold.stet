@@ -6,7 +6,7 @@
 
 must only panic explicitly
 
-import ./accuracy { is_accurate }
+import ./accuracy { accounts_for_cleanings, has_parcel, is_accurate, were_washed }
 import ./chains { History }
 import ./leg { Chaining, Cleaning, Leg, no_time }
 import ./row { Parcel, Row }
@@ -33,29 +33,37 @@ pub type Fold {
 }
   claim @now >= start_time
   claim @history.chaining == @chaining
-  claim is_folded(@history, @rows.held, @queues, @now)
+  claim is_folded(@history, @rows.held, @rows.washed, @queues, @now)
 
 // What's still ahead of the clock, with the earliest first.
 type Queues { waiting: Heap<Leg>, in_transit: Heap<Parcel>, cleanings: Heap<Cleaning> }
 
-// Each leg is waiting, in transit or delivered, as it should be at `now`.
-spec fn is_folded(history: History, rows: [Row], queues: Queues, now: Int) -> Bool {
+// Each leg is waiting, in transit or delivered, and each cleaning is waiting or done, as it should
+// be at `now`.
+spec fn is_folded(history: History, rows: [Row], washed: Washed, queues: Queues, now: Int) -> Bool {
   waiting = queues.waiting.items()
   in_transit = queues.in_transit.items()
-  (every leg in history.legs { leg.sender < rows.size and leg.receiver < rows.size })
+  cleanings = queues.cleanings.items()
+  history.is_among(rows.size)
     and is_heap(waiting, departs_first)
     and is_heap(in_transit, arrives_first)
+    and is_heap(cleanings, happens_first)
     and (every leg in waiting { history.legs.has(leg) and leg.departs > now })
     and (every leg in history.legs { leg.departs <= now or waiting.has(leg) })
     and (every parcel in in_transit { parcel.leg.arrives > now })
-    and is_accurate(history, rows, in_transit, now, now)
+    and (every cleaning in cleanings { history.cleanings.has(cleaning) and cleaning.at > now })
+    and (every cleaning in history.cleanings { cleaning.at <= now or cleanings.has(cleaning) })
+    and is_accurate(history, rows, in_transit, now, now, now)
+    and accounts_for_cleanings(history, washed, now)
 }
 
 pub fn Fold.new(chaining: Chaining) -> Fold {
   claim result.chaining == chaining and result.now == start_time
-  claim result.rows.held.is_empty() and result.history.legs.is_empty()
+  claim result.rows.held.is_empty()
+    and result.history.legs.is_empty()
+    and result.history.cleanings.is_empty()
 
-  spec history = History { chaining, legs: [] }
+  spec history = History { chaining, legs: [], cleanings: [] }
   Fold {
     chaining,
     now: start_time,
@@ -79,22 +87,35 @@ pub fn Fold.add(edit self, leg: Leg) {
   claim @history == (old @history).with_leg(leg)
   claim @now == old @now and @rows.held.size == old @rows.held.size
 
-  proof accuracy.later_leg_keeps_accuracy(
+  spec longer = @history.with_leg(leg)
+  proof accuracy.future_keeps_accuracy(
     @history,
+    longer,
     @rows.held,
+    @rows.washed,
     @queues.in_transit.items(),
     @now,
-    leg,
   )
   @queues.waiting.push(leg, departs_first)
-  @history = proof_only(@history.with_leg(leg))
+  @history = proof_only(longer)
 }
 
 pub fn Fold.clean(edit self, cleaning: Cleaning) {
   require @now < cleaning.at, cleaning.member < @rows.held.size
+  claim @history == (old @history).with_cleaning(cleaning)
   claim @now == old @now and @rows.held.size == old @rows.held.size
 
+  spec longer = @history.with_cleaning(cleaning)
+  proof accuracy.future_keeps_accuracy(
+    @history,
+    longer,
+    @rows.held,
+    @rows.washed,
+    @queues.in_transit.items(),
+    @now,
+  )
   @queues.cleanings.push(cleaning, happens_first)
+  @history = proof_only(longer)
 }
 
 // Moves the clock forward. It does nothing if the clock is already at that time or past it.
@@ -139,15 +160,15 @@ fn fold_until(
   history: ProofOnly<History>,
 ) {
   proved require history.chaining == chaining, start <= end
-  proved require is_folded(history, rows, queues, start)
-  claim is_folded(history, rows, queues, end)
+  proved require is_folded(history, rows, washed, queues, start)
+  claim is_folded(history, rows, washed, queues, end)
 
   var now = start
   while now < end {
     decreases end - now
 
     // This puts each waiting leg and cleaning after `now`, so the clock always moves.
-    invariant now <= end and is_folded(history, rows, queues, now)
+    invariant now <= end and is_folded(history, rows, washed, queues, now)
 
     var instant = end
     if queues.waiting.peek() is some(leg) { instant = min(instant, leg.departs) }
@@ -171,8 +192,9 @@ fn fold_instant(
 ) {
   proved require history.chaining == chaining
   proved require now < instant and every leg in queues.waiting.items() { leg.departs >= instant }
-  proved require is_folded(history, rows, queues, now)
-  claim now == instant and is_folded(history, rows, queues, now)
+  proved require every cleaning in queues.cleanings.items() { cleaning.at >= instant }
+  proved require is_folded(history, rows, washed, queues, now)
+  claim now == instant and is_folded(history, rows, washed, queues, now)
 
   cleaned = take_cleanings(edit queues.cleanings, instant)
   has_cleaning = not cleaned.is_empty()
@@ -184,6 +206,12 @@ fn fold_instant(
     proof_only(instant - 1),
     history,
   )
+  prove every leg in history.legs {
+    if has_cleaning and leg.departs < instant and leg.arrives == instant {
+      has_parcel(arrivals, leg)
+    }
+  }
+
   legs = take_departures(edit queues.waiting, instant)
 
   spec rows_before = rows
@@ -205,10 +233,29 @@ fn fold_instant(
     queues.in_transit.items(),
   )
 
+  prove every leg in history.legs {
+    if has_cleaning and leg.departs == instant { has_parcel(queues.in_transit.items(), leg) }
+  }
+
+  spec rows_unwashed = rows
+  spec washed_before = washed
+  spec parcels_sent = queues.in_transit.items()
   if has_cleaning {
     wash(edit rows, edit washed, cleaned)
-    for parcel in arrivals { queues.in_transit.push(parcel, arrives_first) }
+    put_back(edit queues.in_transit, arrivals)
   }
+
+  proof accuracy.washing_keeps_accuracy(
+    history,
+    instant,
+    cleaned,
+    rows_unwashed,
+    washed_before,
+    parcels_sent,
+    rows,
+    washed,
+    queues.in_transit.items(),
+  )
 
   // This delivers those, and the new parcels that take no time.
   deliver(edit rows, edit queues.in_transit, instant, false, proof_only(instant), history)
@@ -241,8 +288,26 @@ fn take_departures(edit waiting: Heap<Leg>, time: Int) -> List<Leg> {
 
 // Removes the cleanings that happen by `time`, and returns their members.
 fn take_cleanings(edit cleanings: Heap<Cleaning>, time: Int) -> List<Size> {
+  spec before = (old cleanings).items()
+
+  proved require is_heap(cleanings.items(), happens_first)
+  claim is_heap(cleanings.items(), happens_first)
+  claim every member in result {
+    any cleaning in before { cleaning.member == member and cleaning.at <= time }
+  }
+
+  claim every cleaning in cleanings.items() { before.has(cleaning) and cleaning.at > time }
+  claim every cleaning in before {
+    if cleaning.at <= time { result.has(cleaning.member) } else { cleanings.items().has(cleaning) }
+  }
+
   var members = List<Size>()
   while cleanings.peek() is some(next) and next.at <= time {
+    invariant every cleaning in cleanings.items() { before.has(cleaning) }
+    invariant every cleaning in before {
+      cleanings.items().has(cleaning) or cleaning.at <= time and members.has(cleaning.member)
+    }
+
     members.push(next.member)
     cleanings.pop(happens_first)
   }
@@ -252,7 +317,24 @@ fn take_cleanings(edit cleanings: Heap<Cleaning>, time: Int) -> List<Size> {
 
 // Leaves each of the members holding nothing.
 fn wash(edit rows: [Row], edit washed: Washed, members: [Size]) {
-  for member in members { washed.add(member, replace(edit rows[member], Row.new())) }
+  proved require every member in members { member < rows.size }
+  claim were_washed(members, old rows, old washed, rows, washed)
+
+  for done, member in members {
+    invariant were_washed(members[..done], old rows, old washed, rows, washed)
+
+    washed.add(member, replace(edit rows[member], Row.new()))
+  }
+}
+
+fn put_back(edit in_transit: Heap<Parcel>, parcels: [Parcel]) {
+  proved require is_heap(in_transit.items(), arrives_first)
+  claim is_heap(in_transit.items(), arrives_first)
+  claim every parcel: Parcel {
+    in_transit.items().has(parcel) == ((old in_transit).items().has(parcel) or parcels.has(parcel))
+  }
+
+  for parcel in parcels { in_transit.push(parcel, arrives_first) }
 }
 
 // Puts a parcel in transit for each leg.
@@ -286,15 +368,29 @@ fn deliver(
   departed_by: ProofOnly<Int>,
   history: ProofOnly<History>,
 ) -> ignorable List<Parcel> {
+  spec before = (old in_transit).items()
+
   proved require is_heap(in_transit.items(), arrives_first)
   proved require every leg in history.legs { leg.receiver < rows.size }
-  proved require is_accurate(history, rows, in_transit.items(), departed_by, time)
+  proved require is_accurate(history, rows, in_transit.items(), departed_by, departed_by, time)
   claim is_heap(in_transit.items(), arrives_first)
-  claim is_accurate(history, rows, in_transit.items(), departed_by, time)
+  claim is_accurate(history, rows, in_transit.items(), departed_by, departed_by, time)
   claim every parcel in in_transit.items() { parcel.leg.arrives > time }
+  claim every parcel in result { before.has(parcel) and parcel.leg.arrives == time }
+  claim every parcel in before {
+    if has_cleaning and parcel.leg.arrives == time { result.has(parcel) }
+  }
 
   var arrivals = List<Parcel>()
   while in_transit.peek() is some(next) and next.leg.arrives <= time {
+    invariant is_accurate(history, rows, in_transit.items(), departed_by, departed_by, time)
+    invariant every parcel in in_transit.items() { before.has(parcel) }
+    invariant every parcel in before {
+      if has_cleaning and parcel.leg.arrives == time {
+        arrivals.has(parcel) or in_transit.items().has(parcel)
+      }
+    }
+
     _ = rows[next.leg.receiver].receive(next)
     if has_cleaning and next.leg.arrives == time { arrivals.push(next) }
     in_transit.pop(arrives_first)

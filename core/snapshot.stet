@@ -2,7 +2,7 @@
 
 must only panic explicitly
 
-import ./accuracy { is_exact }
+import ./accuracy { accounts_for_cleanings, is_exact }
 import ./chains { History }
 import ./leg { Scope, no_time }
 import ./washed { Rows }
@@ -15,18 +15,15 @@ pub type Snapshot {
   pub readonly history: ProofOnly<History>,
 }
   claim @now > no_time
-  claim every leg in @history.legs {
-    leg.sender < @rows.held.size and leg.receiver < @rows.held.size
-  }
+  claim @history.is_among(@rows.held.size)
   claim is_exact(@history, @rows.held, @now)
+  claim accounts_for_cleanings(@history, @rows.washed, @now)
 
 pub fn Snapshot.new(now: Int, rows: Frozen<Rows>, history: ProofOnly<History>) -> Snapshot {
   proved require now > no_time
-  proved require every leg in history.legs {
-    leg.sender < rows.held.size and leg.receiver < rows.held.size
-  }
-
+  proved require history.is_among(rows.held.size)
   proved require is_exact(history, rows.held, now)
+  proved require accounts_for_cleanings(history, rows.washed, now)
 
   Snapshot { now, rows, history }
 }
@@ -37,11 +34,11 @@ pub fn Snapshot.departure(self, source: Size, listener: Size, scope: Scope) -> I
   require listener < @rows.held.size
   claim if source == listener { result == @now }
   claim if source != listener and result != no_time {
-    @history.reaches(source, result, listener, @now)
+    @history.reaches(source, result, listener, @now, scope)
   }
 
   claim every departure: Int {
-    if @history.reaches(source, departure, listener, @now) { no_time < departure <= result }
+    if @history.reaches(source, departure, listener, @now, scope) { no_time < departure <= result }
   }
 
   if source == listener { return @now }

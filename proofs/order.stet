@@ -1,24 +1,24 @@
-// Why the order of the contacts never changes an answer. The same contacts make the same chains,
-// the chains decide what's in each answer, and sorting decides its order. None of this is compiled.
+// Why the order of the contacts and cleanings never changes an answer. The same ones make the same
+// chains, the chains decide what's in each answer, and sorting decides its order. None of this is
+// compiled.
 
 part of heard
 
-proof fn more_contacts_keep_chains<Member: Key + Ordered + Copy + Owned>(
+proof fn chain_is_in_both<Member: Key + Ordered + Copy + Owned>(
   a: Table<Member>,
   b: Table<Member>,
   source: Member,
   departure: Int,
   listener: Member,
+  scope: Scope,
 ) {
-  require a.time() == b.time(),
-    a.snapshot.history.chaining == b.snapshot.history.chaining,
-    is_within(a, b)
-  require a.could_reach(source, departure, listener)
-  claim b.could_reach(source, departure, listener)
+  require were_told_the_same(a, b)
+  require a.could_reach(source, departure, listener, scope)
+  claim b.could_reach(source, departure, listener, scope)
 
   numbers = a.numbering.keys().map(member => Size(b.numbering.position(member) else 0))
   if a.numbering.position(source) is some(from) and a.numbering.position(listener) is some(to) {
-    if a.snapshot.history.reaches(from, departure, to, a.time()) {
+    if a.snapshot.history.reaches(from, departure, to, a.time(), scope) {
       chains.renumbering_keeps_chains(
         a.snapshot.history,
         b.snapshot.history,
@@ -27,6 +27,7 @@ proof fn more_contacts_keep_chains<Member: Key + Ordered + Copy + Owned>(
         departure,
         to,
         a.time(),
+        scope,
       )
     }
   }
@@ -39,7 +40,10 @@ spec fn have_same_chains<Member: Key + Ordered + Copy + Owned>(
   every source: Member {
     every listener: Member {
       every departure: Int {
-        a.could_reach(source, departure, listener) == b.could_reach(source, departure, listener)
+        every scope: Scope {
+          a.could_reach(source, departure, listener, scope)
+            == b.could_reach(source, departure, listener, scope)
+        }
       }
     }
   }
@@ -55,17 +59,20 @@ proof fn same_contacts_make_same_chains<Member: Key + Ordered + Copy + Owned>(
   prove every source: Member {
     every listener: Member {
       every departure: Int {
-        a.could_reach(source, departure, listener) == b.could_reach(source, departure, listener)
+        every scope: Scope {
+          a.could_reach(source, departure, listener, scope)
+            == b.could_reach(source, departure, listener, scope)
+        }
       }
     }
   } by {
-    if a.could_reach(source, departure, listener) {
-      more_contacts_keep_chains(a, b, source, departure, listener)
+    if a.could_reach(source, departure, listener, scope) {
+      chain_is_in_both(a, b, source, departure, listener, scope)
     }
 
     // The same argument runs the other way.
-    if b.could_reach(source, departure, listener) {
-      more_contacts_keep_chains(b, a, source, departure, listener)
+    if b.could_reach(source, departure, listener, scope) {
+      chain_is_in_both(b, a, source, departure, listener, scope)
     }
   }
 }
@@ -136,28 +143,40 @@ proof fn known_state_stays_known<Member: Key + Ordered + Copy + Owned>(
   prove a.numbering.has(source) and b.numbering.has(source) and Int.min_value() <= time <= a.time()
 
   same_contacts_make_same_chains(a, b)
-  prove every listener in group_in_b { b.could_know(source, time, listener) }
+  prove every listener in group_in_b { b.could_know(source, time, listener, :still_held) }
 }
 
 proof fn adding_holds_one_more<Member: Key + Ordered + Copy + Owned>(
   before: Given<Member>,
   after: Given<Member>,
-  contacts: [Contact<Member>],
+  events: [Event<Member>],
   contact: Contact<Member>,
 ) {
-  require before.holds_exactly(contacts)
+  require before.holds_exactly(events)
   require after.has_recorded(contact, before), after.has_added([contact.from, contact.to], before)
-  claim after.holds_exactly(contacts + [contact])
+  claim after.holds_exactly(events + [:contact(contact)])
 }
 
-proof fn same_contacts_are_within<Member: Key + Ordered + Copy + Owned>(
+proof fn cleaning_holds_one_more<Member: Key + Ordered + Copy + Owned>(
+  before: Given<Member>,
+  after: Given<Member>,
+  events: [Event<Member>],
+  member: Member,
+  at: Int,
+) {
+  require before.holds_exactly(events)
+  require after.has_recorded_cleaning(member, at, before), after.has_added([member], before)
+  claim after.holds_exactly(events + [:cleaning(member, at)])
+}
+
+proof fn same_events_are_within<Member: Key + Ordered + Copy + Owned>(
   a: Table<Member>,
   b: Table<Member>,
-  in_a: [Contact<Member>],
-  in_b: [Contact<Member>],
+  in_a: [Event<Member>],
+  in_b: [Event<Member>],
 ) {
   require a.given().holds_exactly(in_a),
     b.given().holds_exactly(in_b),
-    every contact in in_a { in_b.has(contact) }
+    every event in in_a { in_b.has(event) }
   claim is_within(a, b)
 }

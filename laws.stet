@@ -34,6 +34,89 @@ pub proof fn nothing_is_heard_early<Member: Key + Ordered + Copy + Owned>(
   }
 }
 
+// A cleaned member holds nothing from anyone else, unless a contact has brought it since.
+pub proof fn nothing_outlasts_a_cleaning<Member: Key + Ordered + Copy + Owned>(
+  table: Table<Member>,
+  source: Member,
+  listener: Member,
+) {
+  require source != listener, table.numbering.has(source), table.numbering.has(listener)
+  claim if table.latest_held(source, listener) is some(departure) {
+    every cleaning in table.snapshot.history.cleanings {
+      if table.numbering.position(listener) == cleaning.member and cleaning.at <= table.time() {
+        table.arrives_again(source, departure, cleaning, table.time())
+      }
+    }
+  }
+}
+
+// A leg that leaves a cleaned member carries nothing from anyone else, unless that has arrived
+// again.
+pub proof fn nothing_is_passed_on_after_a_cleaning<Member: Key + Ordered + Copy + Owned>(
+  table: Table<Member>,
+  source: Member,
+  departure: Int,
+) {
+  spec history = table.snapshot.history
+  spec from = Size(table.numbering.position(source) else 0)
+
+  require table.numbering.has(source)
+
+  claim every leg in history.legs {
+    if leg.sender != from and history.carries(from, departure, leg) {
+      every cleaning in history.cleanings {
+        if cleaning.member == leg.sender and cleaning.at < leg.departs {
+          table.arrives_again(source, departure, cleaning, leg.departs)
+        }
+      }
+    }
+  } by {
+    chains.carried_was_brought(history, from, departure, leg)
+  }
+}
+
+// Whether a leg brings the departure to the cleaned member, between the cleaning and `time`.
+spec fn Table.arrives_again(
+  self,
+  source: Member,
+  departure: Int,
+  cleaning: Cleaning,
+  time: Int,
+) -> Bool {
+  from = @numbering.position(source) else return false
+  any leg in @snapshot.history.legs {
+    leg.receiver == cleaning.member
+      and cleaning.at <= leg.arrives <= time
+      and @snapshot.history.carries(from, departure, leg)
+  }
+}
+
+// A member only holds what reached it, and until it's cleaned it holds all of that.
+pub proof fn only_a_cleaning_forgets<Member: Key + Ordered + Copy + Owned>(
+  table: Table<Member>,
+  source: Member,
+  listener: Member,
+  since: Int,
+) {
+  spec is_uncleaned = every cleaning in table.snapshot.history.cleanings {
+    table.numbering.position(listener) != cleaning.member or cleaning.at > table.time()
+  }
+
+  require table.numbering.has(source), table.numbering.has(listener)
+
+  claim if table.holders_of(source, since).has(listener) {
+    table.affected_by(source, since).has(listener)
+  }
+
+  claim if is_uncleaned {
+    table.latest_held(source, listener) == table.latest_departure(source, listener)
+  }
+
+  claim if is_uncleaned {
+    table.holders_of(source, since).has(listener) == table.affected_by(source, since).has(listener)
+  }
+}
+
 // Two tables for the same time that were given the same contacts and cleanings give the same
 // answers, whatever the order of those, and however often either tracker was advanced on the way.
 pub proof fn order_never_matters<Member: Key + Ordered + Copy + Owned>(

@@ -120,6 +120,22 @@ pub proof fn chain_is_in_order(history: History, chain: Chain) {
   }
 }
 
+// A leg only carries another member's state if some leg brought that to its sender first.
+pub proof fn carried_was_brought(history: History, source: Size, departure: Int, leg: Leg) {
+  require history.carries(source, departure, leg), leg.sender != source
+  claim any earlier in history.legs {
+    history.can_follow(earlier, leg) and history.carries(source, departure, earlier)
+  }
+
+  prove every chain: Chain {
+    if history.allows(chain) and chain.legs.size > 1 {
+      history.carries(chain.legs[0].sender, chain.legs[0].departs, chain.legs[chain.legs.size - 2])
+    }
+  } by {
+    chain_is_carried(history, Chain { legs: chain.legs[..chain.legs.size - 1] })
+  }
+}
+
 // Whether the histories differ only in what comes after `time`.
 pub spec fn History.has_same_past(self, other: History, time: Int) -> Bool {
   @chaining == other.chaining

@@ -44,10 +44,16 @@ fn use_everything<Member: Key + Ordered + Copy + Owned>(
   proof heard.order_never_matters(table, table, contact.from, contact.to, contact.at, [contact.to])
   if table.latest_departure(contact.from, contact.to) is some(departure)
       and contact.from != contact.to {
-    // The same goes for these.
+    // The same goes for this one.
     proof heard.nothing_is_heard_early(table, contact.from, contact.to, departure)
+
+    // And for the law about what a cleaned member holds.
     proof heard.nothing_outlasts_a_cleaning(table, contact.from, contact.to)
+
+    // And for the one about members who haven't been cleaned.
     proof heard.only_a_cleaning_forgets(table, contact.from, contact.to, departure)
+
+    // And for the one about what a cleaned member passes on.
     proof heard.nothing_is_passed_on_after_a_cleaning(table, contact.from, departure)
   }
 }

@@ -331,6 +331,7 @@ pub proof fn washing_keeps_accuracy(
   claim is_accurate(history, rows, parcels, instant, instant, instant)
   claim accounts_for_cleanings(history, washed, instant)
 
+  // What's newly washed out is just what arrived at those members before this instant.
   prove every leg in history.legs {
     history.is_washed_out(leg, instant)
       == (history.is_washed_out(leg, instant - 1)

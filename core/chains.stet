@@ -164,7 +164,6 @@ pub proof fn future_changes_nothing(
   } by {
     // None of its legs departs after `last` does.
     if longer.allows(chain) { chain_is_in_order(longer, chain) }
-    if history.allows(chain) { chain_is_in_order(history, chain) }
   }
 }
 

@@ -304,9 +304,6 @@ fn take_cleanings(edit cleanings: Heap<Cleaning>, time: Int) -> List<Size> {
   var members = List<Size>()
   while cleanings.peek() is some(next) and next.at <= time {
     invariant every cleaning in cleanings.items() { before.has(cleaning) }
-    invariant every cleaning in before {
-      cleanings.items().has(cleaning) or cleaning.at <= time and members.has(cleaning.member)
-    }
 
     members.push(next.member)
     cleanings.pop(happens_first)
@@ -320,11 +317,7 @@ fn wash(edit rows: [Row], edit washed: Washed, members: [Size]) {
   proved require every member in members { member < rows.size }
   claim were_washed(members, old rows, old washed, rows, washed)
 
-  for done, member in members {
-    invariant were_washed(members[..done], old rows, old washed, rows, washed)
-
-    washed.add(member, replace(edit rows[member], Row.new()))
-  }
+  for member in members { washed.add(member, replace(edit rows[member], Row.new())) }
 }
 
 fn put_back(edit in_transit: Heap<Parcel>, parcels: [Parcel]) {

@@ -28,9 +28,11 @@ fn report<Member: Key + Ordered + Copy + Owned>(kind: Str, a: Member, b: Member,
   tracker.add_member(c)
   tracker.add(Contact { from: b, to: a, at: 2, transit: 3 })
   tracker.add(Contact { from: c, to: b, at: 1, is_mutual: true })
+  tracker.clean(b, at: 6)
   tracker.advance_to(4)
 
   table = tracker.table_at(tracker.now() + 1)
+  cleaned = tracker.table_at(6)
   answers = [
     table.time() == 5,
     table.members() == [a, b, c],
@@ -38,6 +40,8 @@ fn report<Member: Key + Ordered + Copy + Owned>(kind: Str, a: Member, b: Member,
     table.affected_by(b, since: 2) == [a, b],
     table.known_to_all().into_list() == [(b, 1), (c, 1)],
     table.known_to([a]).into_list() == [(a, 5), (b, 2), (c, 1)],
+    cleaned.latest_held(c, a) == 1,
+    cleaned.holders_of(c, since: 1) == [a, c],
   ]
 
   Console.print("{kind}: {if answers.has(false) { "{answers}" } else { "ok" }}")

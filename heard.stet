@@ -150,9 +150,11 @@ pub fn Tracker.add(edit self, contact: Contact<Member>) fails BadContact {
 }
 
 // Records a cleaning that's later than `now()`, in any order with the contacts. From then on, the
-// member neither holds nor passes on what reached it before, though it's still the source of its
-// own state. What leaves it at just that time still carries all that it had, and what arrives then
-// stays.
+// member neither holds nor passes on what reached it before. What leaves it at just that time still
+// carries all that it had, and what arrives then stays.
+//
+// A member is still the source of its own state. So to trace one delivery through a tank that gets
+// washed, make the delivery a member, and ask about that.
 pub fn Tracker.clean(edit self, member: Member, at: Int) fails LateCleaning {
   claim succeeds == (at > (old self).now())
   claim if fails { identical(self, old self) }

@@ -217,7 +217,8 @@ fn fold_instant(
   spec rows_before = rows
   spread(edit rows, legs.filter(leg => is_relayed_at_once(chaining, leg)), instant, history)
 
-  // No row changes while the parcels are packed, so the order of the legs can't matter.
+  // No row changes while the parcels are packed, so the order of the legs can't matter. Those that
+  // have already spread only need a parcel if a cleaning may wash out what they brought.
   spec parcels_before = queues.in_transit.items()
   dispatch(
     rows,

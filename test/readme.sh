@@ -1,5 +1,5 @@
 #!/bin/sh
-# Runs README.md's example in a new program. Each line that prints ends with what it should print.
+# Runs README.md's examples in a new program. Each line that prints ends with what it should print.
 set -eu
 
 package=$PWD
@@ -10,9 +10,16 @@ stet new "$work/example" tool empty > /dev/null
 cd "$work/example"
 stet add "$package" local/heard
 
-sed -n '/^```stet$/,/^```$/p' "$package/README.md" | grep -v '^```' > src/main.stet
-sed -n 's|.*Console\.print.*  // ||p' src/main.stet > expected
-test -s expected
+examples=$(grep -c '^```stet$' "$package/README.md")
+for example in $(seq "$examples"); do
+  awk -v wanted="$example" '
+    /^```/ { is_inside = $0 == "```stet" && ++seen == wanted; next }
+    is_inside
+  ' "$package/README.md" > src/main.stet
 
-stet run > printed
-diff expected printed
+  sed -n 's|.*Console\.print.*  // ||p' src/main.stet > expected
+  test -s expected
+
+  stet run > printed
+  diff expected printed
+done

@@ -1,7 +1,12 @@
 # Notes
 
 ## Open questions about the spec
-None.
+**Should a late cleaning be accepted even when the answers would then be inexact?** The ticket for late cleanings asks for any to be accepted, however late. It doesn't lift the rules below, so these three kinds are still refused as too late:
+- *The member has since passed on what the cleaning would have washed out.* A vat is filled at 1, washed at 3 and drawn into a lot at 4, and the wash is reported at 5. The lot has to stop holding the delivery (rules 2, 5, 7 and 10), but a late cleaning mustn't change what another member holds.
+- *The member holds both something that arrived before the cleaning, and something that arrived at its time or later.* The vat is refilled at 4. Washing it at the clock would hide the second delivery from a recall (rule 1). Telling the two apart, in general, takes a record of each arrival (rules 8 and 9).
+- *A later cleaning of the member has been counted, and this one falls between two times of the first kind, both before that.* It might be a repeat or do no harm, but knowing so takes a record of each past cleaning (rule 9).
+
+A refusal errs toward tracing too much, and README.md shows how to avoid one by holding the clock back. To accept them all, either the answers have to be allowed to name too many, or a tracker has to keep its contacts for some stated time.
 
 ## Rules that must always hold
 1. **Nobody who could have heard is missed.** If an unbroken chain of contacts could have carried something from a source to a member by now, the table has a departure at least as late as that chain's. A cleaning never hides anyone who was reached, or who could still hold something.
@@ -14,10 +19,13 @@ None.
 8. **The memory that I need follows my members, their joined pairs and my unfinished contacts and cleanings.** A pair is joined when an unbroken chain from one has reached the other. It doesn't depend much on the order in which I name members.
 9. **A tracker keeps nothing for a contact that has arrived, or a cleaning that's past,** so a stream can run for ever.
 10. **After a cleaning, a member neither passes on nor holds what reached it before,** unless that arrives again.
+11. **A late cleaning never moves the clock, and never changes a table that I've kept.**
+12. **A late cleaning never changes what another member holds at that moment.**
 
 ## Other rules
 - What was in transit and arrives at an instant can be passed on at that instant, under both chaining rules. The chaining rule only decides between contacts that begin at the same instant.
-- Contacts and cleanings may come in any order while they're ahead of the clock. Any other is refused.
+- Contacts and cleanings may come in any order while they're ahead of the clock. Any other contact is refused.
+- A cleaning at or before the clock is *late*. However late it is, it's accepted, and counts from the next table on just as if it had come in time. The exceptions are the three kinds above, one that names a stranger, and one at or before the clock's start.
 - "Everyone" is every member named so far, even by a contact or a cleaning that's still in the future. Users throw away what everyone knows, so a member who's known to be coming counts.
 - It must handle 200,000 members, so long as few pairs of them are joined. A recall of that size takes under 200 MB and, with its questions, under 3 seconds. If one member hears from all the others, it may take 8 seconds.
 - Groups in which everyone hears from everyone matter too. The loads in test/scale.stet may take at most 1.5 times the time and memory that they did with a plain table of every pair.
@@ -25,13 +33,13 @@ None.
 - Something that's still in transit hasn't affected its receiver yet.
 - Nothing expires: until it's cleaned, a member can pass something on however long ago it heard it.
 - A member's latest departure to itself is the table's time, and it always holds that. So with a `since` in the future, `affected_by` and `holders_of` are empty, and don't even have the source.
-- A repeated contact or cleaning is accepted, and adds nothing.
+- A repeated contact or cleaning adds nothing. It's accepted while it's ahead of the clock, and a member's latest cleaning always is. An earlier one may be refused, as the third kind above.
 - A contact from a member to itself counts like any other. If it's in transit during a cleaning, it brings back what it took.
 - A chain is broken if it passes through a member that was cleaned after the chain arrived there, and before it left. Only unbroken chains count, in every answer.
 - A tie never breaks a chain, under either chaining rule. What leaves at the instant of a cleaning carries what its sender had, and what arrives then isn't washed away.
 - A cleaning doesn't touch what has left the member or is on its way there, and the member's own departures count both before and after it.
 - `latest_departure` and `affected_by` mean "was ever reached", so a later cleaning doesn't take a member out of them.
-- A member could still hold what a chain brought if it hasn't been cleaned after that chain arrived, up to and including the table's time. `latest_held`, `holders_of`, `known_to_all` and `known_to` go by that, so their times can go back from one table to the next.
+- A member could still hold what a chain brought if it hasn't been cleaned after that chain arrived, up to and including the table's time. `latest_held`, `holders_of`, `known_to_all` and `known_to` go by that, so their times can go back from one table to the next, even if both are for the same time.
 - A table never changes once it's been returned, and nothing done to it changes its tracker.
 - `advance_to` a time that has passed does nothing.
 - `known_to` an empty group gives every member, with the table's time.

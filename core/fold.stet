@@ -12,6 +12,7 @@ import ./leg { Chaining, Cleaning, Leg, no_time }
 import ./row { Parcel, Row }
 import ./snapshot { Snapshot }
 import ./spread { spread }
+import ./usage { Usage }
 import ./washed { Rows, Washed }
 
 // The clock starts just after no_time, so that a member's knowledge of itself is always a real
@@ -28,23 +29,34 @@ pub type Fold {
   pub readonly rows: Frozen<Rows>,
   queues: Queues,
 
+  // There's one for each member. No question needs them, so they're kept out of the snapshots.
+  usages: List<Usage>,
+
   // Only the proofs have this. The running program keeps no past leg or cleaning.
   pub readonly history: ProofOnly<History>,
 }
   claim @now >= start_time
   claim @history.chaining == @chaining
-  claim is_folded(@history, @rows.held, @rows.washed, @queues, @now)
+  claim is_folded(@history, @rows.held, @rows.washed, @usages, @queues, @now)
 
 // What's still ahead of the clock, with the earliest first.
 type Queues { waiting: Heap<Leg>, in_transit: Heap<Parcel>, cleanings: Heap<Cleaning> }
 
 // Each leg is waiting, in transit or delivered, and each cleaning is waiting or done, as it should
 // be at `now`.
-spec fn is_folded(history: History, rows: [Row], washed: Washed, queues: Queues, now: Int) -> Bool {
+spec fn is_folded(
+  history: History,
+  rows: [Row],
+  washed: Washed,
+  usages: [Usage],
+  queues: Queues,
+  now: Int,
+) -> Bool {
   waiting = queues.waiting.items()
   in_transit = queues.in_transit.items()
   cleanings = queues.cleanings.items()
   history.is_among(rows.size)
+    and usages.size == rows.size
     and is_heap(waiting, departs_first)
     and is_heap(in_transit, arrives_first)
     and is_heap(cleanings, happens_first)
@@ -69,6 +81,7 @@ pub fn Fold.new(chaining: Chaining) -> Fold {
     now: start_time,
     rows: Frozen.of(Rows { held: [], washed: Washed.new() }),
     queues: Queues { waiting: Heap(), in_transit: Heap(), cleanings: Heap() },
+    usages: [],
     history: proof_only(history),
   }
 }
@@ -79,6 +92,7 @@ pub fn Fold.add_member(edit self) {
   claim @now == old @now and @history == old @history
 
   @rows.edit_value(rows => rows.held.push(Row.new()))
+  @usages.push(Usage {})
 }
 
 pub fn Fold.add(edit self, leg: Leg) {
@@ -118,6 +132,13 @@ pub fn Fold.clean(edit self, cleaning: Cleaning) {
   @history = proof_only(longer)
 }
 
+// Whether a cleaning that isn't ahead of the clock could still be counted exactly.
+pub fn Fold.can_clean_late(self, cleaning: Cleaning) -> Bool {
+  require cleaning.member < @rows.held.size
+
+  cleaning.at > start_time and @usages[cleaning.member].allows_cleaning(cleaning.at)
+}
+
 // Moves the clock forward. It does nothing if the clock is already at that time or past it.
 pub fn Fold.advance_to(edit self, time: Int) {
   claim terminates
@@ -131,6 +152,7 @@ pub fn Fold.advance_to(edit self, time: Int) {
     rows => fold_until(
       edit rows.held,
       edit rows.washed,
+      edit @usages,
       edit @queues,
       @now,
       time,
@@ -153,6 +175,7 @@ pub fn Fold.snapshot(self) -> Snapshot {
 fn fold_until(
   edit rows: [Row],
   edit washed: Washed,
+  edit usages: [Usage],
   edit queues: Queues,
   start: Int,
   end: Int,
@@ -160,20 +183,29 @@ fn fold_until(
   history: ProofOnly<History>,
 ) {
   proved require history.chaining == chaining, start <= end
-  proved require is_folded(history, rows, washed, queues, start)
-  claim is_folded(history, rows, washed, queues, end)
+  proved require is_folded(history, rows, washed, usages, queues, start)
+  claim is_folded(history, rows, washed, usages, queues, end)
 
   var now = start
   while now < end {
     decreases end - now
 
     // This puts each waiting leg and cleaning after `now`, so the clock always moves.
-    invariant now <= end and is_folded(history, rows, washed, queues, now)
+    invariant now <= end and is_folded(history, rows, washed, usages, queues, now)
 
     var instant = end
     if queues.waiting.peek() is some(leg) { instant = min(instant, leg.departs) }
     if queues.cleanings.peek() is some(cleaning) { instant = min(instant, cleaning.at) }
-    fold_instant(edit rows, edit washed, edit queues, edit now, instant, chaining, history)
+    fold_instant(
+      edit rows,
+      edit washed,
+      edit usages,
+      edit queues,
+      edit now,
+      instant,
+      chaining,
+      history,
+    )
   }
 }
 
@@ -184,6 +216,7 @@ fn fold_until(
 fn fold_instant(
   edit rows: [Row],
   edit washed: Washed,
+  edit usages: [Usage],
   edit queues: Queues,
   edit now: Int,
   instant: Int,
@@ -193,13 +226,14 @@ fn fold_instant(
   proved require history.chaining == chaining
   proved require now < instant and every leg in queues.waiting.items() { leg.departs >= instant }
   proved require every cleaning in queues.cleanings.items() { cleaning.at >= instant }
-  proved require is_folded(history, rows, washed, queues, now)
-  claim now == instant and is_folded(history, rows, washed, queues, now)
+  proved require is_folded(history, rows, washed, usages, queues, now)
+  claim now == instant and is_folded(history, rows, washed, usages, queues, now)
 
   cleaned = take_cleanings(edit queues.cleanings, instant)
   has_cleaning = not cleaned.is_empty()
   arrivals = deliver(
     edit rows,
+    edit usages,
     edit queues.in_transit,
     instant,
     has_cleaning,
@@ -213,6 +247,7 @@ fn fold_instant(
   }
 
   legs = take_departures(edit queues.waiting, instant)
+  note_departures(edit usages, legs)
 
   spec rows_before = rows
   spread(edit rows, legs.filter(leg => is_relayed_at_once(chaining, leg)), instant, history)
@@ -242,7 +277,7 @@ fn fold_instant(
   spec washed_before = washed
   spec parcels_sent = queues.in_transit.items()
   if has_cleaning {
-    wash(edit rows, edit washed, cleaned)
+    wash(edit rows, edit washed, edit usages, cleaned)
     put_back(edit queues.in_transit, arrivals)
   }
 
@@ -259,7 +294,15 @@ fn fold_instant(
   )
 
   // This delivers those, and the new parcels that take no time.
-  deliver(edit rows, edit queues.in_transit, instant, false, proof_only(instant), history)
+  deliver(
+    edit rows,
+    edit usages,
+    edit queues.in_transit,
+    instant,
+    false,
+    proof_only(instant),
+    history,
+  )
   now = instant
 }
 
@@ -285,6 +328,16 @@ fn take_departures(edit waiting: Heap<Leg>, time: Int) -> List<Leg> {
   }
 
   legs
+}
+
+// A leg that takes no time has its arrival noted too, since it may never be a parcel.
+fn note_departures(edit usages: [Usage], legs: [Leg]) {
+  proved require every leg in legs { leg.sender < usages.size and leg.receiver < usages.size }
+
+  for leg in legs {
+    usages[leg.sender].note_departure(leg.departs)
+    if leg.arrives == leg.departs { usages[leg.receiver].note_arrival(leg.arrives) }
+  }
 }
 
 // Removes the cleanings that happen by `time`, and returns their members.
@@ -314,11 +367,14 @@ fn take_cleanings(edit cleanings: Heap<Cleaning>, time: Int) -> List<Size> {
 }
 
 // Leaves each of the members holding nothing.
-fn wash(edit rows: [Row], edit washed: Washed, members: [Size]) {
-  proved require every member in members { member < rows.size }
+fn wash(edit rows: [Row], edit washed: Washed, edit usages: [Usage], members: [Size]) {
+  proved require usages.size == rows.size, every member in members { member < rows.size }
   claim were_washed(members, old rows, old washed, rows, washed)
 
-  for member in members { washed.add(member, replace(edit rows[member], Row.new())) }
+  for member in members {
+    washed.add(member, replace(edit rows[member], Row.new()))
+    usages[member].note_cleaning()
+  }
 }
 
 fn put_back(edit in_transit: Heap<Parcel>, parcels: [Parcel]) {
@@ -356,6 +412,7 @@ fn dispatch(rows: [Row], edit in_transit: Heap<Parcel>, legs: [Leg]) {
 // returns those that arrive just then.
 fn deliver(
   edit rows: [Row],
+  edit usages: [Usage],
   edit in_transit: Heap<Parcel>,
   time: Int,
   has_cleaning: Bool,
@@ -365,7 +422,7 @@ fn deliver(
   spec before = (old in_transit).items()
 
   proved require is_heap(in_transit.items(), arrives_first)
-  proved require every leg in history.legs { leg.receiver < rows.size }
+  proved require usages.size == rows.size, every leg in history.legs { leg.receiver < rows.size }
   proved require is_accurate(history, rows, in_transit.items(), departed_by, departed_by, time)
   claim is_heap(in_transit.items(), arrives_first)
   claim is_accurate(history, rows, in_transit.items(), departed_by, departed_by, time)
@@ -386,6 +443,7 @@ fn deliver(
     }
 
     _ = rows[next.leg.receiver].receive(next)
+    usages[next.leg.receiver].note_arrival(next.leg.arrives)
     if has_cleaning and next.leg.arrives == time { arrivals.push(next) }
     in_transit.pop(arrives_first)
   }

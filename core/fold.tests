@@ -93,3 +93,26 @@ test "what arrives at the instant of a cleaning stays, even if it wasn't news" {
   expect fold.held(0, 1) == if arrives == 20 { 1 } else { no_time }
   expect fold.reached(0, 1) == 5
 }
+
+// Of the times from 0 to the clock, those at which the member can't be cleaned late.
+fn Fold.refused_times(self, member: Size) -> List<Int> {
+  List.filled_by(@now + 1, at => at).filter(at => not @can_clean_late(Cleaning { member, at }))
+}
+
+test "a leg counts as a use once it has left, and again once it has arrived" {
+  var fold = fold_of([(0, 1, each(1, 2), 2), (1, 2, 5, 20), (3, 1, 6, 8)], each(Chaining.all))
+  fold.advance_to(4)
+  expect fold.refused_times(1).is_empty()
+  fold.advance_to(7)
+  expect fold.refused_times(1) == [3, 4]
+  fold.advance_to(10)
+  expect fold.refused_times(1) == [3, 4, 5, 6, 7, 8]
+  expect fold.refused_times(0).is_empty() and fold.refused_times(2).is_empty()
+}
+
+test "what arrives at the instant of a cleaning counts as a use after it" {
+  var fold = fold_of([(0, 1, 1, 1), (2, 1, each(3, 4), 4), (1, 3, 7, 7)], each(Chaining.all))
+  fold.clean(Cleaning { member: 1, at: 4 })
+  fold.advance_to(10)
+  expect fold.refused_times(1) == [5, 6]
+}

@@ -49,7 +49,8 @@ BadContact is Shown {
   }
 }
 
-// A cleaning wasn't recorded, since it wasn't ahead of the clock.
+// A cleaning wasn't recorded. It wasn't ahead of the clock, and `Tracker.clean` says which of those
+// are refused.
 pub data LateCleaning { at: Int, now: Int }
 
 LateCleaning is Shown {
@@ -149,14 +150,21 @@ pub fn Tracker.add(edit self, contact: Contact<Member>) fails BadContact {
   }
 }
 
-// Records a cleaning that's later than `now()`, in any order with the contacts. From then on, the
-// member neither holds nor passes on what reached it before. What leaves it at just that time still
-// carries all that it had, and what arrives then stays.
+// Records a cleaning, in any order with the contacts. From its time on, the member neither holds
+// nor passes on what reached it before. What leaves it at just that time still carries all that it
+// had, and what arrives then stays.
+//
+// A cleaning at or before `now()` counts at once, just as if it had come in time. It's refused if
+// it names a stranger, or isn't after the clock's start. It's also refused if the answers couldn't
+// stay exact, which is when:
+// - the member has since passed on what it would have washed out,
+// - the member holds both something that it would wash out and something that it wouldn't, or
+// - it falls between two times of the first kind, and the member has been cleaned after both.
 //
 // A member is still the source of its own state. So to trace one delivery through a tank that gets
 // washed, make the delivery a member, and ask about that.
 pub fn Tracker.clean(edit self, member: Member, at: Int) fails LateCleaning {
-  claim succeeds == (at > (old self).now())
+  claim if at > (old self).now() { succeeds }
   claim if fails { identical(self, old self) }
   claim if fails problem { problem == LateCleaning { at, now: @now() } }
   claim if succeeds {
@@ -166,13 +174,19 @@ pub fn Tracker.clean(edit self, member: Member, at: Int) fails LateCleaning {
   claim if succeeds { @given().has_added([member], (old self).given()) }
   claim @now() == (old self).now()
 
-  if at <= @now() { fail LateCleaning { at, now: @now() } }
-  number = @enroll(member)
-  @fold.clean(Cleaning { member: number, at })
+  if at > @now() {
+    number = @enroll(member)
+    @fold.clean(Cleaning { member: number, at })
+  } else if @numbering.position(member) is some(number)
+      and @fold.can_clean_late(Cleaning { member: number, at }) {
+    @fold.clean_late(Cleaning { member: number, at })
+  } else {
+    fail LateCleaning { at, now: @now() }
+  }
 }
 
-// Declares that every contact and cleaning at or before `time` is in, which folds them into the
-// table and makes room for more. It does nothing if the clock is already past that time.
+// Declares that every contact at or before `time` is in, which folds them and the cleanings into
+// the table and makes room for more. It does nothing if the clock is already past that time.
 pub fn Tracker.advance_to(edit self, time: Int) {
   claim terminates
   claim @now() == max((old self).now(), time) and identical(@given(), (old self).given())

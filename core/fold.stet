@@ -22,7 +22,7 @@ pub const start_time = no_time + 1
 pub type Fold {
   pub readonly chaining: Chaining,
 
-  // Every departure and cleaning by this time has been folded in, and no more can be added.
+  // Every departure and cleaning by this time has been folded in, and no more legs can be added.
   pub readonly now: Int,
 
   // Snapshots share these, so they're only copied if one is still in use when they change.
@@ -137,6 +137,21 @@ pub fn Fold.can_clean_late(self, cleaning: Cleaning) -> Bool {
   require cleaning.member < @rows.held.size
 
   cleaning.at > start_time and @usages[cleaning.member].allows_cleaning(cleaning.at)
+}
+
+// Counts a cleaning that isn't ahead of the clock, just as if it had been added in time.
+pub fn Fold.clean_late(edit self, cleaning: Cleaning) {
+  require cleaning.at <= @now, cleaning.member < @rows.held.size, @can_clean_late(cleaning)
+  claim @history == (old @history).with_cleaning(cleaning)
+  claim @now == old @now and @rows.held.size == old @rows.held.size
+
+  if @usages[cleaning.member].holds_from_before(cleaning.at) {
+    @rows.edit_value(rows => wash(edit rows.held, edit rows.washed, edit @usages, [
+      cleaning.member,
+    ]))
+  }
+
+  @history = proof_only(@history.with_cleaning(cleaning))
 }
 
 // Moves the clock forward. It does nothing if the clock is already at that time or past it.

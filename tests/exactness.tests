@@ -8,11 +8,12 @@ import ./search { Cleaning }
 type Who = Int where 0 <= it < 5
 type Ticks = Int where 0 <= it <= 3
 type Offset = Int where -1 <= it <= 4
+type CleaningOffset = Int where -5 <= it <= 4
 
 // A step's time is an offset from the tracker's clock, so some steps are too late.
 type Step =
   | add(from: Who, to: Who, offset: Offset, transit: Ticks, is_mutual: Bool)
-  | clean(Who, Offset)
+  | clean(Who, CleaningOffset)
   | join(Who)
   | advance(Offset)
   | ask(Offset)
@@ -33,6 +34,27 @@ fn Told.add(edit self, contact: Contact<Member>) {
 fn Told.clean(edit self, cleaning: Cleaning<Member>) {
   @members.add(cleaning.member)
   @cleanings.push(cleaning)
+}
+
+// Gives the tracker a cleaning, and checks that it's refused just when it should be.
+fn try_cleaning<Member: Key + Ordered + Copy + Owned>(
+  edit tracker: Tracker<Member>,
+  edit told: Told<Member>,
+  cleaning: Cleaning<Member>,
+) {
+  (at, now) = (cleaning.at, tracker.now())
+  is_refused = at <= now
+    and (not told.members.has(cleaning.member)
+      or search.is_too_late(told.chaining, told.contacts, told.cleanings, cleaning, now))
+
+  if is_refused {
+    expect tracker.clean(cleaning.member, at) fails heard.LateCleaning { .. }
+  } else {
+    tracker.clean(cleaning.member, at)
+    told.clean(cleaning)
+  }
+
+  expect tracker.now() == now
 }
 
 fn expect_exact<Member: Key + Ordered + Copy + Owned>(
@@ -131,11 +153,8 @@ fn expect_exact_steps<Member: Key + Ordered + Copy + Owned>(
           expect tracker.add(contact) fails :too_late(_, _)
         }
       }
-      :clean(who, offset) => if offset > 0 {
-        tracker.clean(member(who), at: now + offset)
-        told.clean(Cleaning { member: member(who), at: now + offset })
-      } else {
-        expect tracker.clean(member(who), at: now + offset) fails heard.LateCleaning { .. }
+      :clean(who, offset) => {
+        try_cleaning(edit tracker, edit told, Cleaning { member: member(who), at: now + offset })
       }
       :join(who) => {
         tracker.add_member(member(who))

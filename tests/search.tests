@@ -93,4 +93,33 @@ pub fn latest_departures<Member: Key + Copy + Owned>(
   latest
 }
 
+// Whether a late cleaning of a known member is one of the three kinds that NOTES.md refuses.
+pub fn is_too_late<Member: Key + Copy + Owned>(
+  chaining: Chaining,
+  contacts: [Contact<Member>],
+  cleanings: [Cleaning<Member>],
+  late: Cleaning<Member>,
+  now: Int,
+) -> Bool {
+  hops = hops_of(contacts)
+  arrived = hops.filter(hop => hop.to == late.member and hop.lands <= now)
+  cleaned = cleanings.filter(done => done.member == late.member and done.at <= now)
+
+  // Each time at which a cleaning would break a chain that has left the member.
+  var breaking = List<Int>()
+  for hop in arrived {
+    for next in hops {
+      if next.leaves <= now and can_come_next(chaining, cleanings, hop, next) {
+        for time in hop.lands + 1..next.leaves { breaking.push(time) }
+      }
+    }
+  }
+
+  held = arrived.filter(hop => cleaned.all(done => done.at <= hop.lands))
+  earlier = breaking.filter(time => cleaned.any(done => done.at > time))
+  breaking.has(late.at)
+    or held.any(hop => hop.lands < late.at) and held.any(hop => hop.lands >= late.at)
+    or earlier.any(time => time < late.at) and earlier.any(time => time > late.at)
+}
+
 fn raise(edit best: Int, departure: Int) { best = max(best, departure) }

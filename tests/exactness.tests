@@ -240,6 +240,39 @@ fn expect_exact_when_busy<Member: Key + Ordered + Copy + Owned>(
   for time in [0, 2, 5] { expect_exact(tracker.table_at(time), told, time) }
 }
 
+// Generated lists seldom use a member on both sides of a late cleaning, or clean it several times.
+test "a stream whose cleanings are reported late agrees with the search" (
+  chaining: Chaining,
+  seed: u32,
+) {
+  var rng = random.new(seed), tracker = Tracker<Int>.new(chaining), told = Told<Int> { chaining }
+  members = 2 + rng.below(5)
+  for now in 0..20 {
+    for _ in 0..rng.below(3) {
+      contact = Contact<Int> {
+        from: rng.below(members),
+        to: rng.below(members),
+        at: now + rng.below(3),
+        transit: rng.below(2) * rng.below(4),
+        is_mutual: rng.below(8) == 0,
+      }
+
+      tracker.add(contact)
+      told.add(contact)
+    }
+
+    (kept, told_then) = (tracker.table_at(now), told)
+    lateness = rng.below(if rng.below(3) == 0 { 20 } else { 5 }) - 1
+    try_cleaning(edit tracker, edit told, Cleaning {
+      member: rng.below(members),
+      at: now - lateness,
+    })
+
+    expect_exact(tracker.table_at(now), told, now)
+    expect_exact(kept, told_then, now)
+  }
+}
+
 // Where a member comes among the others decides how the departures from it are stored.
 test "members who are scattered among idle ones agree with the search" (
   chaining: Chaining,
@@ -320,6 +353,36 @@ test "every two contacts around a cleaning agree with the search" {
       }
 
       for time in [2, 3, 5] { expect_exact(tracker.table_at(time), told, time) }
+    }
+  }
+}
+
+// Member 0 tells the vat at 0. The other contacts leave and arrive before, at and after the first
+// cleaning, which is reported at 3. Another is then reported at 6, for each time up to then.
+test "every two contacts around two late cleanings agree with the search" {
+  chaining = each(Chaining.all)
+  vat = 1
+  choices = [(0, vat), (vat, vat), (vat, 2)].flat_map(((from, to)) => {
+    List.filled_by(8, n => Contact<Int> { from, to, at: 1 + n % 4, transit: 2 * (n / 4) })
+  })
+
+  for position, first in choices {
+    for second in choices[position..] {
+      var tracker = Tracker<Int>.new(chaining), told = Told<Int> { chaining }
+      for contact in [Contact<Int> { from: 0, to: vat, at: 0 }, first, second] {
+        tracker.add(contact)
+        told.add(contact)
+      }
+
+      tracker.advance_to(3)
+      try_cleaning(edit tracker, edit told, Cleaning { member: vat, at: 2 })
+      expect_exact(tracker.table_at(3), told, 3)
+      tracker.advance_to(6)
+      for at in 0..=6 {
+        var later = copy tracker, told_later = copy told
+        try_cleaning(edit later, edit told_later, Cleaning { member: vat, at })
+        expect_exact(later.table_at(6), told_later, 6)
+      }
     }
   }
 }

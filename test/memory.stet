@@ -13,11 +13,15 @@ type Load =
   | idle_then_group
   | farms_to_depot
   | washed_tanks
+  | tanks_washed_late
+  | one_hop_tanks_washed_late
   | washed_depot
   | stream
   | one_hop_stream
   | cleaned_stream
   | one_hop_cleaned_stream
+  | stream_cleaned_late
+  | one_hop_stream_cleaned_late
 
 data Usage { bytes: Int, cpu: Duration }
 
@@ -115,6 +119,22 @@ fn washed_tanks(deliveries: Int) -> Bool {
     and table.known_to_all().is_empty()
 }
 
+// The same, but each wash is reported once the clock has passed it.
+fn tanks_washed_late(deliveries: Int, chaining: Chaining) -> Bool {
+  var tracker = Tracker<Text>.new(chaining)
+  for n in 1..=deliveries {
+    tank = "tank {n % 20}"
+    tracker.add(Contact { from: "delivery {n}", to: tank, at: 4 * n })
+    tracker.add(Contact { from: tank, to: "lot {n}", at: 4 * n + 1 })
+    tracker.advance_to(4 * n + 3)
+    tracker.clean(tank, at: 4 * n + 2)
+  }
+
+  table = tracker.table_at(4 * deliveries + 3)
+  table.affected_by("delivery 20", since: 0) == ["delivery 20", "lot 20", "tank 0"]
+    and table.holders_of("delivery 20", since: 0) == ["delivery 20", "lot 20"]
+}
+
 // A depot hears from every farm, in a scattered order, and sends a truck and is washed after each.
 // All of the trucks are on the road at once, but none carries more than its own farm's milk.
 fn washed_depot(farms: Int) -> Bool {
@@ -147,10 +167,11 @@ fn stream(contacts: Int, chaining: Chaining) -> Bool {
 }
 
 // The same ring, but each member is cleaned once it has passed the news on.
-fn cleaned_stream(rounds: Int, chaining: Chaining) -> Bool {
+fn cleaned_stream(rounds: Int, chaining: Chaining, is_late: Bool) -> Bool {
   var tracker = Tracker<Int>.new(chaining)
   for n in 1..=rounds {
     tracker.add(Contact { from: n % 10, to: (n + 1) % 10, at: 2 * n })
+    if is_late { tracker.advance_to(2 * n + 1) }
     tracker.clean(n % 10, at: 2 * n + 1)
     tracker.advance_to(2 * n)
   }
@@ -170,11 +191,15 @@ fn run_here(load: Load, size: Int) {
     :idle_then_group => group_among_idle(size, is_group_first: false)
     :farms_to_depot => farms_to_depot(size)
     :washed_tanks => washed_tanks(size / 2)
+    :tanks_washed_late => tanks_washed_late(size / 2, :any_hops)
+    :one_hop_tanks_washed_late => tanks_washed_late(size / 2, :one_hop)
     :washed_depot => washed_depot(size)
     :stream => stream(size, :any_hops)
     :one_hop_stream => stream(size, :one_hop)
-    :cleaned_stream => cleaned_stream(size, :any_hops)
-    :one_hop_cleaned_stream => cleaned_stream(size, :one_hop)
+    :cleaned_stream => cleaned_stream(size, :any_hops, is_late: false)
+    :one_hop_cleaned_stream => cleaned_stream(size, :one_hop, is_late: false)
+    :stream_cleaned_late => cleaned_stream(size, :any_hops, is_late: true)
+    :one_hop_stream_cleaned_late => cleaned_stream(size, :one_hop, is_late: true)
   }
 
   if not is_right { fail WrongAnswer {} }
@@ -233,9 +258,13 @@ fn main() {
   expect_either_order_fits(:group_then_idle, :idle_then_group)
   expect_recall_fits(:farms_to_depot, time_limit: 8s)
   expect_recall_fits(:washed_tanks)
+  expect_recall_fits(:tanks_washed_late)
+  expect_recall_fits(:one_hop_tanks_washed_late)
   expect_recall_fits(:washed_depot, time_limit: 8s)
   expect_steady_stream(:stream, 10_000_000)
   expect_steady_stream(:one_hop_stream, 10_000_000)
   expect_steady_stream(:cleaned_stream, 5_000_000)
   expect_steady_stream(:one_hop_cleaned_stream, 5_000_000)
+  expect_steady_stream(:stream_cleaned_late, 5_000_000)
+  expect_steady_stream(:one_hop_stream_cleaned_late, 5_000_000)
 }

@@ -15,6 +15,7 @@ part laws, proofs/order
 
 import ./core/chains { History }
 import ./core/fold { Fold }
+import ./core/lateness { is_too_late }
 import ./core/leg { Cleaning, Leg, Scope, no_time }
 import ./core/snapshot { Snapshot }
 
@@ -164,7 +165,7 @@ pub fn Tracker.add(edit self, contact: Contact<Member>) fails BadContact {
 // A member is still the source of its own state. So to trace one delivery through a tank that gets
 // washed, make the delivery a member, and ask about that.
 pub fn Tracker.clean(edit self, member: Member, at: Int) fails LateCleaning {
-  claim if at > (old self).now() { succeeds }
+  claim succeeds == (at > (old self).now() or (old self).can_clean_late(member, at))
   claim if fails { identical(self, old self) }
   claim if fails problem { problem == LateCleaning { at, now: @now() } }
   claim if succeeds {
@@ -427,6 +428,13 @@ spec fn Table.is_known_to(self, group: [Member], known: Map<Member, Int>) -> Boo
         is_listed == every listener in group { @could_know(source, since, listener, :still_held) }
       }
     }
+}
+
+// Whether a cleaning that isn't ahead of the clock is accepted.
+spec fn Tracker.can_clean_late(self, member: Member, at: Int) -> Bool {
+  number = @numbering.position(member) else return false
+  Int.min_value() + 1 < at <= @now()
+    and not is_too_late(@fold.history, Cleaning { member: number, at }, @now())
 }
 
 // All that a tracker has been given, or had been when a table was taken from it.

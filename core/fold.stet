@@ -8,6 +8,7 @@ must only panic explicitly
 
 import ./accuracy { accounts_for_cleanings, has_parcel, is_accurate, were_washed }
 import ./chains { History }
+import ./lateness { are_noted, is_too_late, were_cleaned, were_sent }
 import ./leg { Chaining, Cleaning, Leg, no_time }
 import ./row { Parcel, Row }
 import ./snapshot { Snapshot }
@@ -67,6 +68,7 @@ spec fn is_folded(
     and (every cleaning in history.cleanings { cleaning.at <= now or cleanings.has(cleaning) })
     and is_accurate(history, rows, in_transit, now, now, now)
     and accounts_for_cleanings(history, washed, now)
+    and are_noted(history, usages, in_transit, now, now, now)
 }
 
 pub fn Fold.new(chaining: Chaining) -> Fold {
@@ -91,6 +93,7 @@ pub fn Fold.add_member(edit self) {
   claim @rows.held.size == old @rows.held.size + 1
   claim @now == old @now and @history == old @history
 
+  proof lateness.newcomer_is_unused(@history, @usages.size, @queues.in_transit.items(), @now)
   @rows.edit_value(rows => rows.held.push(Row.new()))
   @usages.push(Usage {})
 }
@@ -110,6 +113,7 @@ pub fn Fold.add(edit self, leg: Leg) {
     @queues.in_transit.items(),
     @now,
   )
+  proof lateness.future_keeps_usages(@history, longer, @usages, @queues.in_transit.items(), @now)
   @queues.waiting.push(leg, departs_first)
   @history = proof_only(longer)
 }
@@ -128,13 +132,25 @@ pub fn Fold.clean(edit self, cleaning: Cleaning) {
     @queues.in_transit.items(),
     @now,
   )
+  proof lateness.future_keeps_usages(@history, longer, @usages, @queues.in_transit.items(), @now)
   @queues.cleanings.push(cleaning, happens_first)
   @history = proof_only(longer)
 }
 
 // Whether a cleaning that isn't ahead of the clock could still be counted exactly.
 pub fn Fold.can_clean_late(self, cleaning: Cleaning) -> Bool {
-  require cleaning.member < @rows.held.size
+  require cleaning.at <= @now, cleaning.member < @rows.held.size
+  claim result == (cleaning.at > start_time and not is_too_late(@history, cleaning, @now))
+
+  proof if cleaning.at > start_time {
+    lateness.usage_decides_lateness(
+      @history,
+      cleaning,
+      @usages[cleaning.member],
+      @queues.in_transit.items(),
+      @now,
+    )
+  }
 
   cleaning.at > start_time and @usages[cleaning.member].allows_cleaning(cleaning.at)
 }
@@ -145,12 +161,24 @@ pub fn Fold.clean_late(edit self, cleaning: Cleaning) {
   claim @history == (old @history).with_cleaning(cleaning)
   claim @now == old @now and @rows.held.size == old @rows.held.size
 
-  if @usages[cleaning.member].holds_from_before(cleaning.at) {
+  spec before = self
+  spec parcels = @queues.in_transit.items()
+  is_washed = @usages[cleaning.member].holds_from_before(cleaning.at)
+  prove not lateness.breaks_a_chain(@history, cleaning, @now)
+  prove lateness.washes(@history, cleaning, @now, is_washed)
+  if is_washed {
     @rows.edit_value(rows => wash(edit rows.held, edit rows.washed, edit @usages, [
       cleaning.member,
     ]))
   }
 
+  proof lateness.late_cleaning_keeps_accuracy(
+    @history, cleaning, @now, is_washed, before.rows.held, before.rows.washed, @rows.held,
+    @rows.washed, parcels,
+  )
+  proof lateness.late_cleaning_keeps_usages(
+    @history, cleaning, @now, is_washed, before.usages, @usages, parcels,
+  )
   @history = proof_only(@history.with_cleaning(cleaning))
 }
 
@@ -244,6 +272,7 @@ fn fold_instant(
   proved require is_folded(history, rows, washed, usages, queues, now)
   claim now == instant and is_folded(history, rows, washed, usages, queues, now)
 
+  proof lateness.waiting_keeps_usages(history, usages, queues.in_transit.items(), now, instant)
   cleaned = take_cleanings(edit queues.cleanings, instant)
   has_cleaning = not cleaned.is_empty()
   arrivals = deliver(
@@ -262,7 +291,8 @@ fn fold_instant(
   }
 
   legs = take_departures(edit queues.waiting, instant)
-  note_departures(edit usages, legs)
+  spec usages_before = usages
+  note_departures(edit usages, legs, instant)
 
   spec rows_before = rows
   spread(edit rows, legs.filter(leg => is_relayed_at_once(chaining, leg)), instant, history)
@@ -284,12 +314,23 @@ fn fold_instant(
     queues.in_transit.items(),
   )
 
+  proof lateness.instant_keeps_usages(
+    history,
+    instant,
+    legs,
+    usages_before,
+    parcels_before,
+    usages,
+    queues.in_transit.items(),
+  )
+
   prove every leg in history.legs {
     if has_cleaning and leg.departs == instant { has_parcel(queues.in_transit.items(), leg) }
   }
 
   spec rows_unwashed = rows
   spec washed_before = washed
+  spec usages_unwashed = usages
   spec parcels_sent = queues.in_transit.items()
   if has_cleaning {
     wash(edit rows, edit washed, edit usages, cleaned)
@@ -305,6 +346,16 @@ fn fold_instant(
     parcels_sent,
     rows,
     washed,
+    queues.in_transit.items(),
+  )
+
+  proof lateness.washing_keeps_usages(
+    history,
+    instant,
+    cleaned,
+    usages_unwashed,
+    parcels_sent,
+    usages,
     queues.in_transit.items(),
   )
 
@@ -346,12 +397,15 @@ fn take_departures(edit waiting: Heap<Leg>, time: Int) -> List<Leg> {
 }
 
 // A leg that takes no time has its arrival noted too, since it may never be a parcel.
-fn note_departures(edit usages: [Usage], legs: [Leg]) {
+fn note_departures(edit usages: [Usage], legs: [Leg], instant: Int) {
   proved require every leg in legs { leg.sender < usages.size and leg.receiver < usages.size }
+  claim were_sent(legs, instant, old usages, usages)
 
-  for leg in legs {
-    usages[leg.sender].note_departure(leg.departs)
-    if leg.arrives == leg.departs { usages[leg.receiver].note_arrival(leg.arrives) }
+  for done, leg in legs {
+    invariant were_sent(legs[..done], instant, old usages, usages)
+
+    usages[leg.sender].note_departure(instant)
+    if leg.arrives == instant { usages[leg.receiver].note_arrival(instant) }
   }
 }
 
@@ -385,8 +439,12 @@ fn take_cleanings(edit cleanings: Heap<Cleaning>, time: Int) -> List<Size> {
 fn wash(edit rows: [Row], edit washed: Washed, edit usages: [Usage], members: [Size]) {
   proved require usages.size == rows.size, every member in members { member < rows.size }
   claim were_washed(members, old rows, old washed, rows, washed)
+  claim were_cleaned(members, old usages, usages)
 
-  for member in members {
+  for done, member in members {
+    invariant were_washed(members[..done], old rows, old washed, rows, washed)
+    invariant were_cleaned(members[..done], old usages, usages)
+
     washed.add(member, replace(edit rows[member], Row.new()))
     usages[member].note_cleaning()
   }
@@ -439,8 +497,10 @@ fn deliver(
   proved require is_heap(in_transit.items(), arrives_first)
   proved require usages.size == rows.size, every leg in history.legs { leg.receiver < rows.size }
   proved require is_accurate(history, rows, in_transit.items(), departed_by, departed_by, time)
+  proved require are_noted(history, usages, in_transit.items(), departed_by, departed_by, time)
   claim is_heap(in_transit.items(), arrives_first)
   claim is_accurate(history, rows, in_transit.items(), departed_by, departed_by, time)
+  claim are_noted(history, usages, in_transit.items(), departed_by, departed_by, time)
   claim every parcel in in_transit.items() { parcel.leg.arrives > time }
   claim every parcel in result { before.has(parcel) and parcel.leg.arrives == time }
   claim every parcel in before {
@@ -450,6 +510,7 @@ fn deliver(
   var arrivals = List<Parcel>()
   while in_transit.peek() is some(next) and next.leg.arrives <= time {
     invariant is_accurate(history, rows, in_transit.items(), departed_by, departed_by, time)
+    invariant are_noted(history, usages, in_transit.items(), departed_by, departed_by, time)
     invariant every parcel in in_transit.items() { before.has(parcel) }
     invariant every parcel in before {
       if has_cleaning and parcel.leg.arrives == time {
@@ -457,10 +518,23 @@ fn deliver(
       }
     }
 
+    spec leg = next.leg
+    spec usages_before = usages
+    spec parcels_before = in_transit.items()
     _ = rows[next.leg.receiver].receive(next)
     usages[next.leg.receiver].note_arrival(next.leg.arrives)
     if has_cleaning and next.leg.arrives == time { arrivals.push(next) }
     in_transit.pop(arrives_first)
+    proof lateness.delivery_keeps_usages(
+      history,
+      leg,
+      usages_before,
+      parcels_before,
+      usages,
+      in_transit.items(),
+      departed_by,
+      time,
+    )
   }
 
   arrivals

@@ -10,6 +10,10 @@ pub data Span { first: Int = Int.max_value(), last: Int = no_time }
 
 pub fn Span.has(self, time: Int) -> Bool { @first <= time <= @last }
 
+pub spec fn Span.including(self, time: Int) -> Span {
+  Span { first: min(@first, time), last: max(@last, time) }
+}
+
 fn Span.include(edit self, time: Int) {
   @first = min(@first, time)
   @last = max(@last, time)
@@ -29,12 +33,20 @@ pub fn Usage.note_departure(edit self, time: Int) { @last_departure = time }
 
 // Notes that all that had arrived is washed out.
 pub fn Usage.note_cleaning(edit self) {
+  claim self == (old self).cleaned()
+
   if @arrivals.first < @last_departure and @arrivals.first + 1 < @last_departure {
     @closed.include(@arrivals.first + 1)
     @closed.include(@last_departure - 1)
   }
 
   @arrivals = Span {}
+}
+
+pub spec fn Usage.cleaned(self) -> Usage {
+  (first, last) = (@arrivals.first + 1, @last_departure - 1)
+  closed = if first <= last { @closed.including(first).including(last) } else { @closed }
+  Usage { last_departure: @last_departure, closed }
 }
 
 // Whether a cleaning at that time has anything to wash out.

@@ -117,6 +117,106 @@ pub proof fn only_a_cleaning_forgets<Member: Key + Ordered + Copy + Owned>(
   }
 }
 
+// A late cleaning leaves alone the clock, a table that's kept, who was reached, and what any other
+// member holds.
+internal fn late_cleaning_spares_the_rest<Member: Key + Ordered + Copy + Owned>(
+  edit tracker: Tracker<Member>,
+  member: Member,
+  at: Int,
+  source: Member,
+  listener: Member,
+) -> Bool {
+  require at <= tracker.now()
+  claim if succeeds { result }
+
+  kept = tracker.table_at(tracker.now())
+  reached = kept.latest_departure(source, listener)
+  held = kept.latest_held(source, listener)
+  tracker.clean(member, at)
+  table = tracker.table_at(tracker.now())
+
+  proof late_cleaning_keeps_chains(kept, table, member, at, source, listener)
+  table.time() == kept.time()
+    and kept.latest_held(source, listener) == held
+    and table.latest_departure(source, listener) == reached
+    and (listener == member or table.latest_held(source, listener) == held)
+}
+
+proof fn late_cleaning_keeps_chains<Member: Key + Ordered + Copy + Owned>(
+  before: Table<Member>,
+  after: Table<Member>,
+  member: Member,
+  at: Int,
+  source: Member,
+  listener: Member,
+) {
+  spec history = before.snapshot.history
+  spec cleaning = Cleaning { member: Size(before.numbering.position(member) else 0), at }
+  spec from = Size(before.numbering.position(source) else 0)
+
+  require after.time() == before.time(),
+    before.numbering.has(member),
+    before.numbering.has(source),
+    before.numbering.has(listener)
+  require after.given().has_added([member], before.given())
+  require after.snapshot.history == history.with_cleaning(cleaning)
+  require not is_too_late(history, cleaning, before.time())
+
+  claim every departure: Int {
+    after.could_reach(source, departure, listener, :ever_reached)
+      == before.could_reach(source, departure, listener, :ever_reached)
+  }
+
+  claim every departure: Int {
+    listener == member
+      or after.could_reach(source, departure, listener, :still_held)
+        == before.could_reach(source, departure, listener, :still_held)
+  }
+
+  prove every last in history.legs {
+    every departure: Int {
+      last.departs > before.time()
+        or after.snapshot.history.carries(from, departure, last)
+          == history.carries(from, departure, last)
+    }
+  } by {
+    if last.departs <= before.time() {
+      lateness.harmless_cleaning_changes_nothing(
+        history,
+        cleaning,
+        before.time(),
+        from,
+        departure,
+        last,
+      )
+    }
+  }
+}
+
+// However late a cleaning is, it's accepted if its member has been idle since, or if it repeats
+// that member's latest one.
+pub proof fn late_cleaning_is_accepted<Member: Key + Ordered + Copy + Owned>(
+  tracker: Tracker<Member>,
+  member: Member,
+  at: Int,
+) {
+  spec history = tracker.fold.history
+  spec number = Size(tracker.numbering.position(member) else 0)
+  spec is_idle = every leg in history.legs {
+    (leg.sender != number or not at < leg.departs <= tracker.now())
+      and (leg.receiver != number or not at <= leg.arrives <= tracker.now())
+  }
+
+  spec is_repeat = history.cleanings.has(Cleaning { member: number, at })
+    and every other in history.cleanings {
+      other.member != number or not at < other.at <= tracker.now()
+    }
+
+  require tracker.numbering.has(member), Int.min_value() + 1 < at <= tracker.now()
+
+  claim if is_idle or is_repeat { tracker.can_clean_late(member, at) }
+}
+
 // Two tables for the same time that were given the same contacts and cleanings give the same
 // answers, whatever the order of those, and however often either tracker was advanced on the way.
 pub proof fn order_never_matters<Member: Key + Ordered + Copy + Owned>(

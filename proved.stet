@@ -33,6 +33,13 @@ fn use_everything<Member: Key + Ordered + Copy + Owned>(
   _ = table.latest_held(contact.from, contact.to)
   _ = table.known_to_all()
   _ = table.known_to([contact.to])
+  _ = heard.late_cleaning_spares_the_rest(
+    edit tracker,
+    contact.to,
+    contact.at,
+    contact.from,
+    contact.to,
+  )
   _ = heard.add_in_two_orders<Member>(
     chaining,
     [:contact(contact)],
@@ -42,6 +49,9 @@ fn use_everything<Member: Key + Ordered + Copy + Owned>(
 
   // No proof here needs this law. Citing it has it proved for this type of member.
   proof heard.order_never_matters(table, table, contact.from, contact.to, contact.at, [contact.to])
+
+  // Nor does any need the one about which late cleanings are accepted.
+  proof heard.late_cleaning_is_accepted(tracker, contact.to, contact.at)
   if table.latest_departure(contact.from, contact.to) is some(departure)
       and contact.from != contact.to {
     // The same goes for this one.

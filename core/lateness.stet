@@ -374,7 +374,7 @@ pub proof fn usage_decides_lateness(
 }
 
 // A cleaning that breaks no chain so far makes no difference to what has been carried.
-proof fn harmless_cleaning_changes_nothing(
+pub proof fn harmless_cleaning_changes_nothing(
   history: History,
   cleaning: Cleaning,
   now: Int,

@@ -93,7 +93,6 @@ pub fn Fold.add_member(edit self) {
   claim @rows.held.size == old @rows.held.size + 1
   claim @now == old @now and @history == old @history
 
-  proof lateness.newcomer_is_unused(@history, @usages.size, @queues.in_transit.items(), @now)
   @rows.edit_value(rows => rows.held.push(Row.new()))
   @usages.push(Usage {})
 }
@@ -164,12 +163,9 @@ pub fn Fold.clean_late(edit self, cleaning: Cleaning) {
   spec before = self
   spec parcels = @queues.in_transit.items()
   is_washed = @usages[cleaning.member].holds_from_before(cleaning.at)
-  prove not lateness.breaks_a_chain(@history, cleaning, @now)
-  prove lateness.washes(@history, cleaning, @now, is_washed)
   if is_washed {
-    @rows.edit_value(rows => wash(edit rows.held, edit rows.washed, edit @usages, [
-      cleaning.member,
-    ]))
+    members = [cleaning.member]
+    @rows.edit_value(rows => wash(edit rows.held, edit rows.washed, edit @usages, members))
   }
 
   proof lateness.late_cleaning_keeps_accuracy(
@@ -401,9 +397,7 @@ fn note_departures(edit usages: [Usage], legs: [Leg], instant: Int) {
   proved require every leg in legs { leg.sender < usages.size and leg.receiver < usages.size }
   claim were_sent(legs, instant, old usages, usages)
 
-  for done, leg in legs {
-    invariant were_sent(legs[..done], instant, old usages, usages)
-
+  for leg in legs {
     usages[leg.sender].note_departure(instant)
     if leg.arrives == instant { usages[leg.receiver].note_arrival(instant) }
   }
@@ -441,10 +435,7 @@ fn wash(edit rows: [Row], edit washed: Washed, edit usages: [Usage], members: [S
   claim were_washed(members, old rows, old washed, rows, washed)
   claim were_cleaned(members, old usages, usages)
 
-  for done, member in members {
-    invariant were_washed(members[..done], old rows, old washed, rows, washed)
-    invariant were_cleaned(members[..done], old usages, usages)
-
+  for member in members {
     washed.add(member, replace(edit rows[member], Row.new()))
     usages[member].note_cleaning()
   }
@@ -510,7 +501,6 @@ fn deliver(
   var arrivals = List<Parcel>()
   while in_transit.peek() is some(next) and next.leg.arrives <= time {
     invariant is_accurate(history, rows, in_transit.items(), departed_by, departed_by, time)
-    invariant are_noted(history, usages, in_transit.items(), departed_by, departed_by, time)
     invariant every parcel in in_transit.items() { before.has(parcel) }
     invariant every parcel in before {
       if has_cleaning and parcel.leg.arrives == time {

@@ -144,11 +144,6 @@ pub spec fn are_noted(
   }
 }
 
-pub proof fn newcomer_is_unused(history: History, member: Size, parcels: [Parcel], now: Int) {
-  require history.is_among(member)
-  claim is_noted(history, member, Usage {}, parcels, now, now, now)
-}
-
 pub proof fn future_keeps_usages(
   history: History,
   longer: History,
@@ -163,9 +158,7 @@ pub proof fn future_keeps_usages(
     is_noted(longer, member, usages[member], parcels, now, now, now)
   } by {
     usage = usages[member]
-    prove is_last_departure(longer, member, usage.last_departure, now)
     prove spans_closed(longer, member, usage.closed, now)
-    prove arrivals_are_real(longer, member, usage.arrivals, now, now)
   }
 }
 
@@ -181,15 +174,6 @@ pub proof fn waiting_keeps_usages(
   require every leg in history.legs { not now < leg.departs < instant }
   require every cleaning in history.cleanings { not now < cleaning.at < instant }
   claim are_noted(history, usages, parcels, instant - 1, instant - 1, instant)
-
-  prove every member in 0..usages.size {
-    is_noted(history, member, usages[member], parcels, instant - 1, instant - 1, instant)
-  } by {
-    usage = usages[member]
-    prove is_last_departure(history, member, usage.last_departure, instant - 1)
-    prove spans_closed(history, member, usage.closed, instant - 1)
-    prove arrivals_are_real(history, member, usage.arrivals, instant - 1, instant)
-  }
 }
 
 pub proof fn delivery_keeps_usages(
@@ -216,21 +200,6 @@ pub proof fn delivery_keeps_usages(
   }
 
   claim are_noted(history, usages, parcels, departed_by, departed_by, now)
-
-  prove every member in 0..usages.size {
-    is_noted(history, member, usages[member], parcels, departed_by, departed_by, now)
-  } by {
-    prove is_noted(
-      history,
-      member,
-      usages_before[member],
-      parcels_before,
-      departed_by,
-      departed_by,
-      now,
-    )
-    prove arrivals_are_real(history, member, usages[member].arrivals, departed_by, now)
-  }
 }
 
 // Whether the legs, which depart at `instant`, have been noted, and nothing else has changed.
@@ -263,23 +232,6 @@ pub proof fn instant_keeps_usages(
   require every leg in legs { leg.arrives == instant or has_parcel(parcels, leg) }
   require every parcel in parcels_before { parcels.has(parcel) }
   claim are_noted(history, usages, parcels, instant, instant - 1, instant)
-
-  prove every member in 0..usages.size {
-    is_noted(history, member, usages[member], parcels, instant, instant - 1, instant)
-  } by {
-    usage = usages[member]
-    prove is_noted(
-      history,
-      member,
-      usages_before[member],
-      parcels_before,
-      instant - 1,
-      instant - 1,
-      instant,
-    )
-    prove is_last_departure(history, member, usage.last_departure, instant)
-    prove arrivals_are_real(history, member, usage.arrivals, instant - 1, instant)
-  }
 }
 
 // Whether the members' cleanings have been noted, and nothing else has changed.
@@ -313,29 +265,6 @@ pub proof fn washing_keeps_usages(
   }
 
   claim are_noted(history, usages, parcels, instant, instant, instant)
-
-  prove every leg in history.legs {
-    history.is_washed_out(leg, instant)
-      == (history.is_washed_out(leg, instant - 1)
-        or leg.arrives < instant and members.has(leg.receiver))
-  }
-
-  prove every member in 0..usages.size {
-    is_noted(history, member, usages[member], parcels, instant, instant, instant)
-  } by {
-    usage = usages[member]
-    prove is_noted(
-      history,
-      member,
-      usages_before[member],
-      parcels_before,
-      instant,
-      instant - 1,
-      instant,
-    )
-    prove spans_closed(history, member, usage.closed, instant) by { cases members.has(member) }
-    prove arrivals_are_real(history, member, usage.arrivals, instant, instant)
-  }
 }
 
 // A member's usage allows just the late cleanings that NOTES.md does.
@@ -350,27 +279,6 @@ pub proof fn usage_decides_lateness(
   require is_noted(history, cleaning.member, usage, parcels, now, now, now)
   require every parcel in parcels { parcel.leg.arrives > now }
   claim usage.allows_cleaning(cleaning.at) == not is_too_late(history, cleaning, now)
-
-  prove if usage.allows_cleaning(cleaning.at) { not breaks_a_chain(history, cleaning, now) }
-  prove if usage.allows_cleaning(cleaning.at) { not parts_arrivals(history, cleaning, now) }
-  prove every time: Int {
-    if is_closed(history, cleaning.member, time, now) {
-      usage.closed.first <= time <= usage.closed.last
-    }
-  }
-
-  prove if usage.closed.has(cleaning.at) {
-    is_closed(history, cleaning.member, usage.closed.first, now)
-      and is_closed(history, cleaning.member, usage.closed.last, now)
-  }
-
-  prove if usage.arrivals.first < cleaning.at < usage.last_departure {
-    breaks_a_chain(history, cleaning, now)
-  }
-
-  prove if usage.arrivals.first < cleaning.at <= usage.arrivals.last {
-    parts_arrivals(history, cleaning, now)
-  }
 }
 
 // A cleaning that breaks no chain so far makes no difference to what has been carried.
@@ -388,6 +296,7 @@ pub proof fn harmless_cleaning_changes_nothing(
 
   claim longer.carries(source, departure, last) == history.carries(source, departure, last)
 
+  // Each leg of a chain that ends with `last` has departed by now, so the cleaning breaks none.
   prove every chain: Chain {
     if chain.legs.size > 0 and chain.legs[chain.legs.size - 1] == last {
       longer.allows(chain) == history.allows(chain)

@@ -401,6 +401,23 @@ test "a repeat, or a late cleaning with nothing to wash out, spares what has arr
   expect table.holders_of("b", 0) == ["b", "lot2", "vat"]
 }
 
+test "an earlier cleaning's repeat is refused if the member was in use on both sides of it" {
+  var tracker = Tracker<Text>.new(each(Chaining.all))
+  for day in [0, 10] {
+    tracker.add(Contact { from: "delivery {day}", to: "vat", at: day + 1 })
+    tracker.add(Contact { from: "vat", to: "lot {day}", at: day + 3 })
+    tracker.clean("vat", at: day + 5)
+  }
+
+  tracker.advance_to(20)
+  tracker.clean("vat", at: 15)
+
+  // With no record of past cleanings, the repeat at 5 looks just like one at 2 or at 12.
+  at = each(2, 5, 12)
+  expect tracker.clean("vat", at) fails LateCleaning { now: 20, .. }
+  expect tracker.table_at(20).holders_of("delivery 0", 0) == ["delivery 0", "lot 0"]
+}
+
 test "a late cleaning can be at either end of an Int, but not at the clock's start" {
   (first, last) = (Int.min_value() + 2, Int.max_value())
   var tracker = tracker_of([Contact { from: "a", to: "b", at: first }], each(Chaining.all))

@@ -52,8 +52,9 @@ pub spec fn Usage.cleaned(self) -> Usage {
 // Whether a cleaning at that time has anything to wash out.
 pub fn Usage.holds_from_before(self, time: Int) -> Bool { @arrivals.first < time }
 
-// Whether a cleaning at that past time breaks no chain that has been folded in, and washes out
-// either all that the member holds or none of it. A row doesn't say when each part of it arrived.
+// Whether a cleaning at that past time is sure to break no chain that has been folded in, and
+// washes out either all that the member holds or none of it. A row doesn't say when each part
+// arrived.
 pub fn Usage.allows_cleaning(self, time: Int) -> Bool {
   is_idle_since = @last_departure <= time and @arrivals.last < time
   not @closed.has(time) and (is_idle_since or not @holds_from_before(time))

@@ -30,9 +30,9 @@ A time is an Int in any unit, such as hours or a Moment's `micros()`. A member i
 |-|-|
 | `Tracker<Member>.new(chaining)` | With `:any_hops`, something can cross any number of contacts that begin at the same instant. With `:one_hop`, it can cross only one. |
 | `add(contact)` | Adds a `Contact { from, to, at, transit = 0, is_mutual = false }`. It fails with `BadContact` if `at` isn't after `now()`, if `transit` is negative, or if their sum doesn't fit in an Int. |
-| `clean(member, at)` | Records a cleaning. It fails with `LateCleaning` if `at` isn't after `now()`. |
+| `clean(member, at)` | Records a cleaning. If `at` isn't after `now()`, it can fail with `LateCleaning`, as under Late cleanings. |
 | `add_member(member)` | Adds a member who may have no contacts. The others are added by their contacts and cleanings. |
-| `advance_to(time)` | Declares that every contact and cleaning at or before `time` is in, and folds them into the table. |
+| `advance_to(time)` | Declares that every contact at or before `time` is in, and folds them and the cleanings into the table. |
 | `table_at(time)` | Advances to `time`, and returns the `Table` as of then, which you can keep. It fails with `AlreadyPast` if `time` is before `now()`. |
 | `now()` | The latest time that you've advanced to. |
 
@@ -77,42 +77,70 @@ fn main() {
 - A tie never breaks a chain, under either chaining rule. A contact that leaves at the instant of a cleaning still carries what its sender had, and what arrives at that instant isn't washed away.
 - A cleaning doesn't touch what's in transit. So a contact from a member to itself, such as rework, can bring back what it took.
 
+## Late cleanings
+A cleaning at or before the clock counts from the next table on, just as if it had come in time. However late it is, it's accepted if nothing has reached the member at its time or since, and nothing has left after it.
+
+```stet
+import local/heard { Contact, Tracker }
+
+fn main() {
+  var dairy = Tracker<Text>.new(:any_hops)
+  dairy.add(Contact { from: "delivery", to: "vat", at: 1 })
+  dairy.add(Contact { from: "vat", to: "lot", at: 2 })
+  kept = dairy.table_at(5)
+
+  // The wash is signed off after the clock has passed it.
+  dairy.clean("vat", at: 3)
+  Console.print(dairy.table_at(5).holders_of("delivery", since: 0).join(", "))  // delivery, lot
+  Console.print(kept.holders_of("delivery", since: 0).join(", "))  // delivery, lot, vat
+}
+```
+
+It fails with `LateCleaning`, and changes nothing, if it names a stranger or isn't after the clock's start. A tracker keeps no past contacts, so it also refuses one when it couldn't be sure that the answers would stay exact:
+- The member has since passed on what the cleaning would have washed out.
+- The member holds both something that arrived before the cleaning, and something that arrived at its time or later.
+- The cleaning falls between two times of the first kind, and the member has been cleaned after both. So a repeat of a member's latest cleaning is always accepted, but a repeat of an earlier one may not be.
+
+Without that cleaning, a recall may name too many, but it misses nobody. **If members go back into use before their cleanings are reported, hold the clock back.** For reports that are up to 5 late, advance only to `time - 6`, and ask a `copy` of the tracker for the table at `time`. Then none is refused.
+
 ## Streaming
 Contacts and cleanings can come in any order, and wait until you advance past them. So in a long stream, call `advance_to(contact.at - 1)` after each `add`, or `advance_to(contact.at - 61)` if contacts can be up to 60 late. Asking for `table_at(t)` closes the instant `t`, so while more may come at `t`, ask for `t - 1`. To look ahead without closing anything, ask a `copy` of the tracker.
 
 ## Costs
-A pair of members is *joined* when an unbroken chain from one has reached the other. A table takes about 200 bytes for each member, and 8 to 32 for each joined pair. The order in which you name members only decides where in that range it falls. A group that's named first, and in which everyone hears from everyone, takes 8. A member that has been cleaned keeps what was washed out of it apart from what it holds. That takes about 130 bytes more, and a pair that's in both takes twice as much.
+A pair of members is *joined* when an unbroken chain from one has reached the other. A table takes about 200 bytes for each member, and 8 to 32 for each joined pair. The order in which you name members only decides where in that range it falls. A group that's named first, and in which everyone hears from everyone, takes 8. A tracker takes another 40 for each member, which decide whether a late cleaning is accepted. A member that has been cleaned keeps what was washed out of it apart from what it holds. That takes about 130 bytes more, and a pair that's in both takes twice as much.
 
-A contact takes time in proportion to how many its two members have heard from, and a cleaning to how many its member has. At an instant with a cleaning, the contacts that arrive are handled twice. `affected_by` and `holders_of` look at each member once. `known_to_all` and `known_to` look at each member, and at most once at each joined pair whose listener is in the group. Each then sorts its answer.
+A contact takes time in proportion to how many its two members have heard from, and a cleaning, late or not, to how many its member has. At an instant with a cleaning, the contacts that arrive are handled twice. `affected_by` and `holders_of` look at each member once. `known_to_all` and `known_to` look at each member, and at most once at each joined pair whose listener is in the group. Each then sorts its answer.
 
 | Load | Time | Memory |
 |-|-|-|
-| One lot is sent to 200,000 shops, whichever is named first | 0.06 s | 44 MB |
-| 100,000 lots each go from a tank to their own pallet | 0.05 s | 40 MB |
-| 1,000 members all hear from each other, after 200,000 idle ones | 0.06 s | 46 MB |
-| A depot hears from 200,000 farms, in a scattered order | 0.5 s | 38 MB |
+| One lot is sent to 200,000 shops, whichever is named first | 0.06 s | 54 MB |
+| 100,000 lots each go from a tank to their own pallet | 0.05 s | 45 MB |
+| 1,000 members all hear from each other, after 200,000 idle ones | 0.06 s | 50 MB |
+| A depot hears from 200,000 farms, in a scattered order | 0.5 s | 42 MB |
 | Ten million contacts among 10 members | 0.8 s | 2 MB |
-| 100,000 deliveries each go to their own lot, through a tank that's then washed | 0.2 s | 40 MB |
-| A depot hears from 200,000 farms, and sends a truck and is washed after each | 1 s | 70 MB |
-| Five million contacts and as many cleanings among 10 members | 0.8 s | 2 MB |
+| 100,000 deliveries each go to their own lot, through a tank that's then washed, whether that's reported in time or late | 0.2 s | 45 MB |
+| A depot hears from 200,000 farms, and sends a truck and is washed after each | 1 s | 79 MB |
+| Five million contacts and as many cleanings, in time or late, among 10 members | 0.8 s | 2 MB |
 | A million random contacts among 1,000 members | 0.5 s | 14 MB |
 | A million random contacts among 10,000 members | 8 s | 900 MB |
 
 Nothing is kept for a contact that has arrived, or for a cleaning that's past. A cleaning that's waiting holds 16 bytes, and a contact 32. A contact that's in transit holds 40, and keeps what its sender knew when it left. That's shared until the sender hears something new, and then costs as much as the sender's own joined pairs did. So if a depot hears from 5,000 farms and sends a truck after each, it takes 100 MB to have all of those on the road at once. The room is reused once they've arrived, but the tracker's queues stay as large as they've ever been, so stream a long log if memory matters.
 
-A Table shares its memory with the tracker, and holds none of the contacts or cleanings that are still to finish. If you keep one while the tracker goes on, it can come to hold a whole table's memory of its own, and the next advance copies the list of members. Stet can't tell whether memory is shared in a server's request, an isolated or pool task, JavaScript or Go. So there each advance and each new member takes time in proportion to the number of members, and it pays to advance less often. Adding 10,000 members takes 0.6 s there, and that grows with their square.
+A Table shares its memory with the tracker, and holds none of the contacts or cleanings that are still to finish. If you keep one while the tracker goes on, it can come to hold a whole table's memory of its own, and the next advance or late cleaning copies the list of members. Stet can't tell whether memory is shared in a server's request, an isolated or pool task, JavaScript or Go. So there each advance, late cleaning and new member takes time in proportion to the number of members, and it pays to advance less often. Adding 10,000 members takes 0.6 s there, and that grows with their square.
 
 ## What's proved
-These hold for any contacts and cleanings, under both chaining rules. core/chains.stet defines a chain, and here that always means an unbroken one.
+These hold for any contacts and cleanings, under both chaining rules. A late cleaning that's accepted counts at its own time in all of them. core/chains.stet defines a chain, and here that always means an unbroken one.
 - `table_at` gives the table as of exactly the time that you ask for, from all the contacts and cleanings that were accepted. It fails only if that time has passed, and then changes nothing.
 - `latest_departure` is exact. Some chain of the contacts leaves at that time and has arrived, and no chain that has arrived leaves later. So is `latest_held`, for the chains whose listener hasn't been cleaned since they arrived.
 - `affected_by` has exactly the members that the chains have reached. `holders_of`, `known_to_all` and `known_to` have exactly the members and times that the chains which are still held give. A question fails only if it names a stranger.
 - After a cleaning, a member neither holds nor passes on anything from another member, unless a contact has brought it at that instant or later.
+- A late cleaning doesn't move the clock, or change any `latest_departure`, any other member's `latest_held`, or those of a table that you've kept.
 - Every holder is affected. For a listener that hasn't been cleaned, `latest_held` agrees with `latest_departure`, and `holders_of` with `affected_by`.
 - `members()` has exactly the members that you've added, or named in an accepted contact or cleaning. Every List and Map is sorted by member, with no repeats.
 - Nobody hears of a departure until the contact that left then, and a contact to the listener, have had their full transit times.
 - Two trackers with the same rule, members, and accepted contacts and cleanings give the same answer to every question at the same time, whatever order those came in and however often each was advanced.
-- `add` refuses a contact only for the three reasons above, gives a reason that's true, and then changes nothing. Otherwise it records just that contact. The same goes for `clean`, which only refuses a cleaning that's too late. Advancing loses none, and always ends.
+- `add` refuses a contact only for the three reasons above, gives a reason that's true, and then changes nothing. Otherwise it records just that contact. Advancing loses none, and always ends.
+- `clean` refuses a cleaning just when it's late and one of the reasons under Late cleanings holds, and then changes nothing. Otherwise it records just that cleaning. A member that has been idle since can be cleaned however late, and its latest cleaning can be repeated.
 - No method of a tracker loses an accepted contact or cleaning, or moves its clock back.
 - What a member holds is stored in at most 32 bytes for each member that it holds something from, however they're numbered. If it has been cleaned, what it held before takes at most another 32 for each member that has reached it, however many cleanings there were. That counts the items in its lists. The lists' spare room, and the rest of a tracker's memory, are only tested.
 
@@ -122,8 +150,8 @@ These hold for any contacts and cleanings, under both chaining rules. core/chain
 - A few indexes and preconditions, on members' numbers and contacts' times, are checked at run time. So is one assumption about the graph package, in core/route.stet. Only a bug could make one panic.
 
 ## What's only tested
-- **That the proofs' definition of a chain is the intended one.** tests/exactness.tests compares every kind of answer with a separate exact search, for each of those four types of member. It also compares the answers for members who are scattered among idle ones.
+- **That the proofs' definition of a chain is the intended one.** tests/exactness.tests compares every kind of answer with a separate exact search, for each of those four types of member. It also compares the answers for members who are scattered among idle ones, and checks which late cleanings are refused.
 - **Speed.** An instant with more than 16 contacts that can chain has to settle in one pass after its route (core/spread.tests). test/scale.stet runs large inputs, and fails if a line of contacts takes over 30 times as long at one instant as it does over many, or if replaying a log takes over 30 times as long when its tables are kept. The prover also checks that copying a Table allocates nothing.
-- **Memory, and the speed of a large recall.** test/memory.stet runs the first eight loads under Costs, and checks their answers. It fails if one of the six recalls takes 200 MB, or 3 seconds of processor time (8 for a depot), or if naming the lot or the group last doubles the memory. It also fails if either stream among 10 members takes 4 MB more than it does for its first 100,000 contacts. The figures under Costs were measured by hand, and only those limits are checked.
+- **Memory, and the speed of a large recall.** test/memory.stet runs the first eight loads under Costs, and checks their answers. It fails if one of the recalls takes 200 MB, or 3 seconds of processor time (8 for a depot), or if naming the lot or the group last doubles the memory. It also fails if a stream among 10 members takes 4 MB more than it does for its first 100,000 contacts. The figures under Costs were measured by hand, and only those limits are checked.
 - **That a program which imports the package can be released.** test/importer.sh releases and runs one with seven types of member, and test/readme.sh runs the examples above. test/misuse.sh checks that one can't write to a tracker through its table.
 - The wording of the failures' messages.

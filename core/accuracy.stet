@@ -272,7 +272,8 @@ pub proof fn instant_keeps_accuracy(
   }
 }
 
-// Whether the members' rows have been moved to `washed`, and nothing else has changed.
+// Whether the members' rows have been moved to `washed`, and nothing else has changed. A lemma's
+// lists can be any size, so this also says that each row's number is a Size.
 pub spec fn were_washed(
   members: [Size],
   rows_before: [Row],
@@ -280,7 +281,7 @@ pub spec fn were_washed(
   rows: [Row],
   washed: Washed,
 ) -> Bool {
-  rows.size == rows_before.size and every listener: Size {
+  rows.size == rows_before.size and rows.size <= 1 << 56 and every listener: Size {
     every source: Size {
       held = if listener < rows.size { rows_before[listener].departure(source) } else { no_time }
       lost = washed_before.departure(source, listener)

@@ -45,7 +45,7 @@ pub spec fn parts_arrivals(history: History, cleaning: Cleaning, now: Int) -> Bo
 }
 
 // Whether a cleaning at `time` would break a chain that passed through before a later cleaning.
-pub spec fn is_closed(history: History, member: Size, time: Int, cleaned_by: Int) -> Bool {
+pub spec fn is_closed(history: History, member: Int, time: Int, cleaned_by: Int) -> Bool {
   any earlier in history.legs {
     any later in history.legs {
       earlier.receiver == member
@@ -56,14 +56,14 @@ pub spec fn is_closed(history: History, member: Size, time: Int, cleaned_by: Int
   }
 }
 
-pub spec fn is_held(history: History, leg: Leg, member: Size, cleaned_by: Int, now: Int) -> Bool {
+pub spec fn is_held(history: History, leg: Leg, member: Int, cleaned_by: Int, now: Int) -> Bool {
   leg.receiver == member and leg.arrives <= now and not history.is_washed_out(leg, cleaned_by)
 }
 
 // Each end of the span is the arrival of a leg that the member holds, unless it's unset.
 pub spec fn arrivals_are_real(
   history: History,
-  member: Size,
+  member: Int,
   arrivals: Span,
   cleaned_by: Int,
   now: Int,
@@ -77,7 +77,7 @@ pub spec fn arrivals_are_real(
 }
 
 // The time is the member's latest departure by `departed_by`, or no_time if it has none.
-pub spec fn is_last_departure(history: History, member: Size, time: Int, departed_by: Int) -> Bool {
+pub spec fn is_last_departure(history: History, member: Int, time: Int, departed_by: Int) -> Bool {
   opaque
 
   (time == no_time or any leg in history.legs {
@@ -89,7 +89,7 @@ pub spec fn is_last_departure(history: History, member: Size, time: Int, departe
 }
 
 // The span is just wide enough for the member's closed times.
-pub spec fn spans_closed(history: History, member: Size, closed: Span, cleaned_by: Int) -> Bool {
+pub spec fn spans_closed(history: History, member: Int, closed: Span, cleaned_by: Int) -> Bool {
   opaque
 
   (closed.first == Int.max_value() or is_closed(history, member, closed.first, cleaned_by))
@@ -110,7 +110,7 @@ pub spec fn spans_closed(history: History, member: Size, closed: Span, cleaned_b
 // still has a parcel needn't have had its arrival noted.
 pub spec fn is_noted(
   history: History,
-  member: Size,
+  member: Int,
   usage: Usage,
   parcels: [Parcel],
   departed_by: Int,

@@ -101,7 +101,7 @@ It fails with `LateCleaning`, and changes nothing, if it names a stranger or isn
 - The member holds both something that arrived before the cleaning, and something that arrived at its time or later.
 - The cleaning falls between two times of the first kind, and the member has been cleaned after both. So a repeat of a member's latest cleaning is always accepted, but a repeat of an earlier one may not be.
 
-Without that cleaning, a recall may name too many, but it misses nobody. **If members go back into use before their cleanings are reported, hold the clock back.** For reports that are up to 5 late, advance only to `time - 6`, and ask a `copy` of the tracker for the table at `time`. Then none is refused.
+Without that cleaning, a recall misses nobody but may name too many, and the member still counts as knowing what it has lost. **If members go back into use before their cleanings are reported, hold the clock back.** For reports that are up to 5 late, advance only to `time - 6`, and ask a `copy` of the tracker for the table at `time`. Then none is refused.
 
 ## Streaming
 Contacts and cleanings can come in any order, and wait until you advance past them. So in a long stream, call `advance_to(contact.at - 1)` after each `add`, or `advance_to(contact.at - 61)` if contacts can be up to 60 late. Asking for `table_at(t)` closes the instant `t`, so while more may come at `t`, ask for `t - 1`. To look ahead without closing anything, ask a `copy` of the tracker.

@@ -137,6 +137,7 @@ internal fn late_cleaning_spares_the_rest<Member: Key + Ordered + Copy + Owned>(
 
   proof late_cleaning_keeps_chains(kept, table, member, at, source, listener)
   table.time() == kept.time()
+    and kept.latest_departure(source, listener) == reached
     and kept.latest_held(source, listener) == held
     and table.latest_departure(source, listener) == reached
     and (listener == member or table.latest_held(source, listener) == held)

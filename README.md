@@ -129,23 +129,24 @@ Nothing is kept for a contact that has arrived, or for a cleaning that's past. A
 A Table shares its memory with the tracker, and holds none of the contacts or cleanings that are still to finish. If you keep one while the tracker goes on, it can come to hold a whole table's memory of its own, and the next advance or late cleaning copies the list of members. Stet can't tell whether memory is shared in a server's request, an isolated or pool task, JavaScript or Go. So there each advance, late cleaning and new member takes time in proportion to the number of members, and it pays to advance less often. Adding 10,000 members takes 0.6 s there, and that grows with their square.
 
 ## What's proved
-These hold for any contacts and cleanings, under both chaining rules. A late cleaning that's accepted counts at its own time in all of them. core/chains.stet defines a chain, and here that always means an unbroken one.
+These hold under both chaining rules. **They count only the contacts and cleanings that were accepted.** A late cleaning that's accepted counts at its own time, and one that's refused counts as if it had never happened. So advancing sooner can change an answer, by getting a cleaning refused. Here a chain always means an unbroken one, as core/chains.stet defines it.
 - `table_at` gives the table as of exactly the time that you ask for, from all the contacts and cleanings that were accepted. It fails only if that time has passed, and then changes nothing.
-- `latest_departure` is exact. Some chain of the contacts leaves at that time and has arrived, and no chain that has arrived leaves later. So is `latest_held`, for the chains whose listener hasn't been cleaned since they arrived.
-- `affected_by` has exactly the members that the chains have reached. `holders_of`, `known_to_all` and `known_to` have exactly the members and times that the chains which are still held give. A question fails only if it names a stranger.
+- `latest_departure` is exact. Some chain of the contacts leaves at that time and has arrived, and no chain that has arrived leaves later. `latest_held` is exact too, counting only the chains whose listener hasn't been cleaned since they arrived.
+- `affected_by` has exactly the members that the chains have reached. `holders_of`, `known_to_all` and `known_to` are exact too, going by what each member could still hold. A question fails only if it names a stranger.
 - After a cleaning, a member neither holds nor passes on anything from another member, unless a contact has brought it at that instant or later.
-- A late cleaning doesn't move the clock, or change any `latest_departure`, any other member's `latest_held`, or those of a table that you've kept.
+- A late cleaning doesn't move the clock. At that moment it changes no `latest_departure`, and no other member's `latest_held`. In a table that you've kept, it changes no `latest_departure` or `latest_held` at all.
 - Every holder is affected. For a listener that hasn't been cleaned, `latest_held` agrees with `latest_departure`, and `holders_of` with `affected_by`.
 - `members()` has exactly the members that you've added, or named in an accepted contact or cleaning. Every List and Map is sorted by member, with no repeats.
-- Nobody hears of a departure until the contact that left then, and a contact to the listener, have had their full transit times.
+- Nothing is heard early. A listener hears from a source only once a contact from that source, and a contact to that listener, have had their full transit times.
 - Two trackers with the same rule, members, and accepted contacts and cleanings give the same answer to every question at the same time, whatever order those came in and however often each was advanced.
-- `add` refuses a contact only for the three reasons above, gives a reason that's true, and then changes nothing. Otherwise it records just that contact. Advancing loses none, and always ends.
-- `clean` refuses a cleaning just when it's late and one of the reasons under Late cleanings holds, and then changes nothing. Otherwise it records just that cleaning. A member that has been idle since can be cleaned however late, and its latest cleaning can be repeated.
+- `add` refuses a contact only for the three reasons in the first table, gives a reason that's true, and then changes nothing. Otherwise it records just that contact. Advancing loses none, and always ends.
+- `clean` refuses a cleaning just when it's late and one of the reasons under Late cleanings holds, and then changes nothing. Otherwise it records just that cleaning. However late it is, a member's cleaning is accepted if nothing has reached that member at its time or since, and nothing has left after it. So is a repeat of the member's latest cleaning.
 - No method of a tracker loses an accepted contact or cleaning, or moves its clock back.
-- What a member holds is stored in at most 32 bytes for each member that it holds something from, however they're numbered. If it has been cleaned, what it held before takes at most another 32 for each member that has reached it, however many cleanings there were. That counts the items in its lists. The lists' spare room, and the rest of a tracker's memory, are only tested.
+- What a member holds takes at most 32 bytes for each member that it came from, in whatever order you name them. What has been washed out of it takes at most another 32 for each member that has reached it, however many cleanings there were.
 
 **Where the proofs stop**
-- The core numbers its members, and its proofs hold whatever their type is. The step from your members to those numbers is proved for four types: Int, Text, a tuple of those and a record of those (proved.stet). Other types run the same code, with no proof of their own.
+- The rules are proved for four types of member: Int, Text, `(Text, Int)` and one sample record (proved.stet). Any other type, such as a record of your own, runs the same code. For it, the search for chains is still proved, but not the step between your members and the numbers that the search uses.
+- No limit on time or on a tracker's whole memory is proved. The 32 bytes leave out lists' spare room, each member's fixed cost, and the copies that contacts in transit and kept tables hold, which can be far larger (see Costs).
 - The proofs are about calls that return, so they don't cover running out of memory. They assume the claims of Stet's std and graph packages.
 - A few indexes and preconditions, on members' numbers and contacts' times, are checked at run time. So is one assumption about the graph package, in core/route.stet. Only a bug could make one panic.
 

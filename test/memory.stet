@@ -14,14 +14,10 @@ type Load =
   | farms_to_depot
   | washed_tanks
   | tanks_washed_late
-  | one_hop_tanks_washed_late
   | washed_depot
   | stream
-  | one_hop_stream
   | cleaned_stream
-  | one_hop_cleaned_stream
   | stream_cleaned_late
-  | one_hop_stream_cleaned_late
 
 data Usage { bytes: Int, cpu: Duration }
 
@@ -34,8 +30,8 @@ const megabyte = 1_000_000
 const recall_size = 200_000
 
 // Member 0 is a lot that's sent to every shop.
-fn lot_to_shops(shops: Int, is_lot_first: Bool) -> Bool {
-  var tracker = Tracker<Int>.new(:any_hops)
+fn lot_to_shops(shops: Int, chaining: Chaining, is_lot_first: Bool) -> Bool {
+  var tracker = Tracker<Int>.new(chaining)
   if is_lot_first { tracker.add_member(0) }
   for shop in 1..=shops { tracker.add_member(shop) }
   for shop in 1..=shops {
@@ -50,8 +46,8 @@ fn lot_to_shops(shops: Int, is_lot_first: Bool) -> Bool {
 }
 
 // Each lot goes from one of twenty tanks to a pallet of its own.
-fn lots_on_pallets(lots: Int) -> Bool {
-  var tracker = Tracker<Text>.new(:any_hops)
+fn lots_on_pallets(lots: Int, chaining: Chaining) -> Bool {
+  var tracker = Tracker<Text>.new(chaining)
   for lot in 1..=lots {
     tracker.add(Contact { from: "tank {lot % 20}", to: "lot {lot}", at: lot })
     tracker.add(Contact { from: "lot {lot}", to: "pallet {lot}", at: lot + 1 })
@@ -66,6 +62,7 @@ fn lots_on_pallets(lots: Int) -> Bool {
 }
 
 // A small group all hear from each other, among 200 times as many members who have no contacts.
+// They do so at one instant, which takes :any_hops.
 fn group_among_idle(idle: Int, is_group_first: Bool) -> Bool {
   var tracker = Tracker<Int>.new(:any_hops)
   group = List.filled_by(idle / 200, n => idle + 1 + n)
@@ -84,8 +81,8 @@ fn group_among_idle(idle: Int, is_group_first: Bool) -> Bool {
 }
 
 // A depot hears from every farm, in a scattered order, and then tells a shop.
-fn farms_to_depot(farms: Int) -> Bool {
-  var tracker = Tracker<Int>.new(:any_hops)
+fn farms_to_depot(farms: Int, chaining: Chaining) -> Bool {
+  var tracker = Tracker<Int>.new(chaining)
   (depot, shop, end) = (-1, -2, farms + 1)
   for farm in 0..farms { tracker.add_member(farm) }
   for n in 0..farms {
@@ -102,8 +99,8 @@ fn farms_to_depot(farms: Int) -> Bool {
 }
 
 // Each delivery goes through one of twenty tanks to its own lot, and the tank is then washed.
-fn washed_tanks(deliveries: Int) -> Bool {
-  var tracker = Tracker<Text>.new(:any_hops)
+fn washed_tanks(deliveries: Int, chaining: Chaining) -> Bool {
+  var tracker = Tracker<Text>.new(chaining)
   for n in 1..=deliveries {
     tank = "tank {n % 20}"
     tracker.add(Contact { from: "delivery {n}", to: tank, at: 3 * n })
@@ -137,6 +134,7 @@ fn tanks_washed_late(deliveries: Int, chaining: Chaining) -> Bool {
 
 // A depot hears from every farm, in a scattered order, and sends a truck and is washed after each.
 // All of the trucks are on the road at once, but none carries more than its own farm's milk.
+// Each leaves at the instant that its milk comes, which takes :any_hops.
 fn washed_depot(farms: Int) -> Bool {
   var tracker = Tracker<Int>.new(:any_hops)
   (depot, shop, end) = (-1, -2, 4 * farms)
@@ -182,24 +180,20 @@ fn cleaned_stream(rounds: Int, chaining: Chaining, is_late: Bool) -> Bool {
     and table.latest_held(2, 1) == 2 * rounds - 16
 }
 
-fn run_here(load: Load, size: Int) {
+fn run_here(load: Load, size: Int, chaining: Chaining) {
   is_right = match load {
-    :lot_then_shops => lot_to_shops(size, is_lot_first: true)
-    :shops_then_lot => lot_to_shops(size, is_lot_first: false)
-    :lots_on_pallets => lots_on_pallets(size / 2)
+    :lot_then_shops => lot_to_shops(size, chaining, is_lot_first: true)
+    :shops_then_lot => lot_to_shops(size, chaining, is_lot_first: false)
+    :lots_on_pallets => lots_on_pallets(size / 2, chaining)
     :group_then_idle => group_among_idle(size, is_group_first: true)
     :idle_then_group => group_among_idle(size, is_group_first: false)
-    :farms_to_depot => farms_to_depot(size)
-    :washed_tanks => washed_tanks(size / 2)
-    :tanks_washed_late => tanks_washed_late(size / 2, :any_hops)
-    :one_hop_tanks_washed_late => tanks_washed_late(size / 2, :one_hop)
+    :farms_to_depot => farms_to_depot(size, chaining)
+    :washed_tanks => washed_tanks(size / 2, chaining)
+    :tanks_washed_late => tanks_washed_late(size / 2, chaining)
     :washed_depot => washed_depot(size)
-    :stream => stream(size, :any_hops)
-    :one_hop_stream => stream(size, :one_hop)
-    :cleaned_stream => cleaned_stream(size, :any_hops, is_late: false)
-    :one_hop_cleaned_stream => cleaned_stream(size, :one_hop, is_late: false)
-    :stream_cleaned_late => cleaned_stream(size, :any_hops, is_late: true)
-    :one_hop_stream_cleaned_late => cleaned_stream(size, :one_hop, is_late: true)
+    :stream => stream(size, chaining)
+    :cleaned_stream => cleaned_stream(size, chaining, is_late: false)
+    :stream_cleaned_late => cleaned_stream(size, chaining, is_late: true)
   }
 
   if not is_right { fail WrongAnswer {} }
@@ -207,11 +201,17 @@ fn run_here(load: Load, size: Int) {
   Console.print("{bytes} {(user_micros + system_micros) / 1000}")
 }
 
+// Runs the load under each chaining rule, and returns the most that either took.
 fn measure(load: Load, size: Int) -> Usage {
+  (a, b) = (measure_under(:any_hops, load, size), measure_under(:one_hop, load, size))
+  Usage { bytes: max(a.bytes, b.bytes), cpu: max(a.cpu, b.cpu) }
+}
+
+fn measure_under(chaining: Chaining, load: Load, size: Int) -> Usage {
   :ok(script) = Process.program_path() else fail NotMeasured {}
-  printed = exec.output(exec.any_program(script, [load.name, "{size}"]))
+  printed = exec.output(exec.any_program(script, [load.name, "{size}", chaining.name]))
   [bytes, ms] = printed.words().filter_map(word => word.to_int()) else fail NotMeasured {}
-  Console.print("{load} of {size.with_commas()}: {bytes / megabyte} MB, {ms} ms")
+  Console.print("{load} of {size.with_commas()}, {chaining}: {bytes / megabyte} MB, {ms} ms")
   Usage { bytes, cpu: Duration.from_ms(ms) }
 }
 
@@ -248,8 +248,12 @@ fn expect_steady_stream(load: Load, size: Int) {
 }
 
 fn main() {
-  if Env.args() is [name, size] {
-    run_here(Load.from_name(name) else fail NotMeasured {}, size.to_int() else fail NotMeasured {})
+  if Env.args() is [name, size, rule] {
+    run_here(
+      Load.from_name(name) else fail NotMeasured {},
+      size.to_int() else fail NotMeasured {},
+      Chaining.from_name(rule) else fail NotMeasured {},
+    )
     return
   }
 
@@ -259,12 +263,8 @@ fn main() {
   expect_recall_fits(:farms_to_depot, time_limit: 8s)
   expect_recall_fits(:washed_tanks)
   expect_recall_fits(:tanks_washed_late)
-  expect_recall_fits(:one_hop_tanks_washed_late)
   expect_recall_fits(:washed_depot, time_limit: 8s)
   expect_steady_stream(:stream, 10_000_000)
-  expect_steady_stream(:one_hop_stream, 10_000_000)
   expect_steady_stream(:cleaned_stream, 5_000_000)
-  expect_steady_stream(:one_hop_cleaned_stream, 5_000_000)
   expect_steady_stream(:stream_cleaned_late, 5_000_000)
-  expect_steady_stream(:one_hop_stream_cleaned_late, 5_000_000)
 }

@@ -12,6 +12,7 @@ type Load =
   | group_then_idle
   | idle_then_group
   | farms_to_depot
+  | repeated_group
   | washed_tanks
   | tanks_washed_late
   | washed_depot
@@ -96,6 +97,27 @@ fn farms_to_depot(farms: Int, chaining: Chaining) -> Bool {
     and known.count((farm, time) => farm == 7919 * (time - 1) % farms and time < end) == farms
     and known.get(depot) == end
     and known.get(shop) == end
+}
+
+// A depot hears from every farm, and is asked about once for each, as the log's receivers would be.
+fn repeated_group(farms: Int, chaining: Chaining) -> Bool {
+  var tracker = Tracker<Int>.new(chaining)
+  (depot, stranger, end) = (0, -1, 10 * farms)
+  for farm in 1..=farms { tracker.add(Contact { from: farm, to: depot, at: farm }) }
+
+  table = tracker.table_at(end)
+  group = List.filled(farms, depot)
+  known = table.known_to(group)
+  is_stranger_refused = {
+    _ = table.known_to(group + [stranger])
+    false
+  } catch _ {
+    true
+  }
+
+  known.size == farms + 1
+    and known.all((member, time) => time == if member == depot { end } else { member })
+    and is_stranger_refused
 }
 
 // Each delivery goes through one of twenty tanks to its own lot, and the tank is then washed.
@@ -188,6 +210,7 @@ fn run_here(load: Load, size: Int, chaining: Chaining) {
     :group_then_idle => group_among_idle(size, is_group_first: true)
     :idle_then_group => group_among_idle(size, is_group_first: false)
     :farms_to_depot => farms_to_depot(size, chaining)
+    :repeated_group => repeated_group(size, chaining)
     :washed_tanks => washed_tanks(size / 2, chaining)
     :tanks_washed_late => tanks_washed_late(size / 2, chaining)
     :washed_depot => washed_depot(size)
@@ -261,6 +284,7 @@ fn main() {
   expect_recall_fits(:lots_on_pallets)
   expect_either_order_fits(:group_then_idle, :idle_then_group)
   expect_recall_fits(:farms_to_depot, time_limit: 8s)
+  expect_recall_fits(:repeated_group, time_limit: 8s)
   expect_recall_fits(:washed_tanks)
   expect_recall_fits(:tanks_washed_late)
   expect_recall_fits(:washed_depot, time_limit: 8s)

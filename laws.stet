@@ -273,6 +273,24 @@ pub proof fn order_never_matters<Member: Key + Ordered + Copy + Owned>(
   }
 }
 
+// What's known to a group depends only on who's in it, and not on how often or in what order
+// they're named.
+pub proof fn repeats_never_matter<Member: Key + Ordered + Copy + Owned>(
+  table: Table<Member>,
+  group: [Member],
+  repeated: [Member],
+) {
+  require every member in group { repeated.has(member) }
+  require every member in repeated { group.has(member) }
+  claim if table.known_to(group) returns known {
+    table.known_to(repeated) returns same and known.entry_list() == same.entry_list()
+  } by {
+    if table.known_to(group) returns once and table.known_to(repeated) returns again {
+      known_states_agree(table, table, group, repeated, once, again)
+    }
+  }
+}
+
 internal type Event<Member: Owned> = contact(Contact<Member>) | cleaning(member: Member, at: Int)
 
 // That law applies to what users really do. Giving the same contacts and cleanings in another

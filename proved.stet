@@ -50,7 +50,10 @@ fn use_everything<Member: Key + Ordered + Copy + Owned>(
   // No proof here needs this law. Citing it has it proved for this type of member.
   proof heard.order_never_matters(table, table, contact.from, contact.to, contact.at, [contact.to])
 
-  // Nor does any need the one about which late cleanings are accepted.
+  // The law about a group's repeats is cited for the same reason.
+  proof heard.repeats_never_matter(table, [contact.to], [contact.to, contact.to])
+
+  // So is the one about which late cleanings are accepted.
   proof heard.late_cleaning_is_accepted(tracker, contact.to, contact.at)
   if table.latest_departure(contact.from, contact.to) is some(departure)
       and contact.from != contact.to {

@@ -65,6 +65,17 @@ pub fn Snapshot.common_departures(self, listeners: [Size]) -> List<Int> {
   claim result.size == @rows.held.size
   claim every source in 0..result.size { @is_common(listeners, source, result[source]) }
 
+  @common_to_distinct(listeners)
+}
+
+// Reads each listener's row once. So that no row is read twice, a caller has to prove that it has
+// taken out any repeats.
+fn Snapshot.common_to_distinct(self, listeners: [Size]) -> List<Int> {
+  proved require listeners.all_distinct(listener => listener)
+  proved require every listener in listeners { listener < @rows.held.size }
+  claim result.size == @rows.held.size
+  claim every source in 0..result.size { @is_common(listeners, source, result[source]) }
+
   // A source is dropped once a listener holds nothing from it, so that the time follows the joined
   // pairs and not the square of the members.
   var common = List.filled(@rows.held.size, @now)

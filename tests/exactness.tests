@@ -82,6 +82,8 @@ fn expect_exact<Member: Key + Ordered + Copy + Owned>(
   expect table.known_to_all().into_list() == known_to(members, members, latest.held)
   group = members.last_items(2)
   expect table.known_to(group).into_list() == known_to(group, members, latest.held)
+  repeated = group + group.reversed() + group
+  expect table.known_to(repeated).into_list() == known_to(group, members, latest.held)
 }
 
 fn listeners<Member: Key + Ordered + Copy + Owned>(

@@ -65,7 +65,7 @@ pub fn Snapshot.common_departures(self, listeners: [Size]) -> List<Int> {
   claim result.size == @rows.held.size
   claim every source in 0..result.size { @is_common(listeners, source, result[source]) }
 
-  @common_to_distinct(listeners)
+  @common_to_distinct(Set.of(listeners).keys())
 }
 
 // Reads each listener's row once. So that no row is read twice, a caller has to prove that it has

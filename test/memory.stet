@@ -13,6 +13,8 @@ type Load =
   | idle_then_group
   | farms_to_depot
   | repeated_group
+  | four_tanks
+  | nine_stations
   | washed_tanks
   | tanks_washed_late
   | washed_depot
@@ -120,6 +122,43 @@ fn repeated_group(farms: Int, chaining: Chaining) -> Bool {
     and is_stranger_refused
 }
 
+// Each delivery goes into one of four tanks, whose numbers are negative.
+fn four_tanks(deliveries: Int, chaining: Chaining) -> Bool {
+  var tracker = Tracker<Int>.new(chaining)
+  for n in 0..deliveries {
+    tracker.add(Contact { from: n, to: -1 - n % 4, at: n })
+    tracker.advance_to(n)
+  }
+
+  table = tracker.table_at(deliveries)
+  table.affected_by(20, since: 0) == [-1, 20] and table.known_to([-1]).size == deliveries / 4 + 1
+}
+
+// Each delivery goes through nine stations to four lots of its own, and they're then all washed.
+fn nine_stations(deliveries: Int, chaining: Chaining) -> Bool {
+  var tracker = Tracker<Text>.new(chaining)
+  stations = List.filled_by(9, s => "station {s + 1}")
+  for n in 0..deliveries {
+    tracker.add(Contact { from: "delivery {n}", to: stations[0], at: 100 * n })
+    for s in 1..9 {
+      tracker.add(Contact { from: stations[s - 1], to: stations[s], at: 100 * n + s })
+    }
+
+    for lot in 0..4 {
+      tracker.add(Contact { from: stations[8], to: "lot {n}.{lot}", at: 100 * n + 9 })
+    }
+
+    for station in stations { tracker.clean(station, at: 100 * n + 50) }
+    tracker.advance_to(100 * n + 99)
+  }
+
+  table = tracker.table_at(100 * deliveries)
+  holders: List<Text> = ["delivery 20", "lot 20.0", "lot 20.1", "lot 20.2", "lot 20.3"]
+  table.members().size == 5 * deliveries + 9
+    and table.affected_by("delivery 20", since: 0) == holders + stations
+    and table.holders_of("delivery 20", since: 0) == holders
+}
+
 // Each delivery goes through one of twenty tanks to its own lot, and the tank is then washed.
 fn washed_tanks(deliveries: Int, chaining: Chaining) -> Bool {
   var tracker = Tracker<Text>.new(chaining)
@@ -211,6 +250,8 @@ fn run_here(load: Load, size: Int, chaining: Chaining) {
     :idle_then_group => group_among_idle(size, is_group_first: false)
     :farms_to_depot => farms_to_depot(size, chaining)
     :repeated_group => repeated_group(size, chaining)
+    :four_tanks => four_tanks(size, chaining)
+    :nine_stations => nine_stations(size / 5, chaining)
     :washed_tanks => washed_tanks(size / 2, chaining)
     :tanks_washed_late => tanks_washed_late(size / 2, chaining)
     :washed_depot => washed_depot(size)
@@ -221,7 +262,7 @@ fn run_here(load: Load, size: Int, chaining: Chaining) {
 
   if not is_right { fail WrongAnswer {} }
   :ok(user_micros, system_micros, bytes) = Process.resource_usage() else fail NotMeasured {}
-  Console.print("{bytes} {(user_micros + system_micros) / 1000}")
+  Console.print("{bytes} {user_micros + system_micros}")
 }
 
 // Runs the load under each chaining rule, and returns the most that either took.
@@ -233,9 +274,11 @@ fn measure(load: Load, size: Int) -> Usage {
 fn measure_under(chaining: Chaining, load: Load, size: Int) -> Usage {
   :ok(script) = Process.program_path() else fail NotMeasured {}
   printed = exec.output(exec.any_program(script, [load.name, "{size}", chaining.name]))
-  [bytes, ms] = printed.words().filter_map(word => word.to_int()) else fail NotMeasured {}
-  Console.print("{load} of {size.with_commas()}, {chaining}: {bytes / megabyte} MB, {ms} ms")
-  Usage { bytes, cpu: Duration.from_ms(ms) }
+  [bytes, micros] = printed.words().filter_map(word => word.to_int()) else fail NotMeasured {}
+  Console.print(
+    "{load} of {size.with_commas()}, {chaining}: {bytes / megabyte} MB, {micros / 1000} ms"
+  )
+  Usage { bytes, cpu: 1us * micros }
 }
 
 fn expect_memory_under(limit: Int, load: Load, size: Int) -> ignorable Usage {
@@ -254,6 +297,13 @@ fn expect_recall_fits(load: Load, time_limit: Duration = 3s) -> ignorable Usage 
   }
 
   usage
+}
+
+// A fast machine can meet a limit even with time that grows with the square of the members. So this
+// also lets each member take only five times as long as it does in a recall of a twentieth the
+// size.
+fn expect_recall_scales(load: Load) {
+  expect_recall_fits(load, time_limit: min(3s, measure(load, recall_size / 20).cpu * 20 * 5))
 }
 
 // The loads differ only in the order that they name their members, and the first is the cheaper.
@@ -285,6 +335,8 @@ fn main() {
   expect_either_order_fits(:group_then_idle, :idle_then_group)
   expect_recall_fits(:farms_to_depot, time_limit: 8s)
   expect_recall_fits(:repeated_group, time_limit: 8s)
+  expect_recall_scales(:four_tanks)
+  expect_recall_scales(:nine_stations)
   expect_recall_fits(:washed_tanks)
   expect_recall_fits(:tanks_washed_late)
   expect_recall_fits(:washed_depot, time_limit: 8s)

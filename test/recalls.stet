@@ -1,0 +1,105 @@
+// Draws recalls of 200,000 members in which few pairs are joined, and checks that each meets the
+// limits in NOTES.md under both chaining rules. In each, every farm sends one delivery through the
+// same stages.
+
+import heard { Chaining, Contact, Table, Tracker }
+import random
+import unix { Process }
+
+// The stage's stations take the deliveries in turn. One that's washed is washed after each.
+data Stage { stations: Int, is_washed: Bool }
+
+// If the farms are scattered, they're all named first, and then deliver in another order.
+data Recall { stages: List<Stage>, is_scattered: Bool }
+
+data WrongAnswer {}
+data NotMeasured {}
+data TooLarge { bytes: Int }
+data TooSlow { ms: Int, limit_ms: Int }
+
+const farms = 200_000
+const memory_limit = 200_000_000
+const draws = 8
+
+// Each delivery has this long to itself.
+const period = 10
+
+// Nobody hears from all the farms, and only the last stage may go unwashed.
+fn draw_shared_stations(edit rng: random.Rng) -> Recall {
+  count = 1 + rng.below(4)
+  stages = List.filled_by(count, n => Stage {
+    stations: 2 + rng.below(if rng.below(4) == 0 { 1000 } else { 6 }),
+    is_washed: n < count - 1 or rng.below(2) == 0,
+  })
+
+  Recall { stages, is_scattered: rng.below(2) == 0 }
+}
+
+fn Recall.farm(self, delivery: Int) -> Int {
+  if @is_scattered { 7919 * delivery % farms } else { delivery }
+}
+
+// The station that takes a delivery at a stage. Stations have negative numbers.
+fn Recall.station(self, delivery: Int, stage: Int) -> Int {
+  -1 - stage - @stages.size * (delivery % @stages[stage].stations)
+}
+
+fn Recall.replay(self, chaining: Chaining) -> Table<Int> {
+  var tracker = Tracker<Int>.new(chaining)
+  if @is_scattered {
+    for farm in 0..farms { tracker.add_member(farm) }
+  }
+
+  for delivery in 0..farms {
+    var from = @farm(delivery)
+    for position, stage in @stages {
+      (to, at) = (@station(delivery, position), period * delivery + position)
+      tracker.add(Contact { from, to, at })
+      if stage.is_washed { tracker.clean(to, at: at + 2) }
+      from = to
+    }
+
+    tracker.advance_to(period * (delivery + 1) - 1)
+  }
+
+  tracker.table_at(period * farms)
+}
+
+// Each delivery has reached its stations, and those that aren't washed still hold it.
+fn Recall.check(self, table: Table<Int>) {
+  for delivery in 0..farms {
+    for position, stage in @stages {
+      (farm, station) = (@farm(delivery), @station(delivery, position))
+      if table.latest_departure(farm, station) != period * delivery
+          or (table.latest_held(farm, station) is none) != stage.is_washed {
+        fail WrongAnswer {}
+      }
+    }
+  }
+}
+
+// Returns the processor's time so far, which other work doesn't add to, and the peak memory.
+fn usage() -> (Duration, Int) {
+  :ok(user_micros, system_micros, bytes) = Process.resource_usage() else fail NotMeasured {}
+  (1us * (user_micros + system_micros), bytes)
+}
+
+fn expect_fits(recall: Recall, time_limit: Duration) {
+  Console.print("{recall}")
+  for chaining in Chaining.all {
+    (start, _) = usage()
+    recall.check(recall.replay(chaining))
+    (end, bytes) = usage()
+    time = end - start
+    Console.print("  {chaining}: {time.ms()} ms, and at most {bytes / 1_000_000} MB")
+    if bytes >= memory_limit { fail TooLarge { bytes } }
+    if time >= time_limit { fail TooSlow { ms: time.ms(), limit_ms: time_limit.ms() } }
+  }
+}
+
+// To draw other recalls, pass a seed.
+fn main() {
+  var rng =
+    random.new(if Env.args() is [seed] { seed.to_int() else fail NotMeasured {} } else { 1 })
+  for _ in 0..draws { expect_fits(draw_shared_stations(edit rng), time_limit: 3s) }
+}

@@ -12,18 +12,26 @@ pub type Departures { dense: List<Int>, sparse: List<Entry> }
   claim is_sorted(@sparse) and every entry in @sparse { entry.source >= @dense.size }
 
 // An entry is as large as two slots. But it's several times as slow to merge, so slots are worth
-// having even when only a quarter of them are used.
-const slots_per_source = 4
+// having even when little over a quarter of them are used.
+const bytes_per_source = 30
 
-// Whether this takes at most 32 bytes for each source that has been heard from. Only the slots need
+// Whether this takes at most 30 bytes for each source that has been heard from. Only the slots need
 // counting, since each entry is a real departure from a source of its own.
-pub spec fn Departures.is_compact(self) -> Bool { 8 * @dense.size <= 32 * used_slots(@dense) }
+pub spec fn Departures.is_compact(self) -> Bool { 8 * @dense.size <= 30 * used_slots(@dense) }
+
+// How many sources have been heard from.
+pub spec fn Departures.sources(self) -> Int { used_slots(@dense) + @sparse.size }
+
+pub fn Departures.bytes(self) -> Int { 8 * @dense.size + 16 * @sparse.size }
+
+// About how long these take to merge, in entries. Slots are merged many at a time.
+pub fn Departures.weight(self) -> Int { @dense.size / 8 + @sparse.size }
 
 spec fn used_slots(slots: [Int]) -> Int { slots.count(departure => departure != no_time) }
 
 pub fn Departures.new() -> Departures {
   claim every source: Size { result.latest(source) == no_time }
-  claim result.is_compact()
+  claim result.is_compact() and result.bytes() == 0
 
   Departures { dense: [], sparse: [] }
 }
@@ -58,6 +66,38 @@ pub fn Departures.has_news_for(self, known: Departures) -> Bool {
     or sparse.has_news(@sparse[split..], known.sparse)
 }
 
+// Just the departures that are later than those in both of the others, or none if there are more
+// than `limit`.
+pub fn Departures.news_for(self, known: Departures, also: Departures, limit: Int) -> Departures? {
+  var news = List<Entry>(), at: Size = 0
+  for source, departure in @dense {
+    if departure > known.get_next(edit at, source) and departure > also.get(source) {
+      if news.size >= limit { return none }
+      news.push(Entry { source, departure })
+    }
+  }
+
+  for entry in @sparse {
+    if entry.departure > known.get_next(edit at, entry.source)
+        and entry.departure > also.get(entry.source) {
+      if news.size >= limit { return none }
+      news.push(entry)
+    }
+  }
+
+  Departures { dense: [], sparse: news }
+}
+
+// Like `get`, but quicker for sources that are asked for in order. `at` is how many entries that
+// has passed.
+inline fn Departures.get_next(self, edit at: Size, source: Size) -> Int {
+  if source < @dense.size { return @dense[source] }
+  at = sparse.seek(@sparse, at, source)
+  if at == @sparse.size or @sparse[at].source != source { return no_time }
+  at += 1
+  @sparse[at - 1].departure
+}
+
 // Keeps the latest departure for each source, counting those in `sent` and any extra one.
 pub fn Departures.merge(edit self, sent: Departures, extra: Entry? = none) {
   claim every source: Size {
@@ -79,7 +119,8 @@ pub fn Departures.merge(edit self, sent: Departures, extra: Entry? = none) {
   proof slots_stay_used(old @dense, @dense)
   proof slots_stay_used(sent.dense, @dense)
 
-  if @sparse.last() is some(last) and last.source - @dense.size < slots_per_source * @sparse.size {
+  if @sparse.last() is some(last)
+      and 8 * (last.source + 1 - @dense.size) <= bytes_per_source * @sparse.size {
     spec before = self
     @widen(last.source + 1)
     proof entries_use_slots(before.dense, before.sparse, @dense)

@@ -2,7 +2,7 @@
 
 must only panic explicitly
 
-import ./departures { Departures }
+import ./layers { Layers }
 import ./leg { Leg, no_time }
 import ./sparse { Entry }
 
@@ -10,8 +10,8 @@ import ./sparse { Entry }
 //
 // Copies share their memory until one of them changes. A member that sends to a thousand others
 // therefore has one copy of its row in transit, and not a thousand.
-pub type Row { departures: Frozen<Departures> }
-  claim @departures.is_compact()
+pub type Row { layers: Layers }
+  claim @layers.is_compact()
 
 // A leg, with its sender's row as it was at the departure.
 pub data Parcel { leg: Leg, row: Row }
@@ -19,11 +19,11 @@ pub data Parcel { leg: Leg, row: Row }
 pub fn Row.new() -> Row {
   claim every source: Size { result.departure(source) == no_time }
 
-  Row { departures: Frozen.of(Departures.new()) }
+  Row { layers: Layers.new() }
 }
 
 // Returns no_time if nothing from the source has reached this member.
-pub fn Row.departure(self, source: Size) -> Int { @departures.get(source) }
+pub fn Row.departure(self, source: Size) -> Int { @layers.get(source) }
 
 // The latest departure from the source that a parcel brings, counting the parcel's own.
 pub spec fn Parcel.departure(self, source: Size) -> Int {
@@ -39,18 +39,10 @@ pub fn Row.receive(edit self, parcel: Parcel) -> Bool {
 
   claim if result { @room() < (old self).room() } else { identical(self, old self) }
 
-  leg = parcel.leg
-  sent = parcel.row.departures.value
-
-  // Looking first saves copying a shared row that wouldn't change.
-  if @departure(leg.sender) >= leg.departs and not sent.has_news_for(@departures.value) {
-    return false
-  }
-
-  own = Entry { source: leg.sender, departure: leg.departs }
-  @departures.edit_value(known => known.merge(sent, own))
-  proof news_uses_room((old self).departures.value, @departures.value, source_count)
-  true
+  own = Entry { source: parcel.leg.sender, departure: parcel.leg.departs }
+  has_news = @layers.merge(parcel.row.layers, own)
+  proof news_uses_room(old @layers, @layers, source_count)
+  has_news
 }
 
 // Keeps the later of the two rows' departures from each source.
@@ -59,38 +51,35 @@ pub fn Row.merge(edit self, other: Row) {
     @departure(source) == max((old self).departure(source), other.departure(source))
   }
 
-  // Looking first saves copying a shared row that wouldn't change.
-  if other.departures.has_news_for(@departures.value) {
-    @departures.edit_value(known => known.merge(other.departures.value))
-  }
+  _ = @layers.merge(other.layers, none)
 }
 
 // Every piece of news makes this smaller, which is why news can't circulate forever.
 pub spec fn Row.room(self) -> Int {
   claim result >= 0
 
-  room_in(@departures.value, source_count)
+  room_in(@layers, source_count)
 }
 
 // How many values a Size can have.
 const source_count = (1 << 56) + 1
 
 // How far the departures from the first sources could still rise.
-spec fn room_in(departures: Departures, sources: Int) -> Int {
+spec fn room_in(layers: Layers, sources: Int) -> Int {
   opaque
 
   claim result >= 0
 
   if not 0 < sources <= source_count { return 0 }
-  room_in(departures, sources - 1) + Int.max_value() - departures.latest(sources - 1)
+  room_in(layers, sources - 1) + Int.max_value() - layers.get(sources - 1)
 }
 
-proof fn news_uses_room(before: Departures, after: Departures, sources: Int) {
+proof fn news_uses_room(before: Layers, after: Layers, sources: Int) {
   require 0 <= sources <= source_count
-  require every source: Size { before.latest(source) <= after.latest(source) }
+  require every source: Size { before.get(source) <= after.get(source) }
   claim room_in(after, sources) <= room_in(before, sources)
   claim every source: Size {
-    if source < sources and before.latest(source) < after.latest(source) {
+    if source < sources and before.get(source) < after.get(source) {
       room_in(after, sources) < room_in(before, sources)
     }
   }

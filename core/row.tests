@@ -1,3 +1,5 @@
+import random
+
 fn parcel_from(sender: Size, departs: Int, row: Row = Row.new()) -> Parcel {
   Parcel { leg: Leg { sender, receiver: 9, departs, arrives: departs }, row }
 }
@@ -26,4 +28,30 @@ test "a parcel doesn't carry what its sender hears after it has left" {
   expect relay.receive(parcel_from(2, 21))
   expect row.receive(parcel)
   expect first_four(row) == [20, no_time, no_time, no_time]
+}
+
+// Members hear from many sources at once or from a few, pass that on, and start again empty.
+test "rows of any size agree with plain lists" (seed: u32) {
+  var rng = random.new(seed)
+  sources = 4 + rng.below(if rng.below(2) == 0 { 600 } else { 4000 })
+  nothing = List.filled(sources, no_time)
+  var rows = List.filled(4, Row.new()), model = List.filled(4, nothing)
+  for time in 0..40 {
+    (from, to) = (rng.below(4), rng.below(4))
+    match rng.below(8) {
+      0 => (rows[to], model[to]) = (Row.new(), nothing)
+      1..=3 => for _ in 0..rng.below(if rng.below(2) == 0 { 5 } else { 400 }) {
+        (source, departs) = (rng.below(sources), time - rng.below(10))
+        expect rows[to].receive(parcel_from(source, departs)) == (departs > model[to][source])
+        model[to][source] = max(model[to][source], departs)
+      }
+      else => {
+        _ = rows[to].receive(parcel_from(from, time, rows[from]))
+        model[to] = List.filled_by(sources, source => max(model[from][source], model[to][source]))
+        model[to][from] = time
+      }
+    }
+
+    expect List.filled_by(sources, source => rows[to].departure(source)) == model[to]
+  }
 }

@@ -12,6 +12,9 @@ type Load =
   | group_then_idle
   | idle_then_group
   | farms_to_depot
+  | relaying_depot
+  | trucking_depot
+  | repeating_depot
   | repeated_group
   | four_tanks
   | nine_stations
@@ -99,6 +102,41 @@ fn farms_to_depot(farms: Int, chaining: Chaining) -> Bool {
     and known.count((farm, time) => farm == 7919 * (time - 1) % farms and time < end) == farms
     and known.get(depot) == end
     and known.get(shop) == end
+}
+
+// A depot hears from every farm, in a scattered order, and tells a plant after each.
+fn relaying_depot(farms: Int, chaining: Chaining, transit: Int) -> Bool {
+  var tracker = Tracker<Int>.new(chaining)
+  (depot, plant) = (-1, -2)
+  for farm in 0..farms { tracker.add_member(farm) }
+  for n in 0..farms {
+    tracker.add(Contact { from: 7919 * n % farms, to: depot, at: 2 * n })
+    tracker.add(Contact { from: depot, to: plant, at: 2 * n + 1, transit })
+    tracker.advance_to(2 * n + 1)
+  }
+
+  table = tracker.table_at(2 * farms + 2)
+  table.affected_by(7919, since: 0) == [plant, depot, 7919]
+    and table.latest_departure(7919, plant) == 2
+    and table.latest_departure(depot, plant) == 2 * farms - 1
+    and table.known_to([plant]).size == farms + 2
+}
+
+// A depot hears from every farm at once, and then has nothing new to tell the plant.
+fn repeating_depot(farms: Int, chaining: Chaining) -> Bool {
+  var tracker = Tracker<Int>.new(chaining)
+  (depot, plant) = (-1, -2)
+  for farm in 0..farms { tracker.add_member(farm) }
+  for farm in 0..farms { tracker.add(Contact { from: farm, to: depot, at: 0 }) }
+  for n in 0..farms {
+    tracker.add(Contact { from: depot, to: plant, at: 2 * n + 1 })
+    tracker.advance_to(2 * n + 1)
+  }
+
+  table = tracker.table_at(2 * farms + 2)
+  table.latest_departure(7919, plant) == 0
+    and table.latest_departure(depot, plant) == 2 * farms - 1
+    and table.known_to([plant]).size == farms + 2
 }
 
 // A depot hears from every farm, and is asked about once for each, as the log's receivers would be.
@@ -249,6 +287,9 @@ fn run_here(load: Load, size: Int, chaining: Chaining) {
     :group_then_idle => group_among_idle(size, is_group_first: true)
     :idle_then_group => group_among_idle(size, is_group_first: false)
     :farms_to_depot => farms_to_depot(size, chaining)
+    :relaying_depot => relaying_depot(size, chaining, transit: 0)
+    :trucking_depot => relaying_depot(size, chaining, transit: 3)
+    :repeating_depot => repeating_depot(size, chaining)
     :repeated_group => repeated_group(size, chaining)
     :four_tanks => four_tanks(size, chaining)
     :nine_stations => nine_stations(size / 5, chaining)
@@ -334,6 +375,9 @@ fn main() {
   expect_recall_fits(:lots_on_pallets)
   expect_either_order_fits(:group_then_idle, :idle_then_group)
   expect_recall_fits(:farms_to_depot, time_limit: 8s)
+  expect_recall_fits(:relaying_depot, time_limit: 8s)
+  expect_recall_fits(:trucking_depot, time_limit: 8s)
+  expect_recall_fits(:repeating_depot, time_limit: 8s)
   expect_recall_fits(:repeated_group, time_limit: 8s)
   expect_recall_scales(:four_tanks)
   expect_recall_scales(:nine_stations)

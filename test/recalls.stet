@@ -6,8 +6,9 @@ import heard { Chaining, Contact, Table, Tracker }
 import random
 import unix { Process }
 
-// The stage's stations take the deliveries in turn. One that's washed is washed after each.
-data Stage { stations: Int, is_washed: Bool }
+// The stage's stations take the deliveries in turn. One that's washed is washed after each. The
+// contacts that bring them may be mutual, and may stay in transit while others are sent.
+data Stage { stations: Int, is_washed: Bool, is_mutual: Bool = false, transit: Int = 0 }
 
 // If the farms are scattered, they're all named first, and then deliver in another order.
 data Recall { stages: List<Stage>, is_scattered: Bool }
@@ -35,6 +36,25 @@ fn draw_shared_stations(edit rng: random.Rng) -> Recall {
   Recall { stages, is_scattered: rng.below(2) == 0 }
 }
 
+// Depots keep all that they hear, and pass it on after each delivery, perhaps through a tanker. Any
+// of the plants can come to hear from all the farms.
+fn draw_relays(edit rng: random.Rng) -> Recall {
+  depots = [1, 1, 2, 5, 20, 500][rng.below(6)]
+  var stages: List<Stage> = [Stage { stations: depots, is_washed: false }]
+  if rng.below(3) == 0 {
+    stages.push(Stage { stations: 1, is_washed: rng.below(2) == 0 })
+  }
+
+  stages.push(Stage {
+    stations: 1 + rng.below(2),
+    is_washed: rng.below(3) == 0,
+    is_mutual: depots <= 2 and rng.below(2) == 0,
+    transit: period * [0, 1, 100][rng.below(3)],
+  })
+
+  Recall { stages, is_scattered: rng.below(2) == 0 }
+}
+
 fn Recall.farm(self, delivery: Int) -> Int {
   if @is_scattered { 7919 * delivery % farms } else { delivery }
 }
@@ -54,15 +74,15 @@ fn Recall.replay(self, chaining: Chaining) -> Table<Int> {
     var from = @farm(delivery)
     for position, stage in @stages {
       (to, at) = (@station(delivery, position), period * delivery + position)
-      tracker.add(Contact { from, to, at })
-      if stage.is_washed { tracker.clean(to, at: at + 2) }
+      tracker.add(Contact { from, to, at, transit: stage.transit, is_mutual: stage.is_mutual })
+      if stage.is_washed { tracker.clean(to, at: at + stage.transit + 2) }
       from = to
     }
 
     tracker.advance_to(period * (delivery + 1) - 1)
   }
 
-  tracker.table_at(period * farms)
+  tracker.table_at(period * farms + @stages.sum(stage => stage.transit))
 }
 
 // Each delivery has reached its stations, and those that aren't washed still hold it.
@@ -102,4 +122,5 @@ fn main() {
   var rng =
     random.new(if Env.args() is [seed] { seed.to_int() else fail NotMeasured {} } else { 1 })
   for _ in 0..draws { expect_fits(draw_shared_stations(edit rng), time_limit: 3s) }
+  for _ in 0..draws { expect_fits(draw_relays(edit rng), time_limit: 8s) }
 }

@@ -281,6 +281,36 @@ test "rework that's in transit during a cleaning brings back what it took" {
   expect table.latest_held("a", "vat") == 1 and table.affected_by("a", 0) == ["a", "lot2", "vat"]
 }
 
+test "a plant that's cleaned hears again what its depot had told it before" {
+  contacts: List<Contact<Text>> = [
+    Contact { from: "a", to: "depot", at: 1 },
+    Contact { from: "b", to: "depot", at: 5 },
+    Contact { from: "depot", to: "plant", at: 2 },
+    Contact { from: "depot", to: "plant", at: 5 },
+    Contact { from: "depot", to: "plant", at: 6 },
+  ]
+
+  chaining = each(Chaining.all)
+  var tracker = tracker_of(contacts, chaining)
+
+  // The depot may have a large row, which the plant would skip if it hadn't been cleaned.
+  for farm in 0..each(0, 5000) {
+    tracker.add(Contact { from: "farm {farm}", to: "depot", at: 1 })
+  }
+
+  tracker.advance_to(each(0, 4))
+  tracker.clean("plant", at: 3)
+  expect tracker.table_at(4).holders_of("a", 0) == ["a", "depot"]
+  table = tracker.table_at(5)
+  expect table.holders_of("a", 0) == ["a", "depot", "plant"]
+  match chaining {
+    :any_hops => expect table.holders_of("b", 0) == ["b", "depot", "plant"]
+    :one_hop => expect table.holders_of("b", 0) == ["b", "depot"]
+  }
+
+  expect tracker.table_at(6).holders_of("b", 0) == ["b", "depot", "plant"]
+}
+
 test "a late cleaning counts in the next table, and not in one that's kept" {
   contacts: List<Contact<Text>> = [
     Contact { from: "delivery", to: "vat", at: 1 },

@@ -29,6 +29,13 @@ pub fn Departures.weight(self) -> Int { @dense.size / 8 + @sparse.size }
 
 spec fn used_slots(slots: [Int]) -> Int { slots.count(departure => departure != no_time) }
 
+// Whether there are too many to go through at each contact. If they're all from the first few
+// thousand sources, they'll soon have slots, which are quick enough.
+pub fn Departures.is_large(self) -> Bool {
+  end = if @sparse.last() is some(last) { last.source + 1 } else { @dense.size }
+  @weight() > 64 and end > 4096
+}
+
 pub fn Departures.new() -> Departures {
   claim every source: Size { result.latest(source) == no_time }
   claim result.is_compact() and result.bytes() == 0

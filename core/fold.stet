@@ -7,6 +7,7 @@
 must only panic explicitly
 
 import ./accuracy { accounts_for_cleanings, has_parcel, is_accurate, were_washed }
+import ./bulk { Editions }
 import ./chains { History }
 import ./lateness { are_noted, is_too_late, were_cleaned, were_sent }
 import ./leg { Chaining, Cleaning, Leg, no_time }
@@ -32,6 +33,7 @@ pub type Fold {
 
   // There's one for each member. No question needs them, so they're kept out of the snapshots.
   usages: List<Usage>,
+  editions: Editions,
 
   // Only the proofs have this. The running program keeps no past leg or cleaning.
   pub readonly history: ProofOnly<History>,
@@ -84,6 +86,7 @@ pub fn Fold.new(chaining: Chaining) -> Fold {
     rows: Frozen.of(Rows { held: [], washed: Washed.new() }),
     queues: Queues { waiting: Heap(), in_transit: Heap(), cleanings: Heap() },
     usages: [],
+    editions: Editions.new(),
     history: proof_only(history),
   }
 }
@@ -165,7 +168,9 @@ pub fn Fold.clean_late(edit self, cleaning: Cleaning) {
   is_washed = @usages[cleaning.member].holds_from_before(cleaning.at)
   if is_washed {
     members = [cleaning.member]
-    @rows.edit_value(rows => wash(edit rows.held, edit rows.washed, edit @usages, members))
+    @rows.edit_value(
+      rows => wash(edit rows.held, edit rows.washed, edit @usages, edit @editions, members)
+    )
   }
 
   proof lateness.late_cleaning_keeps_accuracy(
@@ -192,6 +197,7 @@ pub fn Fold.advance_to(edit self, time: Int) {
       edit rows.held,
       edit rows.washed,
       edit @usages,
+      edit @editions,
       edit @queues,
       @now,
       time,
@@ -215,6 +221,7 @@ fn fold_until(
   edit rows: [Row],
   edit washed: Washed,
   edit usages: [Usage],
+  edit editions: Editions,
   edit queues: Queues,
   start: Int,
   end: Int,
@@ -239,6 +246,7 @@ fn fold_until(
       edit rows,
       edit washed,
       edit usages,
+      edit editions,
       edit queues,
       edit now,
       instant,
@@ -256,6 +264,7 @@ fn fold_instant(
   edit rows: [Row],
   edit washed: Washed,
   edit usages: [Usage],
+  edit editions: Editions,
   edit queues: Queues,
   edit now: Int,
   instant: Int,
@@ -274,6 +283,7 @@ fn fold_instant(
   arrivals = deliver(
     edit rows,
     edit usages,
+    edit editions,
     edit queues.in_transit,
     instant,
     has_cleaning,
@@ -291,7 +301,13 @@ fn fold_instant(
   note_departures(edit usages, legs, instant)
 
   spec rows_before = rows
-  spread(edit rows, legs.filter(leg => is_relayed_at_once(chaining, leg)), instant, history)
+  spread(
+    edit rows,
+    edit editions,
+    legs.filter(leg => is_relayed_at_once(chaining, leg)),
+    instant,
+    history,
+  )
 
   // No row changes while the parcels are packed, so the order of the legs can't matter. Those that
   // have already spread only need a parcel if a cleaning may wash out what they brought.
@@ -329,7 +345,7 @@ fn fold_instant(
   spec usages_unwashed = usages
   spec parcels_sent = queues.in_transit.items()
   if has_cleaning {
-    wash(edit rows, edit washed, edit usages, cleaned)
+    wash(edit rows, edit washed, edit usages, edit editions, cleaned)
     put_back(edit queues.in_transit, arrivals)
   }
 
@@ -359,6 +375,7 @@ fn fold_instant(
   deliver(
     edit rows,
     edit usages,
+    edit editions,
     edit queues.in_transit,
     instant,
     false,
@@ -430,13 +447,19 @@ fn take_cleanings(edit cleanings: Heap<Cleaning>, time: Int) -> List<Size> {
 }
 
 // Leaves each of the members holding nothing.
-fn wash(edit rows: [Row], edit washed: Washed, edit usages: [Usage], members: [Size]) {
+fn wash(
+  edit rows: [Row],
+  edit washed: Washed,
+  edit usages: [Usage],
+  edit editions: Editions,
+  members: [Size],
+) {
   proved require usages.size == rows.size, every member in members { member < rows.size }
   claim were_washed(members, old rows, old washed, rows, washed)
   claim were_cleaned(members, old usages, usages)
 
   for member in members {
-    washed.add(member, replace(edit rows[member], Row.new()))
+    washed.add(member, replace(edit rows[member], Row.new()), edit editions)
     usages[member].note_cleaning()
   }
 }
@@ -477,6 +500,7 @@ fn dispatch(rows: [Row], edit in_transit: Heap<Parcel>, legs: [Leg]) {
 fn deliver(
   edit rows: [Row],
   edit usages: [Usage],
+  edit editions: Editions,
   edit in_transit: Heap<Parcel>,
   time: Int,
   has_cleaning: Bool,
@@ -511,7 +535,7 @@ fn deliver(
     spec leg = next.leg
     spec usages_before = usages
     spec parcels_before = in_transit.items()
-    _ = rows[next.leg.receiver].receive(next)
+    _ = rows[next.leg.receiver].receive(next, edit editions)
     usages[next.leg.receiver].note_arrival(next.leg.arrives)
     if has_cleaning and next.leg.arrives == time { arrivals.push(next) }
     in_transit.pop(arrives_first)

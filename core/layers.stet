@@ -5,21 +5,19 @@
 
 must only panic explicitly
 
+import ./bulk { Bulk, Editions }
 import ./departures { Departures }
 import ./leg { no_time }
 import ./sparse { Entry }
 
 // The later of a source's two departures counts. Copies share each layer until one changes it.
-pub type Layers { recent: Frozen<Departures>, bulk: Frozen<Departures>? }
-  claim @recent.is_compact() and (@bulk is not some(bulk) or bulk.is_compact())
-
-// There's no bulk until the departures weigh more than this.
-const small_weight = 384
+pub type Layers { recent: Frozen<Departures>, bulk: Frozen<Bulk>? }
+  claim @recent.is_compact() and (@bulk is not some(bulk) or bulk.departures.is_compact())
 
 // Whether both layers together take at most 32 bytes for each source that has been heard from.
 pub spec fn Layers.is_compact(self) -> Bool {
   bulk = @bulk else return @recent.bytes() <= 32 * @recent.sources()
-  bulk.bytes() + @recent.bytes() <= 32 * bulk.sources()
+  bulk.departures.bytes() + @recent.bytes() <= 32 * bulk.departures.sources()
 }
 
 pub fn Layers.new() -> Layers {
@@ -32,39 +30,58 @@ pub fn Layers.new() -> Layers {
 // Returns no_time if the source hasn't been heard from.
 pub fn Layers.get(self, source: Size) -> Int {
   recent = @recent.get(source)
-  if @bulk is some(bulk) { max(recent, bulk.get(source)) } else { recent }
+  if @bulk is some(bulk) { max(recent, bulk.departures.get(source)) } else { recent }
 }
 
 // Keeps the latest departure for each source, counting those in `sent` and any extra one. Returns
 // whether there was any news.
-pub fn Layers.merge(edit self, sent: Layers, extra: Entry?) -> Bool {
-  var has_news = false
-  if sent.bulk is some(bulk) {
-    if @news_in(bulk.value, @recent_limit()) is some(news) {
-      has_news = @add(news)
-    } else if edit @bulk is some(own) {
-      // With so much news, it's quicker to leave out the recent layer.
-      own.edit_value(known => {
-        known.merge(bulk.value)
-        known.merge(sent.recent.value, extra)
-      })
-
-      @move_recent()
-      return true
-    } else {
-      @bulk = bulk
-      has_news = true
-    }
+pub fn Layers.merge(edit self, sent: Layers, extra: Entry?, edit editions: Editions) -> Bool {
+  has_news = if sent.bulk is some(bulk) and not @has_seen(bulk.edition) {
+    @merge_unseen(bulk.value, sent.recent.value, extra, edit editions)
+  } else {
+    @add_news(sent.recent.value, extra)
   }
 
-  if @add_news(sent.recent.value, extra) { has_news = true }
-  if has_news and @is_recent_full() { @move_recent() }
+  if has_news and @is_recent_full() { @move_recent(edit editions) }
   has_news
+}
+
+fn Layers.has_seen(self, edition: Int) -> Bool { @bulk is some(bulk) and bulk.has_seen(edition) }
+
+// Takes in another's two layers, when its bulk has to be looked through.
+fn Layers.merge_unseen(
+  edit self,
+  bulk: Bulk,
+  recent: Departures,
+  extra: Entry?,
+  edit editions: Editions,
+) -> Bool {
+  // A little news leaves this bulk's edition as it is, or all who hear from it would look again.
+  if @news_in(bulk.departures.value, @bulk?.few_news() else 0) is some(news) {
+    has_news = @add(news)
+    if edit @bulk is some(own) { own.edit_value(known => known.note_seen(bulk.edition)) }
+    return @add_news(recent, extra) or has_news
+  }
+
+  if edit @bulk is some(own) {
+    own.edit_value(known => {
+      known.merge(bulk.departures.value, none, edit editions)
+      known.merge(recent, extra, edit editions)
+      known.note_seen(bulk.edition)
+    })
+
+    @move_recent(edit editions)
+  } else {
+    @bulk = Frozen.of(bulk.borrowed())
+    _ = @add(recent, extra)
+  }
+
+  true
 }
 
 // The departures that are later than those here, or none if there are more than `limit`.
 fn Layers.news_in(self, sent: Departures, limit: Int) -> Departures? {
-  bulk = @bulk else @recent
+  bulk = @bulk?.departures else @recent
   sent.news_for(bulk.value, @recent.value, limit)
 }
 
@@ -85,26 +102,17 @@ inline fn Layers.add(edit self, sent: Departures, extra: Entry? = none) -> Bool 
   has_news
 }
 
-// How many entries may wait beside the bulk. Moving them then costs about as much for each as a
-// small row does.
-fn Layers.recent_limit(self) -> Int {
-  if @bulk is some(bulk) { bulk.weight() / 256 } else { 0 }
-}
-
 fn Layers.is_recent_full(self) -> Bool {
-  if @bulk is none {
-    @recent.weight() > small_weight
-  } else {
-    @recent.bytes() > 16 * @recent_limit()
-  }
+  bulk = @bulk else return @recent.is_large()
+  @recent.bytes() > 16 * bulk.recent_limit()
 }
 
-fn Layers.move_recent(edit self) {
+fn Layers.move_recent(edit self, edit editions: Editions) {
   if @recent.bytes() == 0 { return }
   recent = replace(edit @recent, Frozen.of(Departures.new()))
   if edit @bulk is some(bulk) {
-    bulk.edit_value(known => known.merge(recent.value))
+    bulk.edit_value(known => known.merge(recent.value, none, edit editions))
   } else {
-    @bulk = recent
+    @bulk = Frozen.of(Bulk.new(recent, edit editions))
   }
 }

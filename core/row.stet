@@ -2,6 +2,7 @@
 
 must only panic explicitly
 
+import ./bulk { Editions }
 import ./layers { Layers }
 import ./leg { Leg, no_time }
 import ./sparse { Entry }
@@ -32,7 +33,7 @@ pub spec fn Parcel.departure(self, source: Size) -> Int {
 }
 
 // Takes in a parcel, and returns whether it had any news.
-pub fn Row.receive(edit self, parcel: Parcel) -> Bool {
+pub fn Row.receive(edit self, parcel: Parcel, edit editions: Editions) -> Bool {
   claim every source: Size {
     @departure(source) == max((old self).departure(source), parcel.departure(source))
   }
@@ -40,18 +41,18 @@ pub fn Row.receive(edit self, parcel: Parcel) -> Bool {
   claim if result { @room() < (old self).room() } else { identical(self, old self) }
 
   own = Entry { source: parcel.leg.sender, departure: parcel.leg.departs }
-  has_news = @layers.merge(parcel.row.layers, own)
+  has_news = @layers.merge(parcel.row.layers, own, edit editions)
   proof news_uses_room(old @layers, @layers, source_count)
   has_news
 }
 
 // Keeps the later of the two rows' departures from each source.
-pub fn Row.merge(edit self, other: Row) {
+pub fn Row.merge(edit self, other: Row, edit editions: Editions) {
   claim every source: Size {
     @departure(source) == max((old self).departure(source), other.departure(source))
   }
 
-  _ = @layers.merge(other.layers, none)
+  _ = @layers.merge(other.layers, none, edit editions)
 }
 
 // Every piece of news makes this smaller, which is why news can't circulate forever.

@@ -115,7 +115,15 @@ pub inline fn seek(entries: [Entry], start: Size, source: Size) -> Size {
 
   // Members who are in touch have mostly the same sources, so a merge seldom has to search.
   if start == entries.size or entries[start].source >= source { return start }
-  start + entries[start..].partition_point(entry => entry.source < source)
+
+  // If one has heard from some share of the other's, the search is short.
+  end = if start + 16 < entries.size and entries[start + 16].source >= source {
+    start + 16
+  } else {
+    entries.size
+  }
+
+  start + entries[start..end].partition_point(entry => entry.source < source)
 }
 
 spec fn is_before(first: [Entry], second: [Entry]) -> Bool {

@@ -3,6 +3,7 @@
 must only panic explicitly
 
 import ./accuracy { is_safe_to_send, is_settled, nothing_is_forgotten, packed_parcel_is_real }
+import ./bulk { Editions }
 import ./chains { History }
 import ./leg { Leg }
 import ./route { route }
@@ -15,6 +16,7 @@ const few_legs = 16
 // how many passes that took after any route, since the rows can't show whether one was used.
 pub fn spread(
   edit rows: [Row],
+  edit editions: Editions,
   legs: [Leg],
   instant: Int,
   history: ProofOnly<History>,
@@ -27,7 +29,7 @@ pub fn spread(
   claim every leg in legs { is_settled(rows, leg) }
 
   if legs.size > few_legs {
-    for position in route(legs) { _ = cross(edit rows, legs[position], history) }
+    for position in route(legs) { _ = cross(edit rows, edit editions, legs[position], history) }
   }
 
   // After a route, the first pass finds nothing to do.
@@ -42,7 +44,7 @@ pub fn spread(
       invariant room_in(rows) <= room - Int(has_changed)
       invariant has_changed or every i in 0..done { is_settled(rows, legs[i]) }
 
-      if cross(edit rows, leg, history) { has_changed = true }
+      if cross(edit rows, edit editions, leg, history) { has_changed = true }
     }
 
     passes += 1
@@ -51,7 +53,7 @@ pub fn spread(
 }
 
 // Returns whether the leg had any news for its receiver.
-fn cross(edit rows: [Row], leg: Leg, history: ProofOnly<History>) -> Bool {
+fn cross(edit rows: [Row], edit editions: Editions, leg: Leg, history: ProofOnly<History>) -> Bool {
   proved require can_cross(history, leg, leg.departs)
   proved require leg.sender < rows.size, leg.receiver < rows.size
   proved require is_safe_to_send(history, rows, leg.departs)
@@ -65,7 +67,7 @@ fn cross(edit rows: [Row], leg: Leg, history: ProofOnly<History>) -> Bool {
 
   parcel = Parcel { leg, row: rows[leg.sender] }
   proof packed_parcel_is_real(history, rows, leg)
-  rows[leg.receiver].receive(parcel)
+  rows[leg.receiver].receive(parcel, edit editions)
 }
 
 pub spec fn can_cross(history: History, leg: Leg, instant: Int) -> Bool {

@@ -12,8 +12,14 @@ fn backward_line(hops: Size) -> List<Leg> {
 }
 
 fn passes_over(legs: [Leg], members: Size) -> Int {
-  var rows = List.filled(members, Row.new())
-  spread(edit rows, legs, 0, proof_only(History { chaining: :any_hops, legs, cleanings: [] }))
+  var rows = List.filled(members, Row.new()), editions = Editions.new()
+  spread(
+    edit rows,
+    edit editions,
+    legs,
+    0,
+    proof_only(History { chaining: :any_hops, legs, cleanings: [] }),
+  )
 }
 
 test "without a route, a line takes a pass for each hop, and one to see that it's done" {

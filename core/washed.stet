@@ -3,6 +3,7 @@
 
 must only panic explicitly
 
+import ./bulk { Editions }
 import ./leg { no_time }
 import ./row { Row }
 
@@ -26,7 +27,7 @@ pub fn Washed.departure(self, source: Size, listener: Size) -> Int {
 }
 
 // Takes in the row that a member held when it was cleaned.
-pub fn Washed.add(edit self, member: Size, take held: Row) {
+pub fn Washed.add(edit self, member: Size, take held: Row, edit editions: Editions) {
   claim every listener: Size {
     every source: Size {
       before = (old self).departure(source, listener)
@@ -35,5 +36,9 @@ pub fn Washed.add(edit self, member: Size, take held: Row) {
     }
   }
 
-  if edit @rows.get(member) is some(row) { row.merge(held) } else { @rows[member] = held }
+  if edit @rows.get(member) is some(row) {
+    row.merge(held, edit editions)
+  } else {
+    @rows[member] = held
+  }
 }

@@ -307,6 +307,50 @@ test "members who are scattered among idle ones agree with the search" (
   }
 }
 
+// A row is only kept in two layers once it has many sources, and they aren't among the first
+// members. The hubs pass such rows around, and lose them to cleanings.
+test "hubs that hear from many farms agree with the search" (chaining: Chaining, seed: u32) {
+  var rng = random.new(seed), tracker = Tracker<Int>.new(chaining), told = Told<Int> { chaining }
+  (hubs, farms) = (4, 200)
+  for idle in 1..=4100 { tracker.add_member(-idle) }
+  for member in 0..hubs + farms { tracker.add_member(member) }
+  for now in 0..12 {
+    var contacts = List.filled_by(rng.below(4), _ => Contact<Int> {
+      from: rng.below(hubs),
+      to: rng.below(hubs),
+      at: now,
+      transit: rng.below(2) * rng.below(4),
+      is_mutual: rng.below(4) == 0,
+    })
+
+    to = rng.below(hubs)
+    for _ in 0..if now < 2 { 100 } else { rng.below(4) } {
+      contacts.push(Contact { from: hubs + rng.below(farms), to, at: now })
+    }
+
+    for contact in contacts {
+      tracker.add(contact)
+      told.add(contact)
+    }
+
+    tracker.advance_to(now)
+    cleaning = Cleaning<Int> { member: rng.below(hubs), at: now + rng.below(3) - 1 }
+    if rng.below(3) == 0 and told.members.has(cleaning.member) {
+      try_cleaning(edit tracker, edit told, cleaning)
+    }
+  }
+
+  table = tracker.table_at(13)
+  active = List.filled_by(hubs + farms, member => member)
+  latest = search.latest_departures(chaining, told.contacts, told.cleanings, active, 13)
+  for source in active {
+    for hub in 0..hubs {
+      expect table.latest_departure(source, hub) == latest.reached.get((source, hub))
+      expect table.latest_held(source, hub) == latest.held.get((source, hub))
+    }
+  }
+}
+
 test "every three contacts among three members and two instants agree with the search" {
   chaining = each(Chaining.all)
   choices = List.filled_by(24, n => Contact<Int> {

@@ -15,6 +15,8 @@ type Load =
   | relaying_depot
   | trucking_depot
   | repeating_depot
+  | washed_plant
+  | shuttling_tanker
   | repeated_group
   | four_tanks
   | nine_stations
@@ -137,6 +139,45 @@ fn repeating_depot(farms: Int, chaining: Chaining) -> Bool {
   table.latest_departure(7919, plant) == 0
     and table.latest_departure(depot, plant) == 2 * farms - 1
     and table.known_to([plant]).size == farms + 2
+}
+
+// Three depots take the farms in turn, and each passes on all that it has heard to a plant. That's
+// washed after every round, so each round brings it all back.
+fn washed_plant(farms: Int, chaining: Chaining) -> Bool {
+  var tracker = Tracker<Int>.new(chaining)
+  plant = -4
+  for farm in 0..farms { tracker.add_member(farm) }
+  for n in 0..farms {
+    depot = -1 - n % 3
+    tracker.add(Contact { from: 7919 * n % farms, to: depot, at: 3 * n })
+    tracker.add(Contact { from: depot, to: plant, at: 3 * n + 1 })
+    if n % 3 == farms % 3 { tracker.clean(plant, at: 3 * n) }
+    tracker.advance_to(3 * n + 2)
+  }
+
+  is_all_held = tracker.table_at(3 * farms).known_to([plant]).size == farms + 4
+  tracker.clean(plant, at: 3 * farms)
+  table = tracker.table_at(3 * farms)
+  is_all_held and table.known_to([plant]).size == 1 and table.latest_departure(7919, plant) == 3
+}
+
+// A tanker fetches each delivery from a depot, meets a plant that has all the earlier ones, and is
+// washed.
+fn shuttling_tanker(farms: Int, chaining: Chaining) -> Bool {
+  var tracker = Tracker<Int>.new(chaining)
+  (depot, tanker, plant) = (-1, -2, -3)
+  for n in 0..farms {
+    tracker.add(Contact { from: n, to: depot, at: 4 * n })
+    tracker.add(Contact { from: depot, to: tanker, at: 4 * n + 1 })
+    tracker.add(Contact { from: tanker, to: plant, at: 4 * n + 2, is_mutual: true })
+    tracker.clean(tanker, at: 4 * n + 3)
+    tracker.advance_to(4 * n + 3)
+  }
+
+  table = tracker.table_at(4 * farms)
+  table.known_to([plant]).size == farms + 3
+    and table.affected_by(20, since: 0) == [plant, tanker, depot, 20]
+    and table.holders_of(20, since: 0) == [plant, depot, 20]
 }
 
 // A depot hears from every farm, and is asked about once for each, as the log's receivers would be.
@@ -290,6 +331,8 @@ fn run_here(load: Load, size: Int, chaining: Chaining) {
     :relaying_depot => relaying_depot(size, chaining, transit: 0)
     :trucking_depot => relaying_depot(size, chaining, transit: 3)
     :repeating_depot => repeating_depot(size, chaining)
+    :washed_plant => washed_plant(size, chaining)
+    :shuttling_tanker => shuttling_tanker(size, chaining)
     :repeated_group => repeated_group(size, chaining)
     :four_tanks => four_tanks(size, chaining)
     :nine_stations => nine_stations(size / 5, chaining)
@@ -378,6 +421,8 @@ fn main() {
   expect_recall_fits(:relaying_depot, time_limit: 8s)
   expect_recall_fits(:trucking_depot, time_limit: 8s)
   expect_recall_fits(:repeating_depot, time_limit: 8s)
+  expect_recall_fits(:washed_plant, time_limit: 8s)
+  expect_recall_fits(:shuttling_tanker, time_limit: 8s)
   expect_recall_fits(:repeated_group, time_limit: 8s)
   expect_recall_scales(:four_tanks)
   expect_recall_scales(:nine_stations)

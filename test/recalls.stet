@@ -82,7 +82,15 @@ fn Recall.replay(self, chaining: Chaining) -> Table<Int> {
     tracker.advance_to(period * (delivery + 1) - 1)
   }
 
-  tracker.table_at(period * farms + @stages.sum(stage => stage.transit))
+  // A mutual contact may bring deliveries back after a station's wash, so each gets a last one.
+  end = period * farms + @stages.sum(stage => stage.transit)
+  for position, stage in @stages {
+    if stage.is_washed {
+      for n in 0..stage.stations { tracker.clean(@station(n, position), at: end) }
+    }
+  }
+
+  tracker.table_at(end)
 }
 
 // Each delivery has reached its stations, and those that aren't washed still hold it.

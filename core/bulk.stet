@@ -8,16 +8,51 @@ import ./departures { Departures }
 import ./sparse { Entry }
 
 // Gives out the numbers. Only the proofs have what each one stands for.
-pub type Editions { count: Int, contents: ProofOnly<List<Departures>> }
+pub type Editions {
+  count: Int,
+  contents: ProofOnly<List<Departures>>,
+
+  // The last few unions that were made. A member that's washed often makes the same ones each time.
+  unions: List<Union>,
+}
   claim @count == @contents.size
 
-pub fn Editions.new() -> Editions { Editions { count: 0, contents: proof_only([]) } }
+// An edition with the later of two others' departures from each source.
+data Union { first: Int, second: Int, edition: Int, departures: Frozen<Departures> }
+
+// A union is as large as a row, so few are kept. They have to outnumber the lenders, or a member
+// would push out its first union before it could use it again.
+const unions_kept = 16
+const max_lenders = 8
+
+pub fn Editions.new() -> Editions { Editions { count: 0, contents: proof_only([]), unions: [] } }
 
 fn Editions.publish(edit self, departures: Departures) -> Int {
   number = @count
   @count += 1
   @contents = proof_only(@contents + [departures])
   number
+}
+
+fn Editions.union_of(edit self, first: Bulk, second: Bulk) -> Union {
+  for union in @unions {
+    if union.first == first.edition and union.second == second.edition { return union }
+  }
+
+  // If one has it all, that's the union. A new number each time would keep members who pass it
+  // around from ever knowing it again.
+  var edition = first.edition, departures = first.departures
+  if not first.departures.has_news_for(second.departures.value) {
+    (edition, departures) = (second.edition, second.departures)
+  } else if second.departures.has_news_for(first.departures.value) {
+    departures.edit_value(known => known.merge(second.departures.value))
+    edition = @publish(departures.value)
+  }
+
+  union = Union { first: first.edition, second: second.edition, edition, departures }
+  if @unions.size == unions_kept { _ = @unions.remove(0) }
+  @unions.push(union)
+  union
 }
 
 pub type Bulk {
@@ -27,8 +62,9 @@ pub type Bulk {
   // Some other editions that have no news for this row.
   seen: List<Int> = [],
 
-  // Whether the departures are just as they came from another member.
-  is_borrowed: Bool = false,
+  // If the departures are just those of other members' editions, this is how many. Otherwise
+  // it's 0.
+  lenders: Int = 0,
 }
 
 pub fn Bulk.new(departures: Frozen<Departures>, edit editions: Editions) -> Bulk {
@@ -37,15 +73,29 @@ pub fn Bulk.new(departures: Frozen<Departures>, edit editions: Editions) -> Bulk
 
 // The same edition, for a member that had no bulk. It shares its memory until it changes.
 pub fn Bulk.borrowed(self) -> Bulk {
-  Bulk { departures: @departures, edition: @edition, is_borrowed: true }
+  Bulk { departures: @departures, edition: @edition, lenders: 1 }
+}
+
+// Whether it's worth looking for a union. A small bulk is better off in the recent layer.
+pub fn Bulk.can_borrow(self, other: Bulk) -> Bool {
+  0 < @lenders < max_lenders and other.departures.weight() > @recent_limit() / 2
+}
+
+// Keeps the latest departure for each source, by sharing the union of the two editions.
+pub fn Bulk.borrow(edit self, other: Bulk, edit editions: Editions) {
+  union = editions.union_of(self, other)
+  @departures = union.departures
+  @edition = union.edition
+  @lenders += 1
+  @note_seen(union.first)
+  @note_seen(union.second)
 }
 
 // Keeps the latest departure for each source, which makes a new edition.
 pub fn Bulk.merge(edit self, sent: Departures, extra: Entry?, edit editions: Editions) {
-  if @is_borrowed { @note_seen(@edition) }
   @departures.edit_value(known => known.merge(sent, extra))
-  @edition = editions.publish(@departures.value)
-  @is_borrowed = false
+  @lenders = 0
+  @note_seen(replace(edit @edition, editions.publish(@departures.value)))
 }
 
 pub fn Bulk.has_seen(self, edition: Int) -> Bool { edition == @edition or @seen.has(edition) }
@@ -53,18 +103,18 @@ pub fn Bulk.has_seen(self, edition: Int) -> Bool { edition == @edition or @seen.
 // Most editions are soon out of date, and forgetting one only means looking through it again. So a
 // full list just starts afresh.
 pub fn Bulk.note_seen(edit self, edition: Int) {
-  if @seen.size >= @departures.weight() / 32 { @seen.clear() }
   @seen.push(edition)
+  if @seen.size > @departures.weight() / 32 { @seen.clear() }
 }
 
 // How many entries may wait beside the bulk. Each contact goes through those, and moving them goes
 // through the bulk, so the square root keeps both costs low. The other bound is for memory.
 //
-// A borrowed bulk comes with the entries that were waiting beside its lender's. It allows more, or
+// A borrowed bulk comes with the entries that were waiting beside its lenders'. It allows more, or
 // a member that's washed after each contact could have to copy it each time.
 pub fn Bulk.recent_limit(self) -> Int {
-  limit = min((@departures.bytes() / 64).isqrt(), @departures.weight() / 16)
-  if @is_borrowed { 2 * limit } else { limit }
+  limit = min((@departures.bytes() / 64).isqrt(), @departures.weight() / 32)
+  if @lenders > 0 { 4 * limit } else { limit }
 }
 
 // With more news than this, it's quicker to merge another bulk than to pick the news out of it.

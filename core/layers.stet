@@ -56,6 +56,13 @@ fn Layers.merge_unseen(
   extra: Entry?,
   edit editions: Editions,
 ) -> Bool {
+  // Sharing a union doesn't show whether it had any news, so the extra departure has to be some.
+  if @is_news(extra) and edit @bulk is some(own) and own.can_borrow(bulk) {
+    own.edit_value(known => known.borrow(bulk, edit editions))
+    _ = @add_news(recent, extra)
+    return true
+  }
+
   // A little news leaves this bulk's edition as it is, or all who hear from it would look again.
   if @news_in(bulk.departures.value, @bulk?.few_news() else 0) is some(news) {
     has_news = @add(news)
@@ -79,6 +86,10 @@ fn Layers.merge_unseen(
   true
 }
 
+fn Layers.is_news(self, extra: Entry?) -> Bool {
+  extra is some(entry) and entry.departure > @get(entry.source)
+}
+
 // The departures that are later than those here, or none if there are more than `limit`.
 fn Layers.news_in(self, sent: Departures, limit: Int) -> Departures? {
   bulk = @bulk?.departures else @recent
@@ -89,8 +100,7 @@ fn Layers.news_in(self, sent: Departures, limit: Int) -> Departures? {
 inline fn Layers.add_news(edit self, sent: Departures, extra: Entry?) -> Bool {
   if @bulk is none { return @add(sent, extra) }
   news = @news_in(sent, Int.max_value()) else panic("no row has so many departures")
-  is_extra_news = extra is some(entry) and entry.departure > @get(entry.source)
-  @add(news, if is_extra_news { extra } else { none })
+  @add(news, if @is_news(extra) { extra } else { none })
 }
 
 // Merges the departures into the recent layer, and returns whether that changed it.

@@ -5,6 +5,7 @@
 must only panic explicitly
 
 import ./departures { Departures }
+import ./leg { no_time }
 import ./sparse { Entry }
 
 // Gives out the numbers. Only the proofs have what each one stands for.
@@ -16,6 +17,7 @@ pub type Editions {
   unions: List<Union>,
 }
   claim @count == @contents.size
+  claim every union in @unions { @is_right(union) }
 
 // An edition with the later of two others' departures from each source.
 data Union { first: Int, second: Int, edition: Int, departures: Frozen<Departures> }
@@ -27,7 +29,38 @@ const max_lenders = 8
 
 pub fn Editions.new() -> Editions { Editions { count: 0, contents: proof_only([]), unions: [] } }
 
+pub spec fn Editions.has(self, edition: Int) -> Bool { 0 <= edition < @contents.size }
+
+// The edition's departure from the source.
+pub spec fn Editions.latest(self, edition: Int, source: Size) -> Int {
+  if @has(edition) { @contents[edition].latest(source) } else { no_time }
+}
+
+pub spec fn Editions.stands_for(self, edition: Int, departures: Departures) -> Bool {
+  @has(edition) and every source: Size { @latest(edition, source) == departures.latest(source) }
+}
+
+// Whether each earlier number still stands for what it did.
+pub spec fn Editions.follows(self, before: Editions) -> Bool {
+  before.contents.size <= @contents.size and every edition in 0..before.contents.size {
+    identical(@contents[edition], before.contents[edition])
+  }
+}
+
+spec fn Editions.is_right(self, union: Union) -> Bool {
+  @has(union.first)
+    and @has(union.second)
+    and @stands_for(union.edition, union.departures.value)
+    and union.departures.is_compact()
+    and every source: Size {
+      union.departures.latest(source)
+        == max(@latest(union.first, source), @latest(union.second, source))
+    }
+}
+
 fn Editions.publish(edit self, departures: Departures) -> Int {
+  claim @follows(old self) and @stands_for(result, departures)
+
   number = @count
   @count += 1
   @contents = proof_only(@contents + [departures])
@@ -35,6 +68,10 @@ fn Editions.publish(edit self, departures: Departures) -> Int {
 }
 
 fn Editions.union_of(edit self, first: Bulk, second: Bulk) -> Union {
+  proved require first.is_in(self), second.is_in(self)
+  claim @follows(old self) and @is_right(result)
+  claim result.first == first.edition and result.second == second.edition
+
   for union in @unions {
     if union.first == first.edition and union.second == second.edition { return union }
   }
@@ -60,14 +97,24 @@ pub type Bulk {
   pub readonly edition: Int,
 
   // Some other editions that have no news for this row.
-  seen: List<Int> = [],
+  pub readonly seen: List<Int> = [],
 
   // If the departures are just those of other members' editions, this is how many. Otherwise
   // it's 0.
   lenders: Int = 0,
 }
+  claim @departures.is_compact()
+
+// Whether its number stands for its departures.
+pub spec fn Bulk.is_in(self, editions: Editions) -> Bool {
+  editions.stands_for(@edition, @departures.value)
+}
+
+pub spec fn Bulk.has_few_seen(self) -> Bool { 32 * @seen.size <= @departures.weight() }
 
 pub fn Bulk.new(departures: Frozen<Departures>, edit editions: Editions) -> Bulk {
+  proved require departures.is_compact()
+
   Bulk { departures, edition: editions.publish(departures.value) }
 }
 
@@ -83,6 +130,15 @@ pub fn Bulk.can_borrow(self, other: Bulk) -> Bool {
 
 // Keeps the latest departure for each source, by sharing the union of the two editions.
 pub fn Bulk.borrow(edit self, other: Bulk, edit editions: Editions) {
+  proved require @is_in(editions), other.is_in(editions), @lenders < max_lenders
+  claim editions.follows(old editions) and @is_in(editions) and @has_few_seen()
+  claim every source: Size {
+    @departures.latest(source)
+      == max((old @departures).latest(source), other.departures.latest(source))
+  }
+
+  claim every edition in @seen { (old self).has_seen(edition) or edition == other.edition }
+
   union = editions.union_of(self, other)
   @departures = union.departures
   @edition = union.edition
@@ -93,6 +149,15 @@ pub fn Bulk.borrow(edit self, other: Bulk, edit editions: Editions) {
 
 // Keeps the latest departure for each source, which makes a new edition.
 pub fn Bulk.merge(edit self, sent: Departures, extra: Entry?, edit editions: Editions) {
+  proved require sent.is_compact()
+  claim editions.follows(old editions) and @is_in(editions) and @has_few_seen()
+  claim every source: Size {
+    @departures.latest(source)
+      == max((old @departures).latest(source), sent.latest_with(extra, source))
+  }
+
+  claim every edition in @seen { (old self).has_seen(edition) }
+
   @departures.edit_value(known => known.merge(sent, extra))
   @lenders = 0
   @note_seen(replace(edit @edition, editions.publish(@departures.value)))
@@ -103,6 +168,8 @@ pub fn Bulk.has_seen(self, edition: Int) -> Bool { edition == @edition or @seen.
 // Most editions are soon out of date, and forgetting one only means looking through it again. So a
 // full list just starts afresh.
 pub fn Bulk.note_seen(edit self, edition: Int) {
+  claim @has_few_seen() and every each in @seen { (old @seen).has(each) or each == edition }
+
   @seen.push(edition)
   if @seen.size > @departures.weight() / 32 { @seen.clear() }
 }
@@ -113,6 +180,8 @@ pub fn Bulk.note_seen(edit self, edition: Int) {
 // A borrowed bulk comes with the entries that were waiting beside its lenders'. It allows more, or
 // a member that's washed after each contact could have to copy it each time.
 pub fn Bulk.recent_limit(self) -> Int {
+  claim 0 <= 8 * result <= @departures.weight()
+
   limit = min((@departures.bytes() / 64).isqrt(), @departures.weight() / 32)
   if @lenders > 0 { 4 * limit } else { limit }
 }

@@ -49,6 +49,15 @@ pub spec fn Departures.latest(self, source: Size) -> Int {
   if source < @dense.size { @dense[source] } else { sparse.latest(@sparse, source) }
 }
 
+pub spec fn Departures.latest_with(self, extra: Entry?, source: Size) -> Int {
+  latest = @latest(source)
+  if extra is some(entry) and source == entry.source {
+    max(latest, entry.departure)
+  } else {
+    latest
+  }
+}
+
 // Returns no_time if the source hasn't been heard from.
 pub fn Departures.get(self, source: Size) -> Int {
   claim result == @latest(source)
@@ -76,15 +85,29 @@ pub fn Departures.has_news_for(self, known: Departures) -> Bool {
 // Just the departures that are later than those in both of the others, or none if there are more
 // than `limit`.
 pub fn Departures.news_for(self, known: Departures, also: Departures, limit: Int) -> Departures? {
+  claim if result is some(news) {
+    news.is_compact()
+      and every source: Size { news.latest(source) == @news_from(source, known, also) }
+  }
+
+  claim if result is none {
+    any source: Size { @news_from(source, known, also) != no_time }
+  }
+
   var news = List<Entry>(), at: Size = 0
   for source, departure in @dense {
+    invariant known.has_passed(at, source) and @is_news_below(source, news, known, also)
+
     if departure > known.get_next(edit at, source) and departure > also.get(source) {
       if news.size >= limit { return none }
       news.push(Entry { source, departure })
     }
   }
 
-  for entry in @sparse {
+  for done, entry in @sparse {
+    invariant known.has_passed(at, @end_of(done))
+      and @is_news_below(@end_of(done), news, known, also)
+
     if entry.departure > known.get_next(edit at, entry.source)
         and entry.departure > also.get(entry.source) {
       if news.size >= limit { return none }
@@ -95,9 +118,45 @@ pub fn Departures.news_for(self, known: Departures, also: Departures, limit: Int
   Departures { dense: [], sparse: news }
 }
 
+pub spec fn Departures.news_from(self, source: Size, known: Departures, also: Departures) -> Int {
+  latest = @latest(source)
+  if latest > max(known.latest(source), also.latest(source)) { latest } else { no_time }
+}
+
+// Whether the entries are just the news from the sources below `end`.
+spec fn Departures.is_news_below(
+  self,
+  end: Int,
+  entries: [Entry],
+  known: Departures,
+  also: Departures,
+) -> Bool {
+  is_sorted(entries)
+    and (every entry in entries {
+      entry.source < end and entry.departure == @news_from(entry.source, known, also)
+    })
+    and every source: Size {
+      source >= end
+        or @news_from(source, known, also) == no_time
+        or any entry in entries { entry.source == source }
+    }
+}
+
+// The source just after the slots and the first entries.
+spec fn Departures.end_of(self, entries: Int) -> Int {
+  if @sparse.get(entries - 1) is some(last) { last.source + 1 } else { @dense.size }
+}
+
+spec fn Departures.has_passed(self, at: Int, source: Int) -> Bool {
+  at <= @sparse.size and every i in 0..at { @sparse[i].source < source }
+}
+
 // Like `get`, but quicker for sources that are asked for in order. `at` is how many entries that
 // has passed.
 inline fn Departures.get_next(self, edit at: Size, source: Size) -> Int {
+  proved require @has_passed(at, source)
+  claim result == @latest(source) and @has_passed(at, source + 1)
+
   if source < @dense.size { return @dense[source] }
   at = sparse.seek(@sparse, at, source)
   if at == @sparse.size or @sparse[at].source != source { return no_time }
@@ -108,13 +167,7 @@ inline fn Departures.get_next(self, edit at: Size, source: Size) -> Int {
 // Keeps the latest departure for each source, counting those in `sent` and any extra one.
 pub fn Departures.merge(edit self, sent: Departures, extra: Entry? = none) {
   claim every source: Size {
-    merged = max((old self).latest(source), sent.latest(source))
-    @latest(source)
-      == if extra is some(entry) and source == entry.source {
-        max(merged, entry.departure)
-      } else {
-        merged
-      }
+    @latest(source) == max((old self).latest(source), sent.latest_with(extra, source))
   }
 
   claim if (old self).is_compact() and sent.is_compact() { @is_compact() }

@@ -11,7 +11,7 @@ import ./bulk { Editions }
 import ./chains { History }
 import ./lateness { are_noted, is_too_late, were_cleaned, were_sent }
 import ./leg { Chaining, Cleaning, Leg, no_time }
-import ./row { Parcel, Row }
+import ./row { Parcel, Row, are_in, rows_stay_in }
 import ./snapshot { Snapshot }
 import ./spread { spread }
 import ./usage { Usage }
@@ -41,6 +41,7 @@ pub type Fold {
   claim @now >= start_time
   claim @history.chaining == @chaining
   claim is_folded(@history, @rows.held, @rows.washed, @usages, @queues, @now)
+  claim all_are_in(@rows.held, @rows.washed, @queues.in_transit.items(), @editions)
 
 // What's still ahead of the clock, with the earliest first.
 type Queues { waiting: Heap<Leg>, in_transit: Heap<Parcel>, cleanings: Heap<Cleaning> }
@@ -71,6 +72,15 @@ spec fn is_folded(
     and is_accurate(history, rows, in_transit, now, now, now)
     and accounts_for_cleanings(history, washed, now)
     and are_noted(history, usages, in_transit, now, now, now)
+}
+
+// Each row's edition numbers mean what they should, wherever the row is.
+spec fn all_are_in(rows: [Row], washed: Washed, parcels: [Parcel], editions: Editions) -> Bool {
+  are_in(rows, editions) and washed.is_in(editions) and parcels_are_in(parcels, editions)
+}
+
+spec fn parcels_are_in(parcels: [Parcel], editions: Editions) -> Bool {
+  every parcel in parcels { parcel.row.is_in(editions) }
 }
 
 pub fn Fold.new(chaining: Chaining) -> Fold {
@@ -230,7 +240,9 @@ fn fold_until(
 ) {
   proved require history.chaining == chaining, start <= end
   proved require is_folded(history, rows, washed, usages, queues, start)
+  proved require all_are_in(rows, washed, queues.in_transit.items(), editions)
   claim is_folded(history, rows, washed, usages, queues, end)
+  claim all_are_in(rows, washed, queues.in_transit.items(), editions)
 
   var now = start
   while now < end {
@@ -238,6 +250,7 @@ fn fold_until(
 
     // This puts each waiting leg and cleaning after `now`, so the clock always moves.
     invariant now <= end and is_folded(history, rows, washed, usages, queues, now)
+    invariant all_are_in(rows, washed, queues.in_transit.items(), editions)
 
     var instant = end
     if queues.waiting.peek() is some(leg) { instant = min(instant, leg.departs) }
@@ -275,7 +288,9 @@ fn fold_instant(
   proved require now < instant and every leg in queues.waiting.items() { leg.departs >= instant }
   proved require every cleaning in queues.cleanings.items() { cleaning.at >= instant }
   proved require is_folded(history, rows, washed, usages, queues, now)
+  proved require all_are_in(rows, washed, queues.in_transit.items(), editions)
   claim now == instant and is_folded(history, rows, washed, usages, queues, now)
+  claim all_are_in(rows, washed, queues.in_transit.items(), editions)
 
   proof lateness.waiting_keeps_usages(history, usages, queues.in_transit.items(), now, instant)
   cleaned = take_cleanings(edit queues.cleanings, instant)
@@ -455,6 +470,8 @@ fn wash(
   members: [Size],
 ) {
   proved require usages.size == rows.size, every member in members { member < rows.size }
+  proved require are_in(rows, editions), washed.is_in(editions)
+  claim are_in(rows, editions) and washed.is_in(editions) and rows_stay_in(old editions, editions)
   claim were_washed(members, old rows, old washed, rows, washed)
   claim were_cleaned(members, old usages, usages)
 
@@ -513,6 +530,9 @@ fn deliver(
   proved require usages.size == rows.size, every leg in history.legs { leg.receiver < rows.size }
   proved require is_accurate(history, rows, in_transit.items(), departed_by, departed_by, time)
   proved require are_noted(history, usages, in_transit.items(), departed_by, departed_by, time)
+  proved require are_in(rows, editions), parcels_are_in(in_transit.items(), editions)
+  claim are_in(rows, editions) and parcels_are_in(in_transit.items(), editions)
+  claim rows_stay_in(old editions, editions)
   claim is_heap(in_transit.items(), arrives_first)
   claim is_accurate(history, rows, in_transit.items(), departed_by, departed_by, time)
   claim are_noted(history, usages, in_transit.items(), departed_by, departed_by, time)
@@ -525,6 +545,7 @@ fn deliver(
   var arrivals = List<Parcel>()
   while in_transit.peek() is some(next) and next.leg.arrives <= time {
     invariant is_accurate(history, rows, in_transit.items(), departed_by, departed_by, time)
+    invariant are_in(rows, editions) and rows_stay_in(old editions, editions)
     invariant every parcel in in_transit.items() { before.has(parcel) }
     invariant every parcel in before {
       if has_cleaning and parcel.leg.arrives == time {

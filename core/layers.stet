@@ -12,17 +12,31 @@ import ./sparse { Entry }
 
 // The later of a source's two departures counts. Copies share each layer until one changes it.
 pub type Layers { recent: Frozen<Departures>, bulk: Frozen<Bulk>? }
-  claim @recent.is_compact() and (@bulk is not some(bulk) or bulk.departures.is_compact())
+  claim @recent.is_compact() and (@bulk is not some(bulk) or bulk.has_few_seen())
 
 // Whether both layers together take at most 32 bytes for each source that has been heard from.
 pub spec fn Layers.is_compact(self) -> Bool {
   bulk = @bulk else return @recent.bytes() <= 32 * @recent.sources()
-  bulk.departures.bytes() + @recent.bytes() <= 32 * bulk.departures.sources()
+  bulk.departures.bytes() + 8 * bulk.seen.size + @recent.bytes() <= 32 * bulk.departures.sources()
+}
+
+// Whether the recent layer is small enough for that, however many editions come to be seen.
+pub spec fn Layers.has_few_recent(self) -> Bool {
+  @bulk is not some(bulk) or @recent.bytes() <= 2 * bulk.departures.weight()
+}
+
+// Whether the bulk's number stands for it, and each edition that it has seen has no news.
+pub spec fn Layers.is_in(self, editions: Editions) -> Bool {
+  bulk = @bulk else return true
+  bulk.is_in(editions) and every edition in bulk.seen {
+    editions.has(edition)
+      and every source: Size { editions.latest(edition, source) <= @get(source) }
+  }
 }
 
 pub fn Layers.new() -> Layers {
   claim every source: Size { result.get(source) == no_time }
-  claim result.is_compact()
+  claim result.has_few_recent() and every editions: Editions { result.is_in(editions) }
 
   Layers { recent: Frozen.of(Departures.new()), bulk: none }
 }
@@ -36,6 +50,16 @@ pub fn Layers.get(self, source: Size) -> Int {
 // Keeps the latest departure for each source, counting those in `sent` and any extra one. Returns
 // whether there was any news.
 pub fn Layers.merge(edit self, sent: Layers, extra: Entry?, edit editions: Editions) -> Bool {
+  proved require @is_in(editions), sent.is_in(editions)
+  claim every source: Size {
+    @get(source)
+      == max((old self).get(source), max(sent.get(source), sent.recent.latest_with(extra, source)))
+  }
+
+  claim result == any source: Size { @get(source) > (old self).get(source) }
+  claim editions.follows(old editions) and @is_in(editions)
+  claim if (old self).has_few_recent() { @has_few_recent() }
+
   has_news = if sent.bulk is some(bulk) and not @has_seen(bulk.edition) {
     @merge_unseen(bulk.value, sent.recent.value, extra, edit editions)
   } else {
@@ -56,6 +80,18 @@ fn Layers.merge_unseen(
   extra: Entry?,
   edit editions: Editions,
 ) -> Bool {
+  proved require @is_in(editions), bulk.is_in(editions), recent.is_compact()
+  claim every source: Size {
+    @get(source) == max(
+      (old self).get(source),
+      max(bulk.departures.latest(source), recent.latest_with(extra, source)),
+    )
+  }
+
+  claim result == any source: Size { @get(source) > (old self).get(source) }
+  claim editions.follows(old editions) and @is_in(editions)
+  claim if not result and (old self).has_few_recent() { @has_few_recent() }
+
   // Sharing a union doesn't show whether it had any news, so the extra departure has to be some.
   if @is_news(extra) and edit @bulk is some(own) and own.can_borrow(bulk) {
     own.edit_value(known => known.borrow(bulk, edit editions))
@@ -92,12 +128,31 @@ fn Layers.is_news(self, extra: Entry?) -> Bool {
 
 // The departures that are later than those here, or none if there are more than `limit`.
 fn Layers.news_in(self, sent: Departures, limit: Int) -> Departures? {
+  claim if result is some(news) {
+    news.is_compact() and every source: Size {
+      news.latest(source)
+        == if sent.latest(source) > @get(source) { sent.latest(source) } else { no_time }
+    }
+  }
+
+  claim if result is none {
+    any source: Size { sent.latest(source) > @get(source) }
+  }
+
   bulk = @bulk?.departures else @recent
   sent.news_for(bulk.value, @recent.value, limit)
 }
 
 // Like `add`, but it leaves out what the bulk already has.
 inline fn Layers.add_news(edit self, sent: Departures, extra: Entry?) -> Bool {
+  proved require sent.is_compact()
+  claim every source: Size {
+    @get(source) == max((old self).get(source), sent.latest_with(extra, source))
+  }
+
+  claim result == any source: Size { @get(source) > (old self).get(source) }
+  claim identical(@bulk, old @bulk) and (result or identical(self, old self))
+
   if @bulk is none { return @add(sent, extra) }
   news = @news_in(sent, Int.max_value()) else panic("no row has so many departures")
   @add(news, if @is_news(extra) { extra } else { none })
@@ -105,6 +160,14 @@ inline fn Layers.add_news(edit self, sent: Departures, extra: Entry?) -> Bool {
 
 // Merges the departures into the recent layer, and returns whether that changed it.
 inline fn Layers.add(edit self, sent: Departures, extra: Entry? = none) -> Bool {
+  proved require sent.is_compact()
+  claim every source: Size {
+    @recent.latest(source) == max((old @recent).latest(source), sent.latest_with(extra, source))
+  }
+
+  claim result == any source: Size { @recent.latest(source) > (old @recent).latest(source) }
+  claim identical(@bulk, old @bulk) and (result or identical(self, old self))
+
   // Looking first saves copying a shared layer that wouldn't change.
   has_news = extra is some(entry) and entry.departure > @recent.get(entry.source)
     or sent.has_news_for(@recent.value)
@@ -118,6 +181,10 @@ fn Layers.is_recent_full(self) -> Bool {
 }
 
 fn Layers.move_recent(edit self, edit editions: Editions) {
+  proved require @is_in(editions)
+  claim every source: Size { @get(source) == (old self).get(source) }
+  claim editions.follows(old editions) and @is_in(editions) and @has_few_recent()
+
   if @recent.bytes() == 0 { return }
   recent = replace(edit @recent, Frozen.of(Departures.new()))
   if edit @bulk is some(bulk) {

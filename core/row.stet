@@ -12,13 +12,32 @@ import ./sparse { Entry }
 // Copies share their memory until one of them changes. A member that sends to a thousand others
 // therefore has one copy of its row in transit, and not a thousand.
 pub type Row { layers: Layers }
-  claim @layers.is_compact()
+  claim @layers.is_compact() and @layers.has_few_recent()
 
 // A leg, with its sender's row as it was at the departure.
 pub data Parcel { leg: Leg, row: Row }
 
+// Whether the row's edition numbers mean what they should.
+pub spec fn Row.is_in(self, editions: Editions) -> Bool {
+  opaque
+
+  @layers.is_in(editions)
+}
+
+pub spec fn are_in(rows: [Row], editions: Editions) -> Bool {
+  every row in rows { row.is_in(editions) }
+}
+
+// Whether each row that could be used with the earlier editions can be with the later ones.
+pub spec fn rows_stay_in(before: Editions, after: Editions) -> Bool {
+  every row: Row {
+    if row.is_in(before) { row.is_in(after) }
+  }
+}
+
 pub fn Row.new() -> Row {
   claim every source: Size { result.departure(source) == no_time }
+  claim every editions: Editions { result.is_in(editions) }
 
   Row { layers: Layers.new() }
 }
@@ -34,11 +53,14 @@ pub spec fn Parcel.departure(self, source: Size) -> Int {
 
 // Takes in a parcel, and returns whether it had any news.
 pub fn Row.receive(edit self, parcel: Parcel, edit editions: Editions) -> Bool {
+  proved require @is_in(editions), parcel.row.is_in(editions)
+  claim @is_in(editions) and rows_stay_in(old editions, editions)
   claim every source: Size {
     @departure(source) == max((old self).departure(source), parcel.departure(source))
   }
 
-  claim if result { @room() < (old self).room() } else { identical(self, old self) }
+  claim @room() <= (old self).room() - Int(result)
+  claim result or every source: Size { @departure(source) == (old self).departure(source) }
 
   own = Entry { source: parcel.leg.sender, departure: parcel.leg.departs }
   has_news = @layers.merge(parcel.row.layers, own, edit editions)
@@ -48,6 +70,8 @@ pub fn Row.receive(edit self, parcel: Parcel, edit editions: Editions) -> Bool {
 
 // Keeps the later of the two rows' departures from each source.
 pub fn Row.merge(edit self, other: Row, edit editions: Editions) {
+  proved require @is_in(editions), other.is_in(editions)
+  claim @is_in(editions) and rows_stay_in(old editions, editions)
   claim every source: Size {
     @departure(source) == max((old self).departure(source), other.departure(source))
   }

@@ -5,7 +5,7 @@ must only panic explicitly
 
 import ./bulk { Editions }
 import ./leg { no_time }
-import ./row { Row }
+import ./row { Row, rows_stay_in }
 
 // What each member could still hold, and what it has lost to cleanings.
 pub data Rows { held: List<Row>, washed: Washed }
@@ -13,7 +13,12 @@ pub data Rows { held: List<Row>, washed: Washed }
 // A member has no row here until it's cleaned, and then has one however often that happens.
 pub type Washed { rows: Map<Size, Row> }
 
+pub spec fn Washed.is_in(self, editions: Editions) -> Bool {
+  every _, row in @rows { row.is_in(editions) }
+}
+
 pub fn Washed.new() -> Washed {
+  claim every editions: Editions { result.is_in(editions) }
   claim every listener: Size {
     every source: Size { result.departure(source, listener) == no_time }
   }
@@ -28,6 +33,8 @@ pub fn Washed.departure(self, source: Size, listener: Size) -> Int {
 
 // Takes in the row that a member held when it was cleaned.
 pub fn Washed.add(edit self, member: Size, take held: Row, edit editions: Editions) {
+  proved require @is_in(editions), held.is_in(editions)
+  claim @is_in(editions) and rows_stay_in(old editions, editions)
   claim every listener: Size {
     every source: Size {
       before = (old self).departure(source, listener)

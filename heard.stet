@@ -347,6 +347,7 @@ fn Table.known_to_numbers(self, listeners: [Size]) -> Map<Member, Int> {
   common = @snapshot.common_departures(listeners)
   var known = List<(Member, Int)>()
   for source, departure in common {
+    // Each source is listed once at most.
     invariant known.all_distinct(pair => pair.0)
     invariant every pair in known {
       @numbering.position(pair.0) is some(n)
@@ -364,6 +365,8 @@ fn Table.known_to_numbers(self, listeners: [Size]) -> Map<Member, Int> {
 
   known.sort()
   prove known.all_distinct(pair => pair.0)
+
+  // With no member twice, sorting the pairs has sorted their members.
   prove is_ascending(known.map(pair => pair.0))
   Map.of(known, pair => pair)  // Map.of_pairs would do, but it makes no claim about the order.
 }

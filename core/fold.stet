@@ -250,7 +250,6 @@ fn fold_until(
 
     // This puts each waiting leg and cleaning after `now`, so the clock always moves.
     invariant now <= end and is_folded(history, rows, washed, usages, queues, now)
-    invariant all_are_in(rows, washed, queues.in_transit.items(), editions)
 
     var instant = end
     if queues.waiting.peek() is some(leg) { instant = min(instant, leg.departs) }
@@ -305,6 +304,8 @@ fn fold_instant(
     proof_only(instant - 1),
     history,
   )
+
+  // Each earlier leg that arrives just now has been set aside, in case it's washed out.
   prove every leg in history.legs {
     if has_cleaning and leg.departs < instant and leg.arrives == instant {
       has_parcel(arrivals, leg)

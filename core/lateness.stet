@@ -302,6 +302,7 @@ pub proof fn harmless_cleaning_changes_nothing(
       longer.allows(chain) == history.allows(chain)
     }
   } by {
+    // None of its legs departs after its last does.
     if history.allows(chain) { chains.chain_is_in_order(history, chain) }
   }
 }

@@ -69,10 +69,7 @@ pub fn Departures.has_news_for(self, known: Departures) -> Bool {
   claim result == any source: Size { @latest(source) > known.latest(source) }
 
   in_both = min(@dense.size, known.dense.size)
-  for source in 0..in_both {
-    if @dense[source] > known.dense[source] { return true }
-  }
-
+  if is_any_later(@dense[..in_both], known.dense) { return true }
   for source in in_both..@dense.size {
     if @dense[source] > known.get(source) { return true }
   }
@@ -212,6 +209,17 @@ fn Departures.take_in(edit self, entries: [Entry]) {
   }
 
   sparse.keep_later(edit @sparse, entries[split..])
+}
+
+simd fn is_any_later(sent: [Int], known: [Int]) -> Bool {
+  require sent.size <= known.size
+  claim result == any i in 0..sent.size { sent[i] > known[i] }
+
+  for source in 0..sent.size {
+    if sent[source] > known[source] { return true }
+  }
+
+  false
 }
 
 simd fn keep_later(edit known: [Int], sent: [Int]) {

@@ -139,7 +139,13 @@ pub fn Bulk.borrow(edit self, other: Bulk, edit editions: Editions) {
 
   claim every edition in @seen { (old self).has_seen(edition) or edition == other.edition }
 
-  union = editions.union_of(self, other)
+  // The two go in order, so that it's the same union whichever was heard first.
+  union = if @edition < other.edition {
+    editions.union_of(self, other)
+  } else {
+    editions.union_of(other, self)
+  }
+
   @departures = union.departures
   @edition = union.edition
   @lenders += 1

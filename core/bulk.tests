@@ -13,13 +13,14 @@ fn union(first: Bulk, second: Bulk, edit editions: Editions) -> Bulk {
   bulk
 }
 
-test "the union of two editions is only made once" {
+test "the union of two editions is only made once, in either order" {
   var editions = Editions.new()
   a = bulk_of([1, 2], edit editions)
   b = bulk_of([2, 30], edit editions)
   both = union(a, b, edit editions)
   expect [1, 2, 30].all(source => both.departures.get(source) == 1)
-  expect union(a, b, edit editions).edition == both.edition and editions.count == 3
+  expect union(a, b, edit editions).edition == both.edition
+  expect union(b, a, edit editions).edition == both.edition and editions.count == 3
 }
 
 test "an edition that has all of another is their union" {

@@ -1,12 +1,7 @@
 # Notes
 
 ## Open questions about the spec
-**Should a late cleaning be accepted even when the answers would then be inexact?** The ticket for late cleanings asks for any to be accepted, however late. It doesn't lift the rules below, so these three kinds are still refused as too late:
-- *The member has since passed on what the cleaning would have washed out.* A vat is filled at 1, washed at 3 and drawn into a lot at 4, and the wash is reported at 5. The lot has to stop holding the delivery (rules 2, 5, 7 and 10), but a late cleaning mustn't change what another member holds.
-- *The member holds both something that arrived before the cleaning, and something that arrived at its time or later.* The vat is refilled at 4. Washing it at the clock would hide the second delivery from a recall (rule 1). Telling the two apart, in general, takes a record of each arrival (rules 8 and 9).
-- *A later cleaning of the member has been counted, and this one falls between two times of the first kind, both before that.* It might be a repeat or do no harm, but knowing so takes a record of each past cleaning (rule 9).
-
-A refusal errs toward tracing too much, and README.md shows how to avoid one by holding the clock back. To accept them all, either the answers have to be allowed to name too many, or a tracker has to keep its contacts for some stated time.
+None.
 
 ## Rules that must always hold
 1. **Nobody who could have heard is missed.** If an unbroken chain of contacts could have carried something from a source to a member by now, the table has a departure at least as late as that chain's. A cleaning never hides anyone who was reached, or who could still hold something.
@@ -21,11 +16,16 @@ A refusal errs toward tracing too much, and README.md shows how to avoid one by 
 10. **After a cleaning, a member neither passes on nor holds what reached it before,** unless that arrives again.
 11. **A late cleaning never moves the clock, and never changes a table that I've kept.**
 12. **A late cleaning never changes what another member holds at that moment.**
+13. **Three kinds of late cleaning are refused, even where one is a repeat,** because answers must stay exact and no past contact is kept:
+    - *The member has since passed on what the cleaning would have washed out.* A vat is filled at 1, washed at 3 and drawn into a lot at 4, and the wash is reported at 5.
+    - *The member holds both something that arrived before the cleaning, and something that arrived at its time or later.* The vat is refilled at 4.
+    - *A later cleaning of the member has been counted, and this one falls between two times of the first kind, both before that.*
 
 ## Other rules
 - What was in transit and arrives at an instant can be passed on at that instant, under both chaining rules. The chaining rule only decides between contacts that begin at the same instant.
 - Contacts and cleanings may come in any order while they're ahead of the clock. Any other contact is refused.
-- A cleaning at or before the clock is *late*. However late it is, it's accepted, and counts from the next table on just as if it had come in time. The exceptions are the three kinds above, one that names a stranger, and one at or before the clock's start.
+- A cleaning at or before the clock is *late*. However late it is, it's accepted, and counts from the next table on just as if it had come in time. The exceptions are the three kinds in rule 13, one that names a stranger, and one at or before the clock's start.
+- A refused cleaning isn't on the safe side. After one, a recall may name too many, what's known to all or to a group may be overstated, and memory grows as if the member hadn't been washed.
 - "Everyone" is every member named so far, even by a contact or a cleaning that's still in the future. Users throw away what everyone knows, so a member who's known to be coming counts.
 - It must handle 200,000 members, so long as few pairs of them are joined. A recall of that size takes under 200 MB and, with its questions, under 3 seconds. If one member hears from all the others, it may take 8 seconds.
 - Groups in which everyone hears from everyone matter too. The loads in test/scale.stet may take at most 1.5 times the time and memory that they did with a plain table of every pair.
@@ -33,7 +33,7 @@ A refusal errs toward tracing too much, and README.md shows how to avoid one by 
 - Something that's still in transit hasn't affected its receiver yet.
 - Nothing expires: until it's cleaned, a member can pass something on however long ago it heard it.
 - A member's latest departure to itself is the table's time, and it always holds that. So with a `since` in the future, `affected_by` and `holders_of` are empty, and don't even have the source.
-- A repeated contact or cleaning adds nothing. It's accepted while it's ahead of the clock, and a member's latest cleaning always is. An earlier one may be refused, as the third kind above.
+- A repeated contact or cleaning adds nothing. It's accepted while it's ahead of the clock, and a member's latest cleaning always is. An earlier one may be refused, as the third kind in rule 13.
 - A contact from a member to itself counts like any other. If it's in transit during a cleaning, it brings back what it took.
 - A chain is broken if it passes through a member that was cleaned after the chain arrived there, and before it left. Only unbroken chains count, in every answer.
 - A tie never breaks a chain, under either chaining rule. What leaves at the instant of a cleaning carries what its sender had, and what arrives then isn't washed away.

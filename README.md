@@ -101,10 +101,17 @@ It fails with `LateCleaning`, and changes nothing, if it names a stranger or isn
 - The member holds both something that arrived before the cleaning, and something that arrived at its time or later.
 - The cleaning falls between two times of the first kind, and the member has been cleaned after both. So a repeat of a member's latest cleaning is always accepted, but a repeat of an earlier one may not be.
 
-Without that cleaning, a recall misses nobody but may name too many, and the member still counts as knowing what it has lost. **If members go back into use before their cleanings are reported, hold the clock back.** For reports that are up to 5 late, advance only to `time - 6`, and ask a `copy` of the tracker for the table at `time`. Then none is refused.
+**A refusal isn't on the safe side,** since the tracker goes on as if the member hadn't been washed:
+- A recall misses nobody, but may name too many.
+- What's known to all or to a group may be overstated, since the member still counts as knowing what it has lost. So you could throw away what's still needed.
+- Memory grows as if the member hadn't been washed, since all that it sends to is joined to all that it has heard from. 50,000 deliveries through twenty tanks take 90 MB if their washes are refused, and 24 MB if they're accepted.
+
+**If members go back into use before their cleanings are reported, hold the clock back.** For reports that are up to 5 late, advance only to `time - 6`, and ask a `copy` of the tracker for the table at `time`. Then none is refused.
+
+**Asking a copy takes time in proportion to the number of members,** about 1.5 ms for 200,000, and to the contacts and cleanings that are unfinished. With 100,000 deliveries through twenty washed tanks, asking a copy one question after each takes 76 s, where asking the tracker itself takes 0.1 s. So when you replay a long log, ask a copy seldom. Once in 1,000 deliveries takes 0.3 s in all.
 
 ## Streaming
-Contacts and cleanings can come in any order, and wait until you advance past them. So in a long stream, call `advance_to(contact.at - 1)` after each `add`, or `advance_to(contact.at - 61)` if contacts can be up to 60 late. Asking for `table_at(t)` closes the instant `t`, so while more may come at `t`, ask for `t - 1`. To look ahead without closing anything, ask a `copy` of the tracker.
+Contacts and cleanings can come in any order, and wait until you advance past them. So in a long stream, call `advance_to(contact.at - 1)` after each `add`, or `advance_to(contact.at - 61)` if contacts can be up to 60 late. Asking for `table_at(t)` closes the instant `t`, so while more may come at `t`, ask for `t - 1`. To look ahead without closing anything, ask a `copy` of the tracker, at the cost that's given just above.
 
 ## Costs
 A pair of members is *joined* when an unbroken chain from one has reached the other. A table takes about 200 bytes for each member, and 8 to 32 for each joined pair. The order in which you name members only decides where in that range it falls. A group that's named first, and in which everyone hears from everyone, takes 8. A tracker takes another 40 for each member, which decide whether a late cleaning is accepted. A member that has been cleaned keeps what was washed out of it apart from what it holds. That takes about 130 bytes more, and a pair that's in both takes twice as much.

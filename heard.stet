@@ -162,6 +162,9 @@ pub fn Tracker.add(edit self, contact: Contact<Member>) fails BadContact {
 // - the member holds both something that it would wash out and something that it wouldn't, or
 // - it falls between two times of the first kind, and the member has been cleaned after both.
 //
+// A refusal isn't on the safe side. A recall may then name too many, what's known to all or to a
+// group may be overstated, and memory grows as if the member hadn't been cleaned.
+//
 // A member is still the source of its own state. So to trace one delivery through a tank that gets
 // washed, make the delivery a member, and ask about that.
 pub fn Tracker.clean(edit self, member: Member, at: Int) fails LateCleaning {
@@ -291,7 +294,8 @@ pub fn Table.known_to_all(self) -> Map<Member, Int> {
 }
 
 // Like `known_to_all`, but only the group has to know, as when the others have left for good. An
-// empty group rules nothing out, so it gives every member, with the table's time.
+// empty group rules nothing out, so it gives every member, with the table's time. Naming a member
+// again changes nothing.
 pub fn Table.known_to(self, group: [Member]) -> Map<Member, Int> fails UnknownMember {
   claim succeeds == every member in group { @numbering.has(member) }
   claim if succeeds { @is_known_to(group, result) }

@@ -413,6 +413,25 @@ test "a late cleaning is refused if it would hide what has arrived since" {
   expect tracker.table_at(6).holders_of("b", 0) == ["b", "lot", "vat"]
 }
 
+test "after a refusal, what's known to all or to a group can be overstated" {
+  contacts: List<Contact<Text>> = [
+    Contact { from: "a", to: "b", at: 1 },
+    Contact { from: "c", to: "b", at: 4 },
+    Contact { from: "a", to: "c", at: 5 },
+  ]
+
+  var late = tracker_of(contacts, each(Chaining.all))
+  var in_time = copy late
+  late.advance_to(5)
+  expect late.clean("b", at: 3) fails LateCleaning { at: 3, now: 5 }
+  expect late.table_at(5).known_to_all().into_list() == [("a", 1)]
+  expect late.table_at(5).known_to(["b"]).has("a")
+
+  in_time.clean("b", at: 3)
+  expect in_time.table_at(5).known_to_all().is_empty()
+  expect not in_time.table_at(5).known_to(["b"]).has("a")
+}
+
 test "a repeat, or a late cleaning with nothing to wash out, spares what has arrived since" {
   contacts: List<Contact<Text>> = [
     Contact { from: "a", to: "vat", at: 1 },

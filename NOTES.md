@@ -1,7 +1,7 @@
 # Notes
 
 ## Open questions about the spec
-None.
+**May a member keep the rows that it was sent unmerged, and so go over 32 bytes for each source?** One kind of recall still misses rule 14's time: a member that's washed again and again, and between washes hears from many others who have each heard from thousands. With 200,000 farms, a plant that's washed after each round of 20 depots takes 11 s, and one that's washed after every five contacts from five depots, in a random order, takes 35 s. Up to eight depots in a fixed order, or three in any order, meet the limit. Each round really brings back most of the farms. Skipping that work in general means keeping what each contact brought, which goes against rule 9 and the proved bound on a member's memory, so those win for now.
 
 ## Rules that must always hold
 1. **Nobody who could have heard is missed.** If an unbroken chain of contacts could have carried something from a source to a member by now, the table has a departure at least as late as that chain's. A cleaning never hides anyone who was reached, or who could still hold something.
@@ -20,6 +20,8 @@ None.
     - *The member has since passed on what the cleaning would have washed out.* A vat is filled at 1, washed at 3 and drawn into a lot at 4, and the wash is reported at 5.
     - *The member holds both something that arrived before the cleaning, and something that arrived at its time or later.* The vat is refilled at 4.
     - *A later cleaning of the member has been counted, and this one falls between two times of the first kind, both before that.*
+14. **A recall with few joined pairs meets its limits, however often a member passes on what it has heard.** The open question has the one exception for time. Contacts that are in transit together each add to the memory, as rule 8 allows.
+15. **Repeating a member in a group never changes the answer, or makes its pairs be looked at again.**
 
 ## Other rules
 - What was in transit and arrives at an instant can be passed on at that instant, under both chaining rules. The chaining rule only decides between contacts that begin at the same instant.
@@ -27,7 +29,7 @@ None.
 - A cleaning at or before the clock is *late*. However late it is, it's accepted, and counts from the next table on just as if it had come in time. The exceptions are the three kinds in rule 13, one that names a stranger, and one at or before the clock's start.
 - A refused cleaning isn't on the safe side. After one, a recall may name too many, what's known to all or to a group may be overstated, and memory grows as if the member hadn't been washed.
 - "Everyone" is every member named so far, even by a contact or a cleaning that's still in the future. Users throw away what everyone knows, so a member who's known to be coming counts.
-- It must handle 200,000 members, so long as few pairs of them are joined. A recall of that size takes under 200 MB and, with its questions, under 3 seconds. If one member hears from all the others, it may take 8 seconds.
+- It must handle 200,000 members, so long as few pairs of them are joined. A recall of that size takes under 200 MB and, with its questions, under 3 seconds. If one or two members hear from all the others, it may take 8 seconds. The limits hold under both chaining rules.
 - Groups in which everyone hears from everyone matter too. The loads in test/scale.stet may take at most 1.5 times the time and memory that they did with a plain table of every pair.
 - A contact carries what its sender knew when it left, and not what the sender hears while it's in transit.
 - Something that's still in transit hasn't affected its receiver yet.

@@ -114,32 +114,44 @@ It fails with `LateCleaning`, and changes nothing, if it names a stranger or isn
 Contacts and cleanings can come in any order, and wait until you advance past them. So in a long stream, call `advance_to(contact.at - 1)` after each `add`, or `advance_to(contact.at - 61)` if contacts can be up to 60 late. Asking for `table_at(t)` closes the instant `t`, so while more may come at `t`, ask for `t - 1`. To look ahead without closing anything, ask a `copy` of the tracker, at the cost that's given just above.
 
 ## Costs
-A pair of members is *joined* when an unbroken chain from one has reached the other. A table takes about 200 bytes for each member, and 8 to 32 for each joined pair. The order in which you name members only decides where in that range it falls. A group that's named first, and in which everyone hears from everyone, takes 8. A tracker takes another 40 for each member, which decide whether a late cleaning is accepted. A member that has been cleaned keeps what was washed out of it apart from what it holds. That takes about 130 bytes more, and a pair that's in both takes twice as much.
+A pair of members is *joined* when an unbroken chain from one has reached the other. A table takes about 200 bytes for each member, and 8 to 32 for each joined pair, or less where members share what one of them passed on. The order in which you name members only decides where in that range it falls. A group that's named first, and in which everyone hears from everyone, takes 8. A tracker takes another 40 for each member, which decide whether a late cleaning is accepted. A member that has been cleaned keeps what was washed out of it apart from what it holds. That takes about 130 bytes more, and a pair that's in both takes twice as much.
 
-A contact takes time in proportion to how many its two members have heard from, and a cleaning, late or not, to how many its member has. At an instant with a cleaning, the contacts that arrive are handled twice. `affected_by` and `holders_of` look at each member once. `known_to_all` and `known_to` look at each member, and at most once at each joined pair whose listener is in the group. Each then sorts its answer.
+A contact takes time in proportion to how many its two members have heard from, at most. So does a cleaning, late or not, for its member. But a member that has heard from many only has its recent news looked at, which is a few hundred sources at most among 200,000 members. The rest is looked at when the receiver hasn't had it before, or about once for each time that so much news has gathered. So a depot can pass on each delivery. At an instant with a cleaning, the contacts that arrive are handled twice.
+
+`affected_by` and `holders_of` look at each member once. `known_to_all` and `known_to` look at each member, and at most once at each joined pair whose listener is in the group. A repeat in the group only costs looking it up. Each then sorts its answer.
 
 | Load | Time | Memory |
 |-|-|-|
-| One lot is sent to 200,000 shops, whichever is named first | 0.06 s | 54 MB |
-| 100,000 lots each go from a tank to their own pallet | 0.05 s | 45 MB |
-| 1,000 members all hear from each other, after 200,000 idle ones | 0.06 s | 50 MB |
-| A depot hears from 200,000 farms, in a scattered order | 0.5 s | 42 MB |
-| Ten million contacts among 10 members | 0.8 s | 2 MB |
-| 100,000 deliveries each go to their own lot, through a tank that's then washed, whether that's reported in time or late | 0.2 s | 45 MB |
-| A depot hears from 200,000 farms, and sends a truck and is washed after each | 1 s | 79 MB |
-| Five million contacts and as many cleanings, in time or late, among 10 members | 0.8 s | 2 MB |
-| A million random contacts among 1,000 members | 0.5 s | 14 MB |
-| A million random contacts among 10,000 members | 8 s | 900 MB |
+| One lot is sent to 200,000 shops, whichever is named first | 0.08 s | 57 MB |
+| 100,000 lots each go from a tank to their own pallet | 0.07 s | 47 MB |
+| 1,000 members all hear from each other, after 200,000 idle ones | 0.06 s | 49 MB |
+| A depot hears from 200,000 farms, in a scattered order | 0.15 s | 45 MB |
+| The same depot tells a plant after each farm, at once or by truck | 0.8 s | 41 MB |
+| A depot hears from 200,000 farms at once, and then tells a plant 200,000 times | 0.5 s | 81 MB |
+| Three depots share 200,000 farms, and tell a plant that's washed after each round | 1.9 s | 77 MB |
+| A tanker takes each of 200,000 deliveries from a depot, meets a plant and is washed | 1.5 s | 68 MB |
+| A depot hears from 200,000 farms, and a group names it 200,000 times | 0.09 s | 45 MB |
+| 200,000 deliveries go into four tanks | 0.1 s | 39 MB |
+| 40,000 deliveries each go to four lots, through nine stations that are then washed | 0.3 s | 81 MB |
+| 100,000 deliveries each go to their own lot, through a tank that's then washed, whether that's reported in time or late | 0.1 s | 49 MB |
+| A depot hears from 200,000 farms, and sends a truck and is washed after each | 0.4 s | 83 MB |
+| Ten million contacts among 10 members | 0.9 s | 2 MB |
+| Five million contacts and as many cleanings, in time or late, among 10 members | 0.9 s | 2 MB |
+| A million random contacts among 1,000 members | 0.4 s | 13 MB |
+| A million random contacts among 10,000 members | 7 s | 1.1 GB |
 
-Nothing is kept for a contact that has arrived, or for a cleaning that's past. A cleaning that's waiting holds 16 bytes, and a contact 32. A contact that's in transit holds 40, and keeps what its sender knew when it left. That's shared until the sender hears something new, and then costs as much as the sender's own joined pairs did. So if a depot hears from 5,000 farms and sends a truck after each, it takes 100 MB to have all of those on the road at once. The room is reused once they've arrived, but the tracker's queues stay as large as they've ever been, so stream a long log if memory matters.
+**A member that's washed often is slow if, between washes, it hears from many others who have each heard from thousands.** It has to take in all of that again each time. With 200,000 farms, a plant that's washed after each round of 20 depots takes 11 s. One that's washed after every five contacts from five depots, in a random order, takes 35 s. Eight depots in a fixed order, or two in any order, take under 3 s, since a tracker keeps the last 16 results of such merging. Each of those is as large as one member's joined pairs.
 
-A Table shares its memory with the tracker, and holds none of the contacts or cleanings that are still to finish. If you keep one while the tracker goes on, it can come to hold a whole table's memory of its own, and the next advance or late cleaning copies the list of members. Stet can't tell whether memory is shared in a server's request, an isolated or pool task, JavaScript or Go. So there each advance, late cleaning and new member takes time in proportion to the number of members, and it pays to advance less often. Adding 10,000 members takes 0.6 s there, and that grows with their square.
+Nothing else is kept for a contact that has arrived, or for a cleaning that's past. A cleaning that's waiting holds 16 bytes, and a contact 32. A contact that's in transit holds 48, and keeps what its sender knew when it left. That's shared until the sender hears something new, and then costs at most as much as the sender's own joined pairs did. If a depot sends a truck after each farm, and all of those are on the road at once, it takes 130 MB for 20,000 farms and 1.7 GB for 200,000. The room is reused once they've arrived, but the tracker's queues stay as large as they've ever been, so stream a long log if memory matters.
+
+A Table shares its memory with the tracker, and holds none of the contacts or cleanings that are still to finish. If you keep one while the tracker goes on, it can come to hold a whole table's memory of its own, and the next advance or late cleaning copies the list of members. Stet can't tell whether memory is shared in a server's request, an isolated or pool task, JavaScript or Go. So there each advance, late cleaning and new member takes time in proportion to the number of members, and it pays to advance less often. Adding 10,000 members takes 0.9 s there, and that grows with their square.
 
 ## What's proved
 These hold under both chaining rules. **They count only the contacts and cleanings that were accepted.** A late cleaning that's accepted counts at its own time, and one that's refused counts as if it had never happened. So advancing sooner can change an answer, by getting a cleaning refused. Here a chain always means an unbroken one, as core/chains.stet defines it.
 - `table_at` gives the table as of exactly the time that you ask for, from all the contacts and cleanings that were accepted. It fails only if that time has passed, and then changes nothing.
 - `latest_departure` is exact. Some chain of the contacts leaves at that time and has arrived, and no chain that has arrived leaves later. `latest_held` is exact too, counting only the chains whose listener hasn't been cleaned since they arrived.
 - `affected_by` has exactly the members that the chains have reached. `holders_of`, `known_to_all` and `known_to` are exact too, going by what each member could still hold. A question fails only if it names a stranger.
+- Naming a member of a group again never changes the answer, and the repeats are taken out before any of their pairs are looked at.
 - After a cleaning, a member neither holds nor passes on anything from another member, unless a contact has brought it at that instant or later.
 - A late cleaning doesn't move the clock. At that moment it changes no `latest_departure`, and no other member's `latest_held`. In a table that you've kept, it changes no `latest_departure` or `latest_held` at all.
 - Every holder is affected. For a listener that hasn't been cleaned, `latest_held` agrees with `latest_departure`, and `holders_of` with `affected_by`.
@@ -153,13 +165,13 @@ These hold under both chaining rules. **They count only the contacts and cleanin
 
 **Where the proofs stop**
 - The rules are proved for four types of member: Int, Text, `(Text, Int)` and one sample record (proved.stet). Any other type, such as a record of your own, runs the same code. For it, the search for chains is still proved, but not the step between your members and the numbers that the search uses.
-- No limit on time or on a tracker's whole memory is proved. The 32 bytes leave out lists' spare room, each member's fixed cost, and the copies that contacts in transit and kept tables hold, which can be far larger (see Costs).
+- No limit on time or on a tracker's whole memory is proved. The 32 bytes leave out lists' spare room, each member's fixed cost, the last 16 merges, and the copies that contacts in transit and kept tables hold, which can be far larger (see Costs).
 - The proofs are about calls that return, so they don't cover running out of memory. They assume the claims of Stet's std and graph packages.
-- A few indexes and preconditions, on members' numbers and contacts' times, are checked at run time. So is one assumption about the graph package, in core/route.stet. Only a bug could make one panic.
+- A few indexes and preconditions, on members' numbers and contacts' times, are checked at run time, as are a few counts. So is one assumption about the graph package, in core/route.stet. Only a bug could make one panic.
 
 ## What's only tested
-- **That the proofs' definition of a chain is the intended one.** tests/exactness.tests compares every kind of answer with a separate exact search, for each of those four types of member. It also compares the answers for members who are scattered among idle ones, and checks which late cleanings are refused.
+- **That the proofs' definition of a chain is the intended one.** tests/exactness.tests compares every kind of answer with a separate exact search, for each of those four types of member. It also compares the answers for members who are scattered among idle ones and for hubs that hear from many, and checks which late cleanings are refused.
 - **Speed.** An instant with more than 16 contacts that can chain has to settle in one pass after its route (core/spread.tests). test/scale.stet runs large inputs, and fails if a line of contacts takes over 30 times as long at one instant as it does over many, or if replaying a log takes over 30 times as long when its tables are kept. The prover also checks that copying a Table allocates nothing.
-- **Memory, and the speed of a large recall.** test/memory.stet runs the first eight loads under Costs, and checks their answers. It fails if one of the recalls takes 200 MB, or 3 seconds of processor time (8 for a depot), or if naming the lot or the group last doubles the memory. It also fails if a stream among 10 members takes 4 MB more than it does for its first 100,000 contacts. The figures under Costs were measured by hand, and only those limits are checked.
+- **Memory, and the speed of a large recall.** test/memory.stet runs all but the last two loads under Costs, and checks their answers. It runs them under both chaining rules, apart from two whose answers need `:any_hops`. It fails if one of the recalls takes 200 MB, or 3 seconds of processor time (8 for a depot), if naming the lot or the group last doubles the memory, or if the time for the four tanks or the nine stations grows much faster than their deliveries. It also fails if a stream among 10 members takes 4 MB more than it does for its first 100,000 contacts. test/recalls.stet draws 16 more recalls of 200,000 farms, with shared stations, depots, tankers, washes, trucks and mutual contacts, and holds them to the same limits. The figures in this file were measured by hand, and only those limits are checked.
 - **That a program which imports the package can be released.** test/importer.sh releases and runs one with seven types of member, and test/readme.sh runs the examples above. test/misuse.sh checks that one can't write to a tracker through its table.
 - The wording of the failures' messages.

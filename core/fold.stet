@@ -363,6 +363,13 @@ fn fold_instant(
   if has_cleaning {
     wash(edit rows, edit washed, edit usages, edit editions, cleaned)
     put_back(edit queues.in_transit, arrivals)
+
+    // So each leg that arrives just now will be delivered after the washing.
+    prove every leg in history.legs {
+      if leg.arrives == instant { has_parcel(queues.in_transit.items(), leg) }
+    } by {
+      cases leg.departs == instant
+    }
   }
 
   proof accuracy.washing_keeps_accuracy(

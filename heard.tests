@@ -8,9 +8,7 @@ import ./tests/helpers { tracker_of }
 test "a one-way contact carries nothing back" {
   var tracker = tracker_of([Contact { from: "a", to: "b", at: 10 }], each(Chaining.all))
   table = tracker.table_at(12)
-  expect table.time() == 12
   expect table.latest_departure("a", "b") == 10 and table.latest_departure("b", "a") is none
-  expect table.latest_departure("b", "b") == 12
 }
 
 test "a mutual contact carries both ways, after its transit time" {
@@ -21,7 +19,7 @@ test "a mutual contact carries both ways, after its transit time" {
   expect table.latest_departure("a", "b") == 10 and table.latest_departure("b", "a") == 10
 }
 
-test "what arrives at an instant can be passed on then, until that instant is closed" {
+test "what arrives at an instant can be passed on then" {
   contacts: List<Contact<Text>> = [
     Contact { from: "a", to: "b", at: 0, transit: 5 },
     Contact { from: "b", to: "c", at: 5 },
@@ -29,10 +27,15 @@ test "what arrives at an instant can be passed on then, until that instant is cl
 
   var tracker = tracker_of(contacts, each(Chaining.all))
   expect tracker.table_at(5).latest_departure("a", "c") == 0
-  expect tracker.add(Contact { from: "c", to: "a", at: 5 }) fails :too_late(5, 5)
 }
 
 // Refusals
+
+test "asking for a table closes its instant to contacts" {
+  var tracker = tracker_of([Contact { from: "b", to: "c", at: 5 }], each(Chaining.all))
+  _ = tracker.table_at(5)
+  expect tracker.add(Contact { from: "c", to: "a", at: 5 }) fails :too_late(5, 5)
+}
 
 test "a refused contact adds no members" {
   var tracker = Tracker<Text>.new(:any_hops)
@@ -42,6 +45,16 @@ test "a refused contact adds no members" {
   endless = Contact<Text> { from: "a", to: "b", at: 11, transit: Int.max_value() }
   expect tracker.add(endless) fails :arrival_overflows
   expect tracker.table_at(20).latest_departure("a", "b") fails UnknownMember {}
+}
+
+test "a question that names a stranger fails" {
+  var tracker = tracker_of([Contact { from: "a", to: "b", at: 1 }], each(Chaining.all))
+  table = tracker.table_at(5)
+  expect table.affected_by("z", 1) fails UnknownMember {}
+  expect table.holders_of("z", 0) fails UnknownMember {}
+  expect table.latest_held("z", "a") fails UnknownMember {}
+  expect table.latest_held("a", "z") fails UnknownMember {}
+  expect table.known_to(["a", "z"]) fails UnknownMember {}
 }
 
 test "failures say what went wrong" {
@@ -114,9 +127,14 @@ test "only what left the source at the given time or later affects anyone" {
   expect table.affected_by("vat", 1) == ["can", "drum", "jar", "tank", "vat"]
   expect table.affected_by("vat", 5) == ["jar", "tank", "vat"]
   expect table.affected_by("vat", 6) == ["vat"]
-  expect table.affected_by("vat", 10).is_empty()
   expect table.affected_by("tank", Int.min_value()) == ["jar", "tank"]
-  expect table.affected_by("vta", 1) fails UnknownMember {}
+}
+
+test "a member knows its own state as of the table's time, and no later" {
+  var tracker = tracker_of([Contact { from: "a", to: "b", at: 10 }], each(Chaining.all))
+  table = tracker.table_at(12)
+  expect table.time() == 12 and table.latest_departure("b", "b") == 12
+  expect table.affected_by("a", 13).is_empty() and table.holders_of("a", 13).is_empty()
 }
 
 test "everyone could know a state only as of its oldest departure" {
@@ -136,8 +154,6 @@ test "a member with no contacts keeps everyone from knowing, but not a group wit
   table = tracker.table_at(4)
   expect table.known_to_all().is_empty()
   expect table.known_to(["a", "b", "a"]).into_list() == [("a", 1)]
-  expect table.known_to([]).into_list() == [("a", 4), ("b", 4), ("hermit", 4)]
-  expect table.known_to(["a", "z"]) fails UnknownMember {}
 }
 
 test "a member who's only named by a future contact is one of everyone" {
@@ -150,6 +166,12 @@ test "a member who's only named by a future contact is one of everyone" {
   table = tracker.table_at(5)
   expect table.known_to_all().is_empty()
   expect table.known_to(["a", "b"]).into_list() == [("a", 1)]
+}
+
+test "an empty group rules nothing out" {
+  var tracker = tracker_of([Contact { from: "a", to: "b", at: 1 }], each(Chaining.all))
+  tracker.add_member("hermit")
+  expect tracker.table_at(4).known_to([]).into_list() == [("a", 4), ("b", 4), ("hermit", 4)]
 }
 
 // Members

@@ -1,19 +1,25 @@
 // Examples of cleanings that are reported ahead of the clock.
 
-import heard { Chaining, Contact, LateCleaning, UnknownMember }
+import heard { Chaining, Contact, LateCleaning, Tracker }
 import ./helpers { tracker_of }
 
 // What a cleaning washes out
 
-test "a cleaning stops what was in a vat, which was still reached" {
+// The vat takes a delivery, and is washed between the two lots that are drawn from it.
+fn washed_vat(chaining: Chaining) -> Tracker<Text> {
   contacts: List<Contact<Text>> = [
     Contact { from: "delivery", to: "vat", at: 1 },
     Contact { from: "vat", to: "lot1", at: 2 },
     Contact { from: "vat", to: "lot2", at: 4 },
   ]
 
-  var tracker = tracker_of(contacts, each(Chaining.all))
+  var tracker = tracker_of(contacts, chaining)
   tracker.clean("vat", at: 3)
+  tracker
+}
+
+test "a cleaning stops what was in a vat, which was still reached" {
+  var tracker = washed_vat(each(Chaining.all))
   kept = tracker.table_at(2)
   table = tracker.table_at(4)
   expect table.affected_by("delivery", 0) == ["delivery", "lot1", "vat"]
@@ -21,8 +27,6 @@ test "a cleaning stops what was in a vat, which was still reached" {
   expect table.latest_departure("delivery", "vat") == 1
   expect table.latest_held("delivery", "vat") is none
   expect table.latest_departure("delivery", "lot2") is none
-  expect table.affected_by("vat", 0) == ["lot1", "lot2", "vat"]
-  expect table.holders_of("vat", 0) == ["lot1", "lot2", "vat"]
   expect kept.holders_of("delivery", 0) == ["delivery", "lot1", "vat"]
 }
 
@@ -75,6 +79,13 @@ test "a plant that's cleaned hears again what its depot had told it before" {
 }
 
 // What it spares
+
+test "a cleaned member is still the source of its own state" {
+  var tracker = washed_vat(each(Chaining.all))
+  table = tracker.table_at(4)
+  expect table.affected_by("vat", 0) == ["lot1", "lot2", "vat"]
+  expect table.holders_of("vat", 0) == ["lot1", "lot2", "vat"]
+}
 
 test "a cleaning spares what leaves and what arrives at its instant" {
   contacts: List<Contact<Text>> = [
@@ -141,17 +152,9 @@ test "rework that's in transit during a cleaning brings back what it took" {
 
 // Whom it can name, and when
 
-test "a cleaning names its member, unless it's too late" {
+test "a cleaning of a stranger makes it a member at once, and can be repeated" {
   var tracker = tracker_of([Contact { from: "a", to: "b", at: 1 }], each(Chaining.all))
   tracker.advance_to(5)
-  expect tracker.clean("z", at: 4) fails LateCleaning { at: 4, now: 5 }
-  table = tracker.table_at(5)
-  expect table.members() == ["a", "b"] and table.holders_of("a", 0) == ["a", "b"]
-  expect table.holders_of("a", 6).is_empty()
-  expect table.holders_of("z", 0) fails UnknownMember {}
-  expect table.latest_held("z", "a") fails UnknownMember {}
-  expect table.latest_held("a", "z") fails UnknownMember {}
-
   tracker.clean("c", at: 9)
   tracker.clean("c", at: 9)
   expect tracker.table_at(5).members() == ["a", "b", "c"]

@@ -14,7 +14,6 @@ test "a late cleaning counts in the next table, and not in one that's kept" {
   var tracker = tracker_of(contacts, each(Chaining.all))
   kept = tracker.table_at(5)
   tracker.clean("vat", at: 3)
-  expect tracker.now() == 5
   table = tracker.table_at(5)
   expect table.holders_of("delivery", 0) == ["delivery", "lot1"]
   expect table.affected_by("delivery", 0) == ["delivery", "lot1", "vat"]
@@ -25,6 +24,14 @@ test "a late cleaning counts in the next table, and not in one that's kept" {
   tracker.add(Contact { from: "vat", to: "lot2", at: 6 })
   expect tracker.table_at(6).affected_by("delivery", 0) == ["delivery", "lot1", "vat"]
   expect tracker.table_at(6).affected_by("vat", 0) == ["lot1", "lot2", "vat"]
+}
+
+test "a late cleaning doesn't move the clock, or open its instant to contacts" {
+  var tracker = tracker_of([Contact { from: "a", to: "b", at: 1 }], each(Chaining.all))
+  tracker.advance_to(5)
+  tracker.clean("b", at: each(3, 5))
+  expect tracker.now() == 5
+  expect tracker.add(Contact { from: "a", to: "b", at: 5 }) fails :too_late(5, 5)
 }
 
 test "what's known to all goes back when a member is cleaned late" {
@@ -92,14 +99,20 @@ test "a repeat, or a late cleaning with nothing to wash out, spares what has arr
 
 // Whom it can name, and when
 
-test "a member can be cleaned at the clock, but a stranger can't, and a contact can't be added" {
+test "a member can be cleaned at the clock" {
   var tracker = tracker_of([Contact { from: "a", to: "b", at: 1 }], each(Chaining.all))
   tracker.advance_to(5)
   tracker.clean("b", at: 5)
-  expect tracker.clean("z", at: 4) fails LateCleaning { at: 4, now: 5 }
-  expect tracker.add(Contact { from: "a", to: "b", at: 5 }) fails :too_late(5, 5)
   table = tracker.table_at(5)
   expect table.members() == ["a", "b"] and table.holders_of("a", 0) == ["a"]
+}
+
+test "a stranger can't be cleaned late, and doesn't become a member" {
+  var tracker = tracker_of([Contact { from: "a", to: "b", at: 1 }], each(Chaining.all))
+  tracker.advance_to(5)
+  expect tracker.clean("z", at: 4) fails LateCleaning { at: 4, now: 5 }
+  table = tracker.table_at(5)
+  expect table.members() == ["a", "b"] and table.holders_of("a", 0) == ["a", "b"]
 }
 
 test "a late cleaning can be at either end of an Int, but not at the clock's start" {

@@ -1,5 +1,5 @@
-// Examples of contacts, the clock and the questions. tests/ has those of cleanings, and compares
-// every answer with an exact search.
+// Examples of contacts, the clock and the questions. tests/ has those of cleanings and of large
+// rows, and compares every answer with an exact search.
 
 import ./tests/helpers { tracker_of }
 
@@ -45,6 +45,16 @@ test "a refused contact adds no members" {
   endless = Contact<Text> { from: "a", to: "b", at: 11, transit: Int.max_value() }
   expect tracker.add(endless) fails :arrival_overflows
   expect tracker.table_at(20).latest_departure("a", "b") fails UnknownMember {}
+}
+
+test "a late contact with a bad transit time is refused for its transit time" {
+  var tracker = Tracker<Text>.new(each(Chaining.all))
+  tracker.advance_to(10)
+  late = Contact<Text> { from: "a", to: "b", at: 5 }
+  expect tracker.add(Contact { ..late, transit: -1 }) fails :negative_transit
+  expect tracker.add(Contact { ..late, transit: Int.max_value() }) fails :arrival_overflows
+  expect tracker.add(late) fails :too_late(5, 10)
+  expect tracker.table_at(10).members().is_empty()
 }
 
 test "a question that names a stranger fails" {

@@ -48,36 +48,6 @@ test "what's known to all goes back when a member is cleaned" {
   expect table.latest_departure("a", "b") == 5 and table.latest_held("a", "b") == 4
 }
 
-test "a plant that's cleaned hears again what its depot had told it before" {
-  contacts: List<Contact<Text>> = [
-    Contact { from: "a", to: "depot", at: 1 },
-    Contact { from: "b", to: "depot", at: 5 },
-    Contact { from: "depot", to: "plant", at: 2 },
-    Contact { from: "depot", to: "plant", at: 5 },
-    Contact { from: "depot", to: "plant", at: 6 },
-  ]
-
-  chaining = each(Chaining.all)
-  var tracker = tracker_of(contacts, chaining)
-
-  // The depot may have a large row, which the plant would skip if it hadn't been cleaned.
-  for farm in 0..each(0, 5000) {
-    tracker.add(Contact { from: "farm {farm}", to: "depot", at: 1 })
-  }
-
-  tracker.advance_to(each(0, 4))
-  tracker.clean("plant", at: 3)
-  expect tracker.table_at(4).holders_of("a", 0) == ["a", "depot"]
-  table = tracker.table_at(5)
-  expect table.holders_of("a", 0) == ["a", "depot", "plant"]
-  match chaining {
-    :any_hops => expect table.holders_of("b", 0) == ["b", "depot", "plant"]
-    :one_hop => expect table.holders_of("b", 0) == ["b", "depot"]
-  }
-
-  expect tracker.table_at(6).holders_of("b", 0) == ["b", "depot", "plant"]
-}
-
 // What it spares
 
 test "a cleaned member is still the source of its own state" {

@@ -115,6 +115,15 @@ test "a stranger can't be cleaned late, and doesn't become a member" {
   expect table.members() == ["a", "b"] and table.holders_of("a", 0) == ["a", "b"]
 }
 
+test "a member that only a future contact has named can be cleaned late" {
+  var tracker = tracker_of([Contact { from: "a", to: "b", at: 10 }], each(Chaining.all))
+  tracker.advance_to(5)
+  tracker.clean("b", at: 3)
+  expect tracker.clean("c", at: 3) fails LateCleaning { at: 3, now: 5 }
+  table = tracker.table_at(10)
+  expect table.members() == ["a", "b"] and table.holders_of("a", 0) == ["a", "b"]
+}
+
 test "a late cleaning can be at either end of an Int, but not at the clock's start" {
   (first, last) = (Int.min_value() + 2, Int.max_value())
   var tracker = tracker_of([Contact { from: "a", to: "b", at: first }], each(Chaining.all))
@@ -189,4 +198,24 @@ test "after a refusal, what's known to all or to a group can be overstated" {
   in_time.clean("b", at: 3)
   expect in_time.table_at(5).known_to_all().is_empty()
   expect not in_time.table_at(5).known_to(["b"]).has("a")
+}
+
+test "looking ahead in a copy doesn't get a cleaning refused in the original" {
+  contacts: List<Contact<Text>> = [
+    Contact { from: "d1", to: "vat", at: 1 },
+    Contact { from: "vat", to: "lot1", at: 2 },
+    Contact { from: "d2", to: "vat", at: 4 },
+    Contact { from: "vat", to: "lot2", at: 5 },
+  ]
+
+  var tracker = tracker_of(contacts, each(Chaining.all))
+  tracker.advance_to(2)
+  var ahead = copy tracker
+  expect ahead.table_at(8).affected_by("d1", 0) == ["d1", "lot1", "lot2", "vat"]
+  expect ahead.clean("vat", at: 3) fails LateCleaning { at: 3, now: 8 }
+
+  tracker.clean("vat", at: 3)
+  var ahead_again = copy tracker
+  expect ahead_again.table_at(8).affected_by("d1", 0) == ["d1", "lot1", "vat"]
+  expect tracker.now() == 2
 }

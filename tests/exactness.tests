@@ -26,35 +26,45 @@ data Told<Member: Key + Ordered + Copy + Owned> {
   cleanings: List<Cleaning<Member>> = [],
 }
 
-fn Told.add(edit self, contact: Contact<Member>) {
-  @members.extend([contact.from, contact.to])
-  @contacts.push(contact)
+// A tracker, with all that it has accepted. Giving both at once keeps them in step.
+data Trial<Member: Key + Ordered + Copy + Owned> { tracker: Tracker<Member>, told: Told<Member> }
+
+fn Trial.new(chaining: Chaining) -> Trial<Member> {
+  Trial { tracker: Tracker<Member>.new(chaining), told: Told<Member> { chaining } }
 }
 
-fn Told.clean(edit self, cleaning: Cleaning<Member>) {
-  @members.add(cleaning.member)
-  @cleanings.push(cleaning)
+fn Trial.add_member(edit self, member: Member) {
+  @tracker.add_member(member)
+  @told.members.add(member)
+}
+
+fn Trial.add(edit self, contact: Contact<Member>) {
+  @tracker.add(contact)
+  @told.members.extend([contact.from, contact.to])
+  @told.contacts.push(contact)
 }
 
 // Gives the tracker a cleaning, and checks that it's refused just when it should be.
-fn try_cleaning<Member: Key + Ordered + Copy + Owned>(
-  edit tracker: Tracker<Member>,
-  edit told: Told<Member>,
-  cleaning: Cleaning<Member>,
-) {
-  (at, now) = (cleaning.at, tracker.now())
+fn Trial.try_cleaning(edit self, cleaning: Cleaning<Member>) {
+  (at, now) = (cleaning.at, @tracker.now())
   is_refused = at <= now
-    and (not told.members.has(cleaning.member)
-      or search.is_too_late(told.chaining, told.contacts, told.cleanings, cleaning, now))
+    and (not @told.members.has(cleaning.member)
+      or search.is_too_late(@told.chaining, @told.contacts, @told.cleanings, cleaning, now))
 
   if is_refused {
-    expect tracker.clean(cleaning.member, at) fails heard.LateCleaning { .. }
+    expect @tracker.clean(cleaning.member, at) fails heard.LateCleaning { .. }
   } else {
-    tracker.clean(cleaning.member, at)
-    told.clean(cleaning)
+    @tracker.clean(cleaning.member, at)
+    @told.members.add(cleaning.member)
+    @told.cleanings.push(cleaning)
   }
 
-  expect tracker.now() == now
+  expect @tracker.now() == now
+}
+
+// Advances to `time`, and checks every answer in the table.
+fn Trial.expect_exact_at(edit self, time: Int) {
+  expect_exact(@tracker.table_at(time), @told, time)
 }
 
 fn expect_exact<Member: Key + Ordered + Copy + Owned>(
@@ -134,9 +144,9 @@ fn expect_exact_steps<Member: Key + Ordered + Copy + Owned>(
   steps: [Step],
   member: fn(Int) -> Member,
 ) {
-  var tracker = Tracker<Member>.new(chaining), told = Told<Member> { chaining }, now = 0
+  var trial = Trial<Member>.new(chaining), now = 0
   var kept = List<(Table<Member>, Told<Member>, Int)>()
-  tracker.advance_to(now)
+  trial.tracker.advance_to(now)
   for step in steps {
     match step {
       :add(from, to, offset, transit, is_mutual) => {
@@ -149,37 +159,33 @@ fn expect_exact_steps<Member: Key + Ordered + Copy + Owned>(
         }
 
         if offset > 0 {
-          tracker.add(contact)
-          told.add(contact)
+          trial.add(contact)
         } else {
-          expect tracker.add(contact) fails :too_late(_, _)
+          expect trial.tracker.add(contact) fails :too_late(_, _)
         }
       }
       :clean(who, offset) => {
-        try_cleaning(edit tracker, edit told, Cleaning { member: member(who), at: now + offset })
+        trial.try_cleaning(Cleaning { member: member(who), at: now + offset })
       }
-      :join(who) => {
-        tracker.add_member(member(who))
-        told.members.add(member(who))
-      }
+      :join(who) => trial.add_member(member(who))
       :advance(offset) => {
-        tracker.advance_to(now + offset)
+        trial.tracker.advance_to(now + offset)
         now += max(offset, 0)
       }
       :ask(offset) => if offset >= 0 {
         now += offset
-        table = tracker.table_at(now)
-        expect_exact(table, told, now)
-        kept.push((table, told, now))
+        table = trial.tracker.table_at(now)
+        expect_exact(table, trial.told, now)
+        kept.push((table, trial.told, now))
       } else {
-        expect tracker.table_at(now + offset) fails heard.AlreadyPast { .. }
+        expect trial.tracker.table_at(now + offset) fails heard.AlreadyPast { .. }
       }
     }
 
-    expect tracker.now() == now
+    expect trial.tracker.now() == now
   }
 
-  expect_exact(tracker.table_at(now + 7), told, now + 7)
+  trial.expect_exact_at(now + 7)
 
   // Tables share memory with their tracker, but nothing that it has done since shows in them.
   for (table, told_then, time) in kept { expect_exact(table, told_then, time) }
@@ -225,21 +231,17 @@ fn expect_exact_when_busy<Member: Key + Ordered + Copy + Owned>(
   seed: u32,
   member: fn(Int) -> Member,
 ) {
-  var rng = random.new(seed), told = Told<Member> { chaining }
+  var rng = random.new(seed), trial = Trial<Member>.new(chaining)
   var contacts = busy_contacts(edit rng, member)
   var cleanings = busy_cleanings(edit rng, contacts)
-  for contact in contacts { told.add(contact) }
-  for cleaning in cleanings { told.clean(cleaning) }
-
   rng.shuffle(edit contacts)
   rng.shuffle(edit cleanings)
-  var tracker = Tracker<Member>.new(chaining)
   for position, contact in contacts {
-    if cleanings.get(position) is some(cleaning) { tracker.clean(cleaning.member, cleaning.at) }
-    tracker.add(contact)
+    if cleanings.get(position) is some(cleaning) { trial.try_cleaning(cleaning) }
+    trial.add(contact)
   }
 
-  for time in [0, 2, 5] { expect_exact(tracker.table_at(time), told, time) }
+  for time in [0, 2, 5] { trial.expect_exact_at(time) }
 }
 
 // Generated lists seldom use a member on both sides of a late cleaning, or clean it several times.
@@ -247,7 +249,7 @@ test "a stream whose cleanings are reported late agrees with the search" (
   chaining: Chaining,
   seed: u32,
 ) {
-  var rng = random.new(seed), tracker = Tracker<Int>.new(chaining), told = Told<Int> { chaining }
+  var rng = random.new(seed), trial = Trial<Int>.new(chaining)
   members = 2 + rng.below(5)
   for now in 0..20 {
     for _ in 0..rng.below(3) {
@@ -259,18 +261,14 @@ test "a stream whose cleanings are reported late agrees with the search" (
         is_mutual: rng.below(8) == 0,
       }
 
-      tracker.add(contact)
-      told.add(contact)
+      trial.add(contact)
     }
 
-    (kept, told_then) = (tracker.table_at(now), told)
+    (kept, told_then) = (trial.tracker.table_at(now), trial.told)
     lateness = rng.below(if rng.below(3) == 0 { 20 } else { 5 }) - 1
-    try_cleaning(edit tracker, edit told, Cleaning {
-      member: rng.below(members),
-      at: now - lateness,
-    })
+    trial.try_cleaning(Cleaning { member: rng.below(members), at: now - lateness })
 
-    expect_exact(tracker.table_at(now), told, now)
+    trial.expect_exact_at(now)
     expect_exact(kept, told_then, now)
   }
 }
@@ -280,18 +278,18 @@ test "members who are scattered among idle ones agree with the search" (
   chaining: Chaining,
   seed: u32,
 ) {
-  var rng = random.new(seed), tracker = Tracker<Int>.new(chaining)
+  var rng = random.new(seed), trial = Trial<Int>.new(chaining)
   contacts = busy_contacts(edit rng, n => n)
   cleanings = busy_cleanings(edit rng, contacts)
   active = Set.of(contacts.flat_map(contact => [contact.from, contact.to])).keys().sorted()
   var members = active + List.filled_by(rng.below(200), n => -1 - n)
   rng.shuffle(edit members)
-  for member in members { tracker.add_member(member) }
-  for contact in contacts { tracker.add(contact) }
-  for cleaning in cleanings { tracker.clean(cleaning.member, cleaning.at) }
+  for member in members { trial.add_member(member) }
+  for contact in contacts { trial.add(contact) }
+  for cleaning in cleanings { trial.try_cleaning(cleaning) }
 
   for time in [0, 2, 5] {
-    table = tracker.table_at(time)
+    table = trial.tracker.table_at(time)
     latest = search.latest_departures(chaining, contacts, cleanings, active, time)
     for source in active {
       for listener in active {
@@ -310,10 +308,10 @@ test "members who are scattered among idle ones agree with the search" (
 // A row is only kept in two layers once it has many sources, and they aren't among the first
 // members. The hubs pass such rows around, and lose them to cleanings.
 test "hubs that hear from many farms agree with the search" (chaining: Chaining, seed: u32) {
-  var rng = random.new(seed), tracker = Tracker<Int>.new(chaining), told = Told<Int> { chaining }
+  var rng = random.new(seed), trial = Trial<Int>.new(chaining)
   (hubs, farms) = (4, 200)
-  for idle in 1..=4100 { tracker.add_member(-idle) }
-  for member in 0..hubs + farms { tracker.add_member(member) }
+  for idle in 1..=4100 { trial.add_member(-idle) }
+  for member in 0..hubs + farms { trial.add_member(member) }
   for now in 0..12 {
     var contacts = List.filled_by(rng.below(4), _ => Contact<Int> {
       from: rng.below(hubs),
@@ -328,21 +326,16 @@ test "hubs that hear from many farms agree with the search" (chaining: Chaining,
       contacts.push(Contact { from: hubs + rng.below(farms), to, at: now })
     }
 
-    for contact in contacts {
-      tracker.add(contact)
-      told.add(contact)
-    }
+    for contact in contacts { trial.add(contact) }
 
-    tracker.advance_to(now)
+    trial.tracker.advance_to(now)
     cleaning = Cleaning<Int> { member: rng.below(hubs), at: now + rng.below(3) - 1 }
-    if rng.below(3) == 0 and told.members.has(cleaning.member) {
-      try_cleaning(edit tracker, edit told, cleaning)
-    }
+    if rng.below(3) == 0 { trial.try_cleaning(cleaning) }
   }
 
-  table = tracker.table_at(13)
+  table = trial.tracker.table_at(13)
   active = List.filled_by(hubs + farms, member => member)
-  latest = search.latest_departures(chaining, told.contacts, told.cleanings, active, 13)
+  latest = search.latest_departures(chaining, trial.told.contacts, trial.told.cleanings, active, 13)
   for source in active {
     for hub in 0..hubs {
       expect table.latest_departure(source, hub) == latest.reached.get((source, hub))
@@ -364,13 +357,10 @@ test "every three contacts among three members and two instants agree with the s
   for first in choices.filter(contact => contact.from == 0 and contact.to == 1) {
     for second in choices {
       for third in choices {
-        var tracker = Tracker<Int>.new(chaining), told = Told<Int> { chaining }
-        for contact in [first, second, third] {
-          tracker.add(contact)
-          told.add(contact)
-        }
+        var trial = Trial<Int>.new(chaining)
+        for contact in [first, second, third] { trial.add(contact) }
 
-        for time in 0..=2 { expect_exact(tracker.table_at(time), told, time) }
+        for time in 0..=2 { trial.expect_exact_at(time) }
       }
     }
   }
@@ -390,15 +380,13 @@ test "every two contacts around a cleaning agree with the search" {
 
   for position, first in choices {
     for second in choices[position..] {
-      var tracker = Tracker<Int>.new(chaining), told = Told<Int> { chaining }
-      tracker.clean(vat, at: 2)
-      told.clean(Cleaning { member: vat, at: 2 })
+      var trial = Trial<Int>.new(chaining)
+      trial.try_cleaning(Cleaning { member: vat, at: 2 })
       for contact in [Contact<Int> { from: 0, to: vat, at: 0 }, first, second] {
-        tracker.add(contact)
-        told.add(contact)
+        trial.add(contact)
       }
 
-      for time in [2, 3, 5] { expect_exact(tracker.table_at(time), told, time) }
+      for time in [2, 3, 5] { trial.expect_exact_at(time) }
     }
   }
 }
@@ -414,20 +402,19 @@ test "every two contacts around two late cleanings agree with the search" {
 
   for position, first in choices {
     for second in choices[position..] {
-      var tracker = Tracker<Int>.new(chaining), told = Told<Int> { chaining }
+      var trial = Trial<Int>.new(chaining)
       for contact in [Contact<Int> { from: 0, to: vat, at: 0 }, first, second] {
-        tracker.add(contact)
-        told.add(contact)
+        trial.add(contact)
       }
 
-      tracker.advance_to(3)
-      try_cleaning(edit tracker, edit told, Cleaning { member: vat, at: 2 })
-      expect_exact(tracker.table_at(3), told, 3)
-      tracker.advance_to(6)
+      trial.tracker.advance_to(3)
+      trial.try_cleaning(Cleaning { member: vat, at: 2 })
+      trial.expect_exact_at(3)
+      trial.tracker.advance_to(6)
       for at in 0..=6 {
-        var later = copy tracker, told_later = copy told
-        try_cleaning(edit later, edit told_later, Cleaning { member: vat, at })
-        expect_exact(later.table_at(6), told_later, 6)
+        var later = copy trial
+        later.try_cleaning(Cleaning { member: vat, at })
+        later.expect_exact_at(6)
       }
     }
   }

@@ -2,7 +2,7 @@
 
 import heard { Chaining, Contact, Table, Tracker }
 import random
-import ./search { Cleaning }
+import ./search { Cleaning, Latest }
 
 // There are few members and times, so that contacts often chain and tie.
 type Who = Int where 0 <= it < 5
@@ -73,45 +73,58 @@ fn expect_exact<Member: Key + Ordered + Copy + Owned>(
   time: Int,
 ) {
   members = told.members.keys().sorted()
-  latest = search.latest_departures(told.chaining, told.contacts, told.cleanings, members, time)
-
   expect table.time() == time
   expect table.members() == members
-  for source in members {
-    for listener in members {
-      expect table.latest_departure(source, listener) == latest.reached.get((source, listener))
-      expect table.latest_held(source, listener) == latest.held.get((source, listener))
-    }
 
-    for since in time - 4..=time + 1 {
-      expect table.affected_by(source, since) == listeners(source, since, members, latest.reached)
-      expect table.holders_of(source, since) == listeners(source, since, members, latest.held)
+  found = told.search_among(members, time)
+  found.expect_departures(table, listeners: members)
+  for since in time - 4..=time + 1 { found.expect_recalls(table, since) }
+  expect table.known_to_all().into_list() == found.known_to(members)
+  group = members.last_items(2)
+  found.expect_known_to(table, group)
+  found.expect_known_to(table, group + group.reversed() + group)
+}
+
+// What the search finds for some members, in sorted order. Leaving out idle ones saves time.
+data Found<Member: Key + Ordered + Copy + Owned> { members: List<Member>, latest: Latest<Member> }
+
+fn Told.search_among(self, members: [Member], time: Int) -> Found<Member> {
+  latest = search.latest_departures(@chaining, @contacts, @cleanings, members, time)
+  Found { members, latest }
+}
+
+fn Found.expect_departures(self, table: Table<Member>, listeners: [Member]) {
+  for source in @members {
+    for listener in listeners {
+      expect table.latest_departure(source, listener) == @latest.reached.get((source, listener))
+      expect table.latest_held(source, listener) == @latest.held.get((source, listener))
     }
   }
-
-  expect table.known_to_all().into_list() == known_to(members, members, latest.held)
-  group = members.last_items(2)
-  expect table.known_to(group).into_list() == known_to(group, members, latest.held)
-  repeated = group + group.reversed() + group
-  expect table.known_to(repeated).into_list() == known_to(group, members, latest.held)
 }
 
-fn listeners<Member: Key + Ordered + Copy + Owned>(
+fn Found.expect_recalls(self, table: Table<Member>, since: Int) {
+  for source in @members {
+    expect table.affected_by(source, since) == @listeners(source, since, @latest.reached)
+    expect table.holders_of(source, since) == @listeners(source, since, @latest.held)
+  }
+}
+
+fn Found.expect_known_to(self, table: Table<Member>, group: [Member]) {
+  expect table.known_to(group).into_list() == @known_to(group)
+}
+
+fn Found.listeners(
+  self,
   source: Member,
   since: Int,
-  members: [Member],
   latest: Map<(Member, Member), Int>,
 ) -> List<Member> {
-  members.filter(listener => latest.get((source, listener)) is some(t) and t >= since)
+  @members.filter(listener => latest.get((source, listener)) is some(t) and t >= since)
 }
 
-fn known_to<Member: Key + Ordered + Copy + Owned>(
-  group: [Member],
-  members: [Member],
-  latest: Map<(Member, Member), Int>,
-) -> List<(Member, Int)> {
-  members.filter_map(source => {
-    departures = group.filter_map(listener => latest.get((source, listener)))
+fn Found.known_to(self, group: [Member]) -> List<(Member, Int)> {
+  @members.filter_map(source => {
+    departures = group.filter_map(listener => @latest.held.get((source, listener)))
     if departures.size == group.size { (source, try departures.min()) } else { none }
   })
 }
@@ -290,17 +303,11 @@ test "members who are scattered among idle ones agree with the search" (
 
   for time in [0, 2, 5] {
     table = trial.tracker.table_at(time)
-    latest = search.latest_departures(chaining, contacts, cleanings, active, time)
-    for source in active {
-      for listener in active {
-        expect table.latest_departure(source, listener) == latest.reached.get((source, listener))
-        expect table.latest_held(source, listener) == latest.held.get((source, listener))
-      }
-
-      expect table.affected_by(source, since: 0) == listeners(source, 0, active, latest.reached)
-      expect table.holders_of(source, since: 0) == listeners(source, 0, active, latest.held)
-      group = active.last_items(1) + [source]
-      expect table.known_to(group).into_list() == known_to(group, active, latest.held)
+    found = trial.told.search_among(active, time)
+    found.expect_departures(table, listeners: active)
+    found.expect_recalls(table, since: 0)
+    for member in active {
+      found.expect_known_to(table, active.last_items(1) + [member])
     }
   }
 }
@@ -333,15 +340,9 @@ test "hubs that hear from many farms agree with the search" (chaining: Chaining,
     if rng.below(3) == 0 { trial.try_cleaning(cleaning) }
   }
 
-  table = trial.tracker.table_at(13)
   active = List.filled_by(hubs + farms, member => member)
-  latest = search.latest_departures(chaining, trial.told.contacts, trial.told.cleanings, active, 13)
-  for source in active {
-    for hub in 0..hubs {
-      expect table.latest_departure(source, hub) == latest.reached.get((source, hub))
-      expect table.latest_held(source, hub) == latest.held.get((source, hub))
-    }
-  }
+  found = trial.told.search_among(active, 13)
+  found.expect_departures(trial.tracker.table_at(13), listeners: active[..hubs])
 }
 
 test "every three contacts among three members and two instants agree with the search" {

@@ -4,6 +4,10 @@
 import exec
 import heard { Chaining, Contact, Tracker }
 import unix { Process }
+import ./shared/measure {
+  Cost, NotMeasured, WrongAnswer, cost_so_far, expect_memory_under, expect_time_under, megabyte,
+  recall_memory, recall_size, recall_time, recall_time_with_hub, scattered_farm,
+}
 
 type Load =
   | lot_then_shops
@@ -26,16 +30,6 @@ type Load =
   | stream
   | cleaned_stream
   | stream_cleaned_late
-
-data Usage { bytes: Int, cpu: Duration }
-
-data WrongAnswer {}
-data NotMeasured {}
-data TooLarge { load: Load, size: Int, bytes: Int, limit: Int }
-data TooSlow { load: Load, ms: Int, limit_ms: Int }
-
-const megabyte = 1_000_000
-const recall_size = 200_000
 
 // Member 0 is a lot that's sent to every shop.
 fn lot_to_shops(shops: Int, chaining: Chaining, is_lot_first: Bool) -> Bool {
@@ -94,14 +88,14 @@ fn farms_to_depot(farms: Int, chaining: Chaining) -> Bool {
   (depot, shop, end) = (-1, -2, farms + 1)
   for farm in 0..farms { tracker.add_member(farm) }
   for n in 0..farms {
-    tracker.add(Contact { from: 7919 * n % farms, to: depot, at: n + 1 })
+    tracker.add(Contact { from: scattered_farm(n, farms), to: depot, at: n + 1 })
   }
 
   tracker.add(Contact { from: depot, to: shop, at: end })
 
   known = tracker.table_at(end).known_to([shop])
   known.size == farms + 2
-    and known.count((farm, time) => farm == 7919 * (time - 1) % farms and time < end) == farms
+    and known.count((farm, time) => farm == scattered_farm(time - 1, farms) and time < end) == farms
     and known.get(depot) == end
     and known.get(shop) == end
 }
@@ -112,14 +106,15 @@ fn relaying_depot(farms: Int, chaining: Chaining, transit: Int) -> Bool {
   (depot, plant) = (-1, -2)
   for farm in 0..farms { tracker.add_member(farm) }
   for n in 0..farms {
-    tracker.add(Contact { from: 7919 * n % farms, to: depot, at: 2 * n })
+    tracker.add(Contact { from: scattered_farm(n, farms), to: depot, at: 2 * n })
     tracker.add(Contact { from: depot, to: plant, at: 2 * n + 1, transit })
     tracker.advance_to(2 * n + 1)
   }
 
   table = tracker.table_at(2 * farms + 2)
-  table.affected_by(7919, since: 0) == [plant, depot, 7919]
-    and table.latest_departure(7919, plant) == 2
+  second_farm = scattered_farm(1, farms)
+  table.affected_by(second_farm, since: 0) == [plant, depot, second_farm]
+    and table.latest_departure(second_farm, plant) == 2
     and table.latest_departure(depot, plant) == 2 * farms - 1
     and table.known_to([plant]).size == farms + 2
 }
@@ -136,7 +131,7 @@ fn repeating_depot(farms: Int, chaining: Chaining) -> Bool {
   }
 
   table = tracker.table_at(2 * farms + 2)
-  table.latest_departure(7919, plant) == 0
+  table.latest_departure(farms / 2, plant) == 0
     and table.latest_departure(depot, plant) == 2 * farms - 1
     and table.known_to([plant]).size == farms + 2
 }
@@ -149,7 +144,7 @@ fn washed_plant(farms: Int, chaining: Chaining) -> Bool {
   for farm in 0..farms { tracker.add_member(farm) }
   for n in 0..farms {
     depot = -1 - n % 3
-    tracker.add(Contact { from: 7919 * n % farms, to: depot, at: 3 * n })
+    tracker.add(Contact { from: scattered_farm(n, farms), to: depot, at: 3 * n })
     tracker.add(Contact { from: depot, to: plant, at: 3 * n + 1 })
     if n % 3 == farms % 3 { tracker.clean(plant, at: 3 * n) }
     tracker.advance_to(3 * n + 2)
@@ -158,7 +153,9 @@ fn washed_plant(farms: Int, chaining: Chaining) -> Bool {
   is_all_held = tracker.table_at(3 * farms).known_to([plant]).size == farms + 4
   tracker.clean(plant, at: 3 * farms)
   table = tracker.table_at(3 * farms)
-  is_all_held and table.known_to([plant]).size == 1 and table.latest_departure(7919, plant) == 3
+  is_all_held
+    and table.known_to([plant]).size == 1
+    and table.latest_departure(scattered_farm(1, farms), plant) == 3
 }
 
 // A tanker fetches each delivery from a depot, meets a plant that has all the earlier ones, and is
@@ -280,7 +277,7 @@ fn washed_depot(farms: Int) -> Bool {
   (depot, shop, end) = (-1, -2, 4 * farms)
   for farm in 0..farms { tracker.add_member(farm) }
   for n in 0..farms {
-    tracker.add(Contact { from: 7919 * n % farms, to: depot, at: 2 * n })
+    tracker.add(Contact { from: scattered_farm(n, farms), to: depot, at: 2 * n })
     tracker.add(Contact { from: depot, to: shop, at: 2 * n, transit: 2 * farms })
     tracker.clean(depot, at: 2 * n + 1)
   }
@@ -288,7 +285,7 @@ fn washed_depot(farms: Int) -> Bool {
   table = tracker.table_at(end)
   table.known_to([shop]).size == farms + 2
     and table.known_to([depot]).into_list() == [(depot, end)]
-    and table.latest_departure(7919, depot) == 2
+    and table.latest_departure(scattered_farm(1, farms), depot) == 2
 }
 
 // Ten members pass news around a ring. Only under :one_hop do these contacts go through the queue
@@ -344,64 +341,58 @@ fn run_here(load: Load, size: Int, chaining: Chaining) {
     :stream_cleaned_late => cleaned_stream(size, chaining, is_late: true)
   }
 
-  if not is_right { fail WrongAnswer {} }
-  :ok(user_micros, system_micros, bytes) = Process.resource_usage() else fail NotMeasured {}
-  Console.print("{bytes} {user_micros + system_micros}")
+  if not is_right { fail WrongAnswer { load: load.name } }
+  cost = cost_so_far()
+  Console.print("{cost.bytes} {cost.cpu.micros()}")
 }
 
 // Runs the load under each chaining rule, and returns the most that either took.
-fn measure(load: Load, size: Int) -> Usage {
-  (a, b) = (measure_under(:any_hops, load, size), measure_under(:one_hop, load, size))
-  Usage { bytes: max(a.bytes, b.bytes), cpu: max(a.cpu, b.cpu) }
+fn cost_of(load: Load, size: Int) -> Cost {
+  (a, b) = (cost_under(:any_hops, load, size), cost_under(:one_hop, load, size))
+  Cost { bytes: max(a.bytes, b.bytes), cpu: max(a.cpu, b.cpu) }
 }
 
-fn measure_under(chaining: Chaining, load: Load, size: Int) -> Usage {
+fn cost_under(chaining: Chaining, load: Load, size: Int) -> Cost {
   :ok(script) = Process.program_path() else fail NotMeasured {}
   printed = exec.output(exec.any_program(script, [load.name, "{size}", chaining.name]))
   [bytes, micros] = printed.words().filter_map(word => word.to_int()) else fail NotMeasured {}
   Console.print(
     "{load} of {size.with_commas()}, {chaining}: {bytes / megabyte} MB, {micros / 1000} ms"
   )
-  Usage { bytes, cpu: 1us * micros }
+  Cost { bytes, cpu: 1us * micros }
 }
 
-fn expect_memory_under(limit: Int, load: Load, size: Int) -> ignorable Usage {
-  usage = measure(load, size)
-  if usage.bytes >= limit { fail TooLarge { load, size, bytes: usage.bytes, limit } }
-  usage
+fn expect_load_fits(memory_limit: Int, load: Load, size: Int) -> ignorable Cost {
+  cost = cost_of(load, size)
+  expect_memory_under(memory_limit, "{load} of {size}", cost.bytes)
+  cost
 }
 
 // The small size comes first, since memory that grew with the square of the members would fill the
-// machine at the large one. The time is the processor's, which other work doesn't add to.
-fn expect_recall_fits(load: Load, time_limit: Duration = 3s) -> ignorable Usage {
-  expect_memory_under(10 * megabyte, load, recall_size / 20)
-  usage = expect_memory_under(200 * megabyte, load, recall_size)
-  if usage.cpu >= time_limit {
-    fail TooSlow { load, ms: usage.cpu.ms(), limit_ms: time_limit.ms() }
-  }
-
-  usage
+// machine at the large one.
+fn expect_recall_fits(load: Load, time_limit: Duration = recall_time) -> ignorable Cost {
+  expect_load_fits(recall_memory / 20, load, recall_size / 20)
+  cost = expect_load_fits(recall_memory, load, recall_size)
+  expect_time_under(time_limit, load.name, cost.cpu)
+  cost
 }
 
 // A fast machine can meet a limit even with time that grows with the square of the members. So this
 // also lets each member take only five times as long as it does in a recall of a twentieth the
 // size.
 fn expect_recall_scales(load: Load) {
-  expect_recall_fits(load, time_limit: min(3s, measure(load, recall_size / 20).cpu * 20 * 5))
+  expect_recall_fits(load, min(recall_time, cost_of(load, recall_size / 20).cpu * 20 * 5))
 }
 
 // The loads differ only in the order that they name their members, and the first is the cheaper.
 fn expect_either_order_fits(first: Load, second: Load) {
   limit = 2 * expect_recall_fits(first).bytes
-  bytes = expect_recall_fits(second).bytes
-  if bytes >= limit {
-    fail TooLarge { load: second, size: recall_size, bytes, limit }
-  }
+  expect_memory_under(limit, second.name, expect_recall_fits(second).bytes)
 }
 
 // Keeping a single byte for each contact or cleaning would be over the limit.
 fn expect_steady_stream(load: Load, size: Int) {
-  expect_memory_under(measure(load, 100_000).bytes + 4 * megabyte, load, size)
+  expect_load_fits(cost_of(load, 100_000).bytes + 4 * megabyte, load, size)
 }
 
 fn main() {
@@ -417,18 +408,18 @@ fn main() {
   expect_either_order_fits(:lot_then_shops, :shops_then_lot)
   expect_recall_fits(:lots_on_pallets)
   expect_either_order_fits(:group_then_idle, :idle_then_group)
-  expect_recall_fits(:farms_to_depot, time_limit: 8s)
-  expect_recall_fits(:relaying_depot, time_limit: 8s)
-  expect_recall_fits(:trucking_depot, time_limit: 8s)
-  expect_recall_fits(:repeating_depot, time_limit: 8s)
-  expect_recall_fits(:washed_plant, time_limit: 8s)
-  expect_recall_fits(:shuttling_tanker, time_limit: 8s)
-  expect_recall_fits(:repeated_group, time_limit: 8s)
+  expect_recall_fits(:farms_to_depot, recall_time_with_hub)
+  expect_recall_fits(:relaying_depot, recall_time_with_hub)
+  expect_recall_fits(:trucking_depot, recall_time_with_hub)
+  expect_recall_fits(:repeating_depot, recall_time_with_hub)
+  expect_recall_fits(:washed_plant, recall_time_with_hub)
+  expect_recall_fits(:shuttling_tanker, recall_time_with_hub)
+  expect_recall_fits(:repeated_group, recall_time_with_hub)
   expect_recall_scales(:four_tanks)
   expect_recall_scales(:nine_stations)
   expect_recall_fits(:washed_tanks)
   expect_recall_fits(:tanks_washed_late)
-  expect_recall_fits(:washed_depot, time_limit: 8s)
+  expect_recall_fits(:washed_depot, recall_time_with_hub)
   expect_steady_stream(:stream, 10_000_000)
   expect_steady_stream(:cleaned_stream, 5_000_000)
   expect_steady_stream(:stream_cleaned_late, 5_000_000)

@@ -4,7 +4,7 @@
 
 import heard { Chaining, Contact, Table, Tracker }
 import random
-import unix { Process }
+import ./shared/measure { NotMeasured, WrongAnswer, scattered_farm }
 
 // The stage's stations take the deliveries in turn. One that's washed is washed after each. The
 // contacts that bring them may be mutual, and may stay in transit while others are sent.
@@ -13,13 +13,7 @@ data Stage { stations: Int, is_washed: Bool, is_mutual: Bool = false, transit: I
 // If the farms are scattered, they're all named first, and then deliver in another order.
 data Recall { stages: List<Stage>, is_scattered: Bool }
 
-data WrongAnswer {}
-data NotMeasured {}
-data TooLarge { bytes: Int }
-data TooSlow { ms: Int, limit_ms: Int }
-
-const farms = 200_000
-const memory_limit = 200_000_000
+const farms = measure.recall_size
 const draws = 8
 
 // Each delivery has this long to itself.
@@ -56,7 +50,7 @@ fn draw_relays(edit rng: random.Rng) -> Recall {
 }
 
 fn Recall.farm(self, delivery: Int) -> Int {
-  if @is_scattered { 7919 * delivery % farms } else { delivery }
+  if @is_scattered { scattered_farm(delivery, farms) } else { delivery }
 }
 
 // The station that takes a delivery at a stage. Stations have negative numbers.
@@ -100,28 +94,22 @@ fn Recall.check(self, table: Table<Int>) {
       (farm, station) = (@farm(delivery), @station(delivery, position))
       if table.latest_departure(farm, station) != period * delivery
           or (table.latest_held(farm, station) is none) != stage.is_washed {
-        fail WrongAnswer {}
+        fail WrongAnswer { load: "{self}" }
       }
     }
   }
 }
 
-// Returns the processor's time so far, which other work doesn't add to, and the peak memory.
-fn usage() -> (Duration, Int) {
-  :ok(user_micros, system_micros, bytes) = Process.resource_usage() else fail NotMeasured {}
-  (1us * (user_micros + system_micros), bytes)
-}
-
 fn expect_fits(recall: Recall, time_limit: Duration) {
   Console.print("{recall}")
   for chaining in Chaining.all {
-    (start, _) = usage()
+    start = measure.cost_so_far()
     recall.check(recall.replay(chaining))
-    (end, bytes) = usage()
-    time = end - start
-    Console.print("  {chaining}: {time.ms()} ms, and at most {bytes / 1_000_000} MB")
-    if bytes >= memory_limit { fail TooLarge { bytes } }
-    if time >= time_limit { fail TooSlow { ms: time.ms(), limit_ms: time_limit.ms() } }
+    end = measure.cost_so_far()
+    time = end.cpu - start.cpu
+    Console.print("  {chaining}: {time.ms()} ms, and at most {end.bytes / measure.megabyte} MB")
+    measure.expect_memory_under(measure.recall_memory, "{recall}", end.bytes)
+    measure.expect_time_under(time_limit, "{recall}", time)
   }
 }
 
@@ -129,6 +117,11 @@ fn expect_fits(recall: Recall, time_limit: Duration) {
 fn main() {
   var rng =
     random.new(if Env.args() is [seed] { seed.to_int() else fail NotMeasured {} } else { 1 })
-  for _ in 0..draws { expect_fits(draw_shared_stations(edit rng), time_limit: 3s) }
-  for _ in 0..draws { expect_fits(draw_relays(edit rng), time_limit: 8s) }
+  for _ in 0..draws {
+    expect_fits(draw_shared_stations(edit rng), measure.recall_time)
+  }
+
+  for _ in 0..draws {
+    expect_fits(draw_relays(edit rng), measure.recall_time_with_hub)
+  }
 }

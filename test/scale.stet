@@ -4,9 +4,7 @@
 
 import heard { Chaining, Contact, Tracker }
 import random
-
-data WrongAnswer { load: Text }
-data TooSlow { load: Text, ms: Int, limit_ms: Int }
+import ./shared/measure { WrongAnswer, expect_time_under }
 
 const line_size = 2000
 const log_size = 50_000
@@ -123,10 +121,7 @@ fn expect_similar_times<E>(
     load_time = min(load_time, run(load, is_load_right))
   }
 
-  limit = baseline_time * max_slowdown
-  if load_time > limit {
-    fail TooSlow { load, ms: load_time.ms(), limit_ms: limit.ms() }
-  }
+  expect_time_under(baseline_time * max_slowdown, load, load_time)
 }
 
 fn expect_quick_instant(load: Str, is_mutual: Bool) {

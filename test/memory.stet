@@ -235,38 +235,24 @@ fn nine_stations(deliveries: Int, chaining: Chaining) -> Bool {
     and table.holders_of("delivery 20", since: 0) == holders
 }
 
-// Each delivery goes through one of twenty tanks to its own lot, and the tank is then washed.
-fn washed_tanks(deliveries: Int, chaining: Chaining) -> Bool {
-  var tracker = Tracker<Text>.new(chaining)
-  for n in 1..=deliveries {
-    tank = "tank {n % 20}"
-    tracker.add(Contact { from: "delivery {n}", to: tank, at: 3 * n })
-    tracker.add(Contact { from: tank, to: "lot {n}", at: 3 * n + 1 })
-    tracker.clean(tank, at: 3 * n + 2)
-    tracker.advance_to(3 * n + 2)
-  }
-
-  table = tracker.table_at(3 * deliveries + 2)
-  table.affected_by("delivery 20", since: 0) == ["delivery 20", "lot 20", "tank 0"]
-    and table.holders_of("delivery 20", since: 0) == ["delivery 20", "lot 20"]
-    and table.affected_by("tank 0", since: 0).size == 1 + deliveries / 20
-    and table.known_to_all().is_empty()
-}
-
-// The same, but each wash is reported once the clock has passed it.
-fn tanks_washed_late(deliveries: Int, chaining: Chaining) -> Bool {
+// Each delivery goes through one of twenty tanks to its own lot, and the tank is then washed. A
+// late wash is reported once the clock has passed it.
+fn washed_tanks(deliveries: Int, chaining: Chaining, is_late: Bool) -> Bool {
   var tracker = Tracker<Text>.new(chaining)
   for n in 1..=deliveries {
     tank = "tank {n % 20}"
     tracker.add(Contact { from: "delivery {n}", to: tank, at: 4 * n })
     tracker.add(Contact { from: tank, to: "lot {n}", at: 4 * n + 1 })
-    tracker.advance_to(4 * n + 3)
+    if is_late { tracker.advance_to(4 * n + 3) }
     tracker.clean(tank, at: 4 * n + 2)
+    tracker.advance_to(4 * n + 2)
   }
 
   table = tracker.table_at(4 * deliveries + 3)
   table.affected_by("delivery 20", since: 0) == ["delivery 20", "lot 20", "tank 0"]
     and table.holders_of("delivery 20", since: 0) == ["delivery 20", "lot 20"]
+    and table.affected_by("tank 0", since: 0).size == 1 + deliveries / 20
+    and table.known_to_all().is_empty()
 }
 
 // A depot hears from every farm, in a scattered order, and sends a truck and is washed after each.
@@ -333,8 +319,8 @@ fn run_here(load: Load, size: Int, chaining: Chaining) {
     :repeated_group => repeated_group(size, chaining)
     :four_tanks => four_tanks(size, chaining)
     :nine_stations => nine_stations(size / 5, chaining)
-    :washed_tanks => washed_tanks(size / 2, chaining)
-    :tanks_washed_late => tanks_washed_late(size / 2, chaining)
+    :washed_tanks => washed_tanks(size / 2, chaining, is_late: false)
+    :tanks_washed_late => washed_tanks(size / 2, chaining, is_late: true)
     :washed_depot => washed_depot(size)
     :stream => stream(size, chaining)
     :cleaned_stream => cleaned_stream(size, chaining, is_late: false)

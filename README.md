@@ -172,6 +172,6 @@ These hold under both chaining rules. **They count only the contacts and cleanin
 ## What's only tested
 - **That the proofs' definition of a chain is the intended one.** tests/exactness.tests compares every kind of answer with a separate exact search, for each of those four types of member. It also compares the answers for members who are scattered among idle ones and for hubs that hear from many, and checks which late cleanings are refused.
 - **Speed.** An instant with more than 16 contacts that can chain has to settle in one pass after its route (core/spread.tests). test/scale.stet runs large inputs, and fails if a line of contacts takes over 30 times as long at one instant as it does over many, or if replaying a log takes over 30 times as long when its tables are kept. The prover also checks that copying a Table allocates nothing.
-- **Memory, and the speed of a large recall.** test/memory.stet runs all but the last two loads under Costs, and checks their answers. It runs them under both chaining rules, apart from two whose answers need `:any_hops`. It fails if one of the recalls takes 200 MB, or 3 seconds of processor time (8 for a depot), if naming the lot or the group last doubles the memory, or if the time for the four tanks or the nine stations grows much faster than their deliveries. It also fails if a stream among 10 members takes 4 MB more than it does for its first 100,000 contacts. test/recalls.stet draws 16 more recalls of 200,000 farms, with shared stations, depots, tankers, washes, trucks and mutual contacts, and holds them to the same limits. The figures in this file were measured by hand, and only those limits are checked.
+- **Memory, and the speed of a large recall.** test/loads.stet runs all but the last two loads under Costs, and checks their answers. It runs them under both chaining rules, apart from two whose answers need `:any_hops`. It fails if one of the recalls takes 200 MB, or 3 seconds of processor time (8 for a depot), if naming the lot or the group last doubles the memory, or if the time for the four tanks or the nine stations grows much faster than their deliveries. It also fails if a stream among 10 members takes 4 MB more than it does for its first 100,000 contacts. test/recalls.stet draws 16 more recalls of 200,000 farms, with shared stations, depots, tankers, washes, trucks and mutual contacts, and holds them to the same limits. The figures in this file were measured by hand, and only those limits are checked.
 - **That a program which imports the package can be released.** test/importer.sh releases and runs one with seven types of member, and test/readme.sh runs the examples above. test/misuse.sh checks that one can't write to a tracker through its table.
 - The wording of the failures' messages.

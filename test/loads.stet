@@ -1,5 +1,5 @@
-// Checks the answers to large inputs, and the memory and time that they take. A process's peak
-// memory never goes down, so this script runs each load in a new copy of itself.
+// Runs the large loads that README.md lists, and checks their answers, their memory and their time.
+// A process's peak memory never goes down, so this script runs each load in a new copy of itself.
 
 import exec
 import heard { Chaining, Contact, Tracker }

@@ -11,6 +11,7 @@ import ./bulk { Editions }
 import ./chains { History }
 import ./lateness { are_noted, is_too_late, were_cleaned, were_sent }
 import ./leg { Chaining, Cleaning, Leg, no_time }
+import ./queues { Queues }
 import ./row { Parcel, Row, are_in, rows_stay_in }
 import ./snapshot { Snapshot }
 import ./spread { spread }
@@ -41,10 +42,7 @@ pub type Fold {
   claim @now >= start_time
   claim @history.chaining == @chaining
   claim is_folded(@history, @rows.held, @rows.washed, @usages, @queues, @now)
-  claim all_are_in(@rows.held, @rows.washed, @queues.in_transit.items(), @editions)
-
-// What's still ahead of the clock, with the earliest first.
-type Queues { waiting: Heap<Leg>, in_transit: Heap<Parcel>, cleanings: Heap<Cleaning> }
+  claim all_are_in(@rows.held, @rows.washed, @queues.parcels(), @editions)
 
 // Each leg is waiting, in transit or delivered, and each cleaning is waiting or done, as it should
 // be at `now`.
@@ -56,19 +54,11 @@ spec fn is_folded(
   queues: Queues,
   now: Int,
 ) -> Bool {
-  waiting = queues.waiting.items()
-  in_transit = queues.in_transit.items()
-  cleanings = queues.cleanings.items()
+  in_transit = queues.parcels()
   history.is_among(rows.size)
     and usages.size == rows.size
-    and is_heap(waiting, departs_first)
-    and is_heap(in_transit, arrives_first)
-    and is_heap(cleanings, happens_first)
-    and (every leg in waiting { history.legs.has(leg) and leg.departs > now })
-    and (every leg in history.legs { leg.departs <= now or waiting.has(leg) })
+    and queues.wait_after(history, now)
     and (every parcel in in_transit { parcel.leg.arrives > now })
-    and (every cleaning in cleanings { history.cleanings.has(cleaning) and cleaning.at > now })
-    and (every cleaning in history.cleanings { cleaning.at <= now or cleanings.has(cleaning) })
     and is_accurate(history, rows, in_transit, now, now, now)
     and accounts_for_cleanings(history, washed, now)
     and are_noted(history, usages, in_transit, now, now, now)
@@ -94,7 +84,7 @@ pub fn Fold.new(chaining: Chaining) -> Fold {
     chaining,
     now: start_time,
     rows: Frozen.of(Rows { held: [], washed: Washed.new() }),
-    queues: Queues { waiting: Heap(), in_transit: Heap(), cleanings: Heap() },
+    queues: Queues.new(),
     usages: [],
     editions: Editions.new(),
     history: proof_only(history),
@@ -122,11 +112,11 @@ pub fn Fold.add(edit self, leg: Leg) {
     longer,
     @rows.held,
     @rows.washed,
-    @queues.in_transit.items(),
+    @queues.parcels(),
     @now,
   )
-  proof lateness.future_keeps_usages(@history, longer, @usages, @queues.in_transit.items(), @now)
-  @queues.waiting.push(leg, departs_first)
+  proof lateness.future_keeps_usages(@history, longer, @usages, @queues.parcels(), @now)
+  @queues.add_leg(leg)
   @history = proof_only(longer)
 }
 
@@ -141,11 +131,11 @@ pub fn Fold.clean(edit self, cleaning: Cleaning) {
     longer,
     @rows.held,
     @rows.washed,
-    @queues.in_transit.items(),
+    @queues.parcels(),
     @now,
   )
-  proof lateness.future_keeps_usages(@history, longer, @usages, @queues.in_transit.items(), @now)
-  @queues.cleanings.push(cleaning, happens_first)
+  proof lateness.future_keeps_usages(@history, longer, @usages, @queues.parcels(), @now)
+  @queues.add_cleaning(cleaning)
   @history = proof_only(longer)
 }
 
@@ -159,7 +149,7 @@ pub fn Fold.can_clean_late(self, cleaning: Cleaning) -> Bool {
       @history,
       cleaning,
       @usages[cleaning.member],
-      @queues.in_transit.items(),
+      @queues.parcels(),
       @now,
     )
   }
@@ -174,7 +164,7 @@ pub fn Fold.clean_late(edit self, cleaning: Cleaning) {
   claim @now == old @now and @rows.held.size == old @rows.held.size
 
   spec before = self
-  spec parcels = @queues.in_transit.items()
+  spec parcels = @queues.parcels()
   is_washed = @usages[cleaning.member].holds_from_before(cleaning.at)
   if is_washed {
     members = [cleaning.member]
@@ -240,9 +230,9 @@ fn fold_until(
 ) {
   proved require history.chaining == chaining, start <= end
   proved require is_folded(history, rows, washed, usages, queues, start)
-  proved require all_are_in(rows, washed, queues.in_transit.items(), editions)
+  proved require all_are_in(rows, washed, queues.parcels(), editions)
   claim is_folded(history, rows, washed, usages, queues, end)
-  claim all_are_in(rows, washed, queues.in_transit.items(), editions)
+  claim all_are_in(rows, washed, queues.parcels(), editions)
 
   var now = start
   while now < end {
@@ -251,9 +241,7 @@ fn fold_until(
     // This puts each waiting leg and cleaning after `now`, so the clock always moves.
     invariant now <= end and is_folded(history, rows, washed, usages, queues, now)
 
-    var instant = end
-    if queues.waiting.peek() is some(leg) { instant = min(instant, leg.departs) }
-    if queues.cleanings.peek() is some(cleaning) { instant = min(instant, cleaning.at) }
+    instant = queues.next_instant(end)
     fold_instant(
       edit rows,
       edit washed,
@@ -287,18 +275,18 @@ fn fold_instant(
   proved require now < instant and every leg in queues.waiting.items() { leg.departs >= instant }
   proved require every cleaning in queues.cleanings.items() { cleaning.at >= instant }
   proved require is_folded(history, rows, washed, usages, queues, now)
-  proved require all_are_in(rows, washed, queues.in_transit.items(), editions)
+  proved require all_are_in(rows, washed, queues.parcels(), editions)
   claim now == instant and is_folded(history, rows, washed, usages, queues, now)
-  claim all_are_in(rows, washed, queues.in_transit.items(), editions)
+  claim all_are_in(rows, washed, queues.parcels(), editions)
 
-  proof lateness.waiting_keeps_usages(history, usages, queues.in_transit.items(), now, instant)
-  cleaned = take_cleanings(edit queues.cleanings, instant)
+  proof lateness.waiting_keeps_usages(history, usages, queues.parcels(), now, instant)
+  cleaned = queues.take_cleanings(instant)
   has_cleaning = not cleaned.is_empty()
   arrivals = deliver(
     edit rows,
     edit usages,
     edit editions,
-    edit queues.in_transit,
+    edit queues,
     instant,
     has_cleaning,
     proof_only(instant - 1),
@@ -312,7 +300,7 @@ fn fold_instant(
     }
   }
 
-  legs = take_departures(edit queues.waiting, instant)
+  legs = queues.take_departures(instant)
   spec usages_before = usages
   note_departures(edit usages, legs, instant)
 
@@ -327,19 +315,15 @@ fn fold_instant(
 
   // No row changes while the parcels are packed, so the order of the legs can't matter. Those that
   // have already spread only need a parcel if a cleaning may wash out what they brought.
-  spec parcels_before = queues.in_transit.items()
-  dispatch(
-    rows,
-    edit queues.in_transit,
-    legs.filter(leg => has_cleaning or not is_relayed_at_once(chaining, leg)),
-  )
+  spec parcels_before = queues.parcels()
+  queues.dispatch(legs.filter(leg => has_cleaning or not is_relayed_at_once(chaining, leg)), rows)
   proof accuracy.instant_keeps_accuracy(
     history,
     instant,
     rows_before,
     parcels_before,
     rows,
-    queues.in_transit.items(),
+    queues.parcels(),
   )
 
   proof lateness.instant_keeps_usages(
@@ -349,24 +333,24 @@ fn fold_instant(
     usages_before,
     parcels_before,
     usages,
-    queues.in_transit.items(),
+    queues.parcels(),
   )
 
   prove every leg in history.legs {
-    if has_cleaning and leg.departs == instant { has_parcel(queues.in_transit.items(), leg) }
+    if has_cleaning and leg.departs == instant { has_parcel(queues.parcels(), leg) }
   }
 
   spec rows_unwashed = rows
   spec washed_before = washed
   spec usages_unwashed = usages
-  spec parcels_sent = queues.in_transit.items()
+  spec parcels_sent = queues.parcels()
   if has_cleaning {
     wash(edit rows, edit washed, edit usages, edit editions, cleaned)
-    put_back(edit queues.in_transit, arrivals)
+    queues.put_back(arrivals)
 
     // So each leg that arrives just now will be delivered after the washing.
     prove every leg in history.legs {
-      if leg.arrives == instant { has_parcel(queues.in_transit.items(), leg) }
+      if leg.arrives == instant { has_parcel(queues.parcels(), leg) }
     } by {
       cases leg.departs == instant
     }
@@ -381,7 +365,7 @@ fn fold_instant(
     parcels_sent,
     rows,
     washed,
-    queues.in_transit.items(),
+    queues.parcels(),
   )
 
   proof lateness.washing_keeps_usages(
@@ -391,7 +375,7 @@ fn fold_instant(
     usages_unwashed,
     parcels_sent,
     usages,
-    queues.in_transit.items(),
+    queues.parcels(),
   )
 
   // This delivers those, and the new parcels that take no time.
@@ -399,7 +383,7 @@ fn fold_instant(
     edit rows,
     edit usages,
     edit editions,
-    edit queues.in_transit,
+    edit queues,
     instant,
     false,
     proof_only(instant),
@@ -413,25 +397,6 @@ fn is_relayed_at_once(chaining: Chaining, leg: Leg) -> Bool {
   chaining == :any_hops and leg.arrives == leg.departs
 }
 
-// Removes the legs that depart by `time`, and returns them.
-fn take_departures(edit waiting: Heap<Leg>, time: Int) -> List<Leg> {
-  proved require is_heap(waiting.items(), departs_first)
-  claim is_heap(waiting.items(), departs_first)
-  claim every leg in result { (old waiting).items().has(leg) and leg.departs <= time }
-  claim every leg in waiting.items() { (old waiting).items().has(leg) and leg.departs > time }
-  claim every leg in (old waiting).items() { result.has(leg) or waiting.items().has(leg) }
-
-  var legs = List<Leg>()
-  while waiting.peek() is some(next) and next.departs <= time {
-    invariant every leg in waiting.items() { (old waiting).items().has(leg) }
-
-    legs.push(next)
-    waiting.pop(departs_first)
-  }
-
-  legs
-}
-
 // A leg that takes no time has its arrival noted too, since it may never be a parcel.
 fn note_departures(edit usages: [Usage], legs: [Leg], instant: Int) {
   proved require every leg in legs { leg.sender < usages.size and leg.receiver < usages.size }
@@ -441,32 +406,6 @@ fn note_departures(edit usages: [Usage], legs: [Leg], instant: Int) {
     usages[leg.sender].note_departure(instant)
     if leg.arrives == instant { usages[leg.receiver].note_arrival(instant) }
   }
-}
-
-// Removes the cleanings that happen by `time`, and returns their members.
-fn take_cleanings(edit cleanings: Heap<Cleaning>, time: Int) -> List<Size> {
-  spec before = (old cleanings).items()
-
-  proved require is_heap(cleanings.items(), happens_first)
-  claim is_heap(cleanings.items(), happens_first)
-  claim every member in result {
-    any cleaning in before { cleaning.member == member and cleaning.at <= time }
-  }
-
-  claim every cleaning in cleanings.items() { before.has(cleaning) and cleaning.at > time }
-  claim every cleaning in before {
-    if cleaning.at <= time { result.has(cleaning.member) } else { cleanings.items().has(cleaning) }
-  }
-
-  var members = List<Size>()
-  while cleanings.peek() is some(next) and next.at <= time {
-    invariant every cleaning in cleanings.items() { before.has(cleaning) }
-
-    members.push(next.member)
-    cleanings.pop(happens_first)
-  }
-
-  members
 }
 
 // Leaves each of the members holding nothing.
@@ -489,92 +428,58 @@ fn wash(
   }
 }
 
-fn put_back(edit in_transit: Heap<Parcel>, parcels: [Parcel]) {
-  proved require is_heap(in_transit.items(), arrives_first)
-  claim is_heap(in_transit.items(), arrives_first)
-  claim every parcel: Parcel {
-    in_transit.items().has(parcel) == ((old in_transit).items().has(parcel) or parcels.has(parcel))
-  }
-
-  for parcel in parcels { in_transit.push(parcel, arrives_first) }
-}
-
-// Puts a parcel in transit for each leg.
-fn dispatch(rows: [Row], edit in_transit: Heap<Parcel>, legs: [Leg]) {
-  spec before = (old in_transit).items()
-
-  proved require is_heap(in_transit.items(), arrives_first)
-  proved require every leg in legs { leg.sender < rows.size }
-  claim is_heap(in_transit.items(), arrives_first)
-  claim every parcel in before { in_transit.items().has(parcel) }
-  claim every leg in legs {
-    in_transit.items().has(Parcel { leg, row: rows[leg.sender] })
-  }
-
-  claim every parcel in in_transit.items() {
-    before.has(parcel) or legs.has(parcel.leg) and parcel.row == rows[parcel.leg.sender]
-  }
-
-  for leg in legs {
-    in_transit.push(Parcel { leg, row: rows[leg.sender] }, arrives_first)
-  }
-}
-
 // Hands each parcel that arrives by `time` to its receiver. If a cleaning is about to happen, it
 // returns those that arrive just then.
 fn deliver(
   edit rows: [Row],
   edit usages: [Usage],
   edit editions: Editions,
-  edit in_transit: Heap<Parcel>,
+  edit queues: Queues,
   time: Int,
   has_cleaning: Bool,
   departed_by: ProofOnly<Int>,
   history: ProofOnly<History>,
 ) -> ignorable List<Parcel> {
-  spec before = (old in_transit).items()
+  spec before = (old queues).parcels()
 
-  proved require is_heap(in_transit.items(), arrives_first)
   proved require usages.size == rows.size, every leg in history.legs { leg.receiver < rows.size }
-  proved require is_accurate(history, rows, in_transit.items(), departed_by, departed_by, time)
-  proved require are_noted(history, usages, in_transit.items(), departed_by, departed_by, time)
-  proved require are_in(rows, editions), parcels_are_in(in_transit.items(), editions)
-  claim are_in(rows, editions) and parcels_are_in(in_transit.items(), editions)
+  proved require is_accurate(history, rows, queues.parcels(), departed_by, departed_by, time)
+  proved require are_noted(history, usages, queues.parcels(), departed_by, departed_by, time)
+  proved require are_in(rows, editions), parcels_are_in(queues.parcels(), editions)
+  claim are_in(rows, editions) and parcels_are_in(queues.parcels(), editions)
   claim rows_stay_in(old editions, editions)
-  claim is_heap(in_transit.items(), arrives_first)
-  claim is_accurate(history, rows, in_transit.items(), departed_by, departed_by, time)
-  claim are_noted(history, usages, in_transit.items(), departed_by, departed_by, time)
-  claim every parcel in in_transit.items() { parcel.leg.arrives > time }
+  claim is_accurate(history, rows, queues.parcels(), departed_by, departed_by, time)
+  claim are_noted(history, usages, queues.parcels(), departed_by, departed_by, time)
+  claim every parcel in queues.parcels() { parcel.leg.arrives > time }
   claim every parcel in result { before.has(parcel) and parcel.leg.arrives == time }
   claim every parcel in before {
     if has_cleaning and parcel.leg.arrives == time { result.has(parcel) }
   }
 
   var arrivals = List<Parcel>()
-  while in_transit.peek() is some(next) and next.leg.arrives <= time {
-    invariant is_accurate(history, rows, in_transit.items(), departed_by, departed_by, time)
+  while queues.take_arrival(time) is some(next) {
+    invariant is_accurate(history, rows, queues.parcels(), departed_by, departed_by, time)
     invariant are_in(rows, editions) and rows_stay_in(old editions, editions)
-    invariant every parcel in in_transit.items() { before.has(parcel) }
+    invariant every parcel in queues.parcels() { before.has(parcel) }
     invariant every parcel in before {
       if has_cleaning and parcel.leg.arrives == time {
-        arrivals.has(parcel) or in_transit.items().has(parcel)
+        arrivals.has(parcel) or queues.parcels().has(parcel)
       }
     }
 
     spec leg = next.leg
     spec usages_before = usages
-    spec parcels_before = in_transit.items()
+    spec parcels_before = queues.parcels() + [next]
     _ = rows[next.leg.receiver].receive(next, edit editions)
     usages[next.leg.receiver].note_arrival(next.leg.arrives)
     if has_cleaning and next.leg.arrives == time { arrivals.push(next) }
-    in_transit.pop(arrives_first)
     proof lateness.delivery_keeps_usages(
       history,
       leg,
       usages_before,
       parcels_before,
       usages,
-      in_transit.items(),
+      queues.parcels(),
       departed_by,
       time,
     )
@@ -582,7 +487,3 @@ fn deliver(
 
   arrivals
 }
-
-fn departs_first(a: Leg, b: Leg) -> Bool { a.departs < b.departs }
-fn arrives_first(a: Parcel, b: Parcel) -> Bool { a.leg.arrives < b.leg.arrives }
-fn happens_first(a: Cleaning, b: Cleaning) -> Bool { a.at < b.at }

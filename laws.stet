@@ -324,7 +324,7 @@ fn table_of<Member: Key + Ordered + Copy + Owned>(
 
   var tracker = Tracker<Member>.new(chaining)
   for done, event in events {
-    invariant tracker.fold.chaining == chaining
+    invariant tracker.fold.history.chaining == chaining
     invariant tracker.given().holds_exactly(events[..done])
 
     spec before = tracker.given()

@@ -50,7 +50,7 @@ test "the clock never goes back" {
 test "nothing is kept for a leg once it has arrived" {
   var fold = fold_of([(0, 1, 10, 12), (1, 2, 11, 11)], each(Chaining.all))
   fold.advance_to(12)
-  expect fold.queues.waiting.is_empty() and fold.queues.in_transit.is_empty()
+  expect fold.ledger.queues.waiting.is_empty() and fold.ledger.queues.in_transit.is_empty()
 }
 
 test "legs at one instant chain only under :any_hops" {
@@ -74,7 +74,7 @@ test "a cleaned member doesn't hold or pass on what it had, though it was reache
   fold.advance_to(12)
   expect fold.held(0, 1) == no_time and fold.reached(0, 1) == 10
   expect fold.reached(0, 2) == no_time and fold.held(1, 2) == 12
-  expect fold.held(1, 1) == 12 and fold.queues.cleanings.is_empty()
+  expect fold.held(1, 1) == 12 and fold.ledger.queues.cleanings.is_empty()
 }
 
 test "a leg that leaves at the instant of a cleaning carries what its sender had" {

@@ -10,7 +10,7 @@ import ./accuracy { accounts_for_cleanings, has_parcel, is_accurate, were_washed
 import ./bulk { Editions }
 import ./chains { History }
 import ./lateness { are_noted, were_cleaned, were_sent }
-import ./leg { Chaining, Leg, no_time }
+import ./leg { Chaining, Cleaning, Leg, no_time }
 import ./queues { Queues }
 import ./row { Parcel, Row, are_in, rows_stay_in }
 import ./spread { spread }
@@ -85,106 +85,133 @@ pub fn Ledger.fold_until(
   }
 }
 
-// Moves the clock to an instant, which can't be past the next departure or cleaning.
-//
-// A tie never breaks a chain. So a member is cleaned after the instant's legs have left it, and all
-// that arrives at that instant is then delivered again.
+// Folds in all that happens at an instant, once all that came before it has been.
 fn Ledger.fold_instant(edit self, edit rows: Rows, instant: Int, history: ProofOnly<History>) {
   proved require instant > no_time, @queues.wait_after(history, instant - 1)
   proved require @accounts_for(rows, history, instant - 1, instant - 1, instant)
   claim @is_folded(rows, history, instant) and rows.held.size == old rows.held.size
 
+  legs = @queues.take_departures(instant)
   cleaned = @queues.take_cleanings(instant)
-  has_cleaning = not cleaned.is_empty()
-  arrivals = @deliver(edit rows, instant, has_cleaning, proof_only(instant - 1), history)
-
-  // Each earlier leg that arrives just now has been set aside, in case it's washed out.
-  prove every leg in history.legs {
-    if has_cleaning and leg.departs < instant and leg.arrives == instant {
-      has_parcel(arrivals, leg)
-    }
+  if cleaned.is_empty() {
+    @deliver(edit rows, instant, proof_only(instant - 1), history)
+    @send(edit rows, legs, legs.filter(leg => not @is_relayed_at_once(leg)), instant, history)
+  } else {
+    // A tie never breaks a chain. So the members are cleaned after the legs have left them, and all
+    // that arrives at this instant needs a parcel, to be delivered again afterward.
+    arrivals = @deliver_and_keep(edit rows, instant, history)
+    @send(edit rows, legs, legs, instant, history)
+    @clean(edit rows, cleaned, arrivals, instant, history)
   }
 
-  legs = @queues.take_departures(instant)
-  spec usages_before = @usages
+  // This delivers the new parcels that take no time, and any that were kept.
+  @deliver(edit rows, instant, proof_only(instant), history)
+}
+
+// Hands each parcel that arrives by `time` to its receiver.
+fn Ledger.deliver(
+  edit self,
+  edit rows: Rows,
+  time: Int,
+  folded_to: ProofOnly<Int>,
+  history: ProofOnly<History>,
+) {
+  proved require @accounts_for(rows, history, folded_to, folded_to, time)
+  claim @accounts_for(rows, history, folded_to, folded_to, time)
+  claim every parcel in @queues.parcels() { parcel.leg.arrives > time }
+
+  while @deliver_next(edit rows, time, folded_to, history) is not none {
+    decreases @queues.parcels().size
+    invariant @accounts_for(rows, history, folded_to, folded_to, time)
+  }
+}
+
+// Like `deliver`, but it also returns the parcels that arrive just at the instant.
+fn Ledger.deliver_and_keep(
+  edit self,
+  edit rows: Rows,
+  instant: Int,
+  history: ProofOnly<History>,
+) -> List<Parcel> {
+  proved require instant > no_time, @accounts_for(rows, history, instant - 1, instant - 1, instant)
+  claim @accounts_for(rows, history, instant - 1, instant - 1, instant)
+  claim every parcel in @queues.parcels() { parcel.leg.arrives > instant }
+  claim are_arrivals(result, history, instant)
+
+  var arrivals = List<Parcel>()
+  while @deliver_next(edit rows, instant, proof_only(instant - 1), history) is some(parcel) {
+    decreases @queues.parcels().size
+    invariant @accounts_for(rows, history, instant - 1, instant - 1, instant)
+
+    if parcel.leg.arrives == instant { arrivals.push(parcel) }
+  }
+
+  arrivals
+}
+
+// Hands the parcel that arrives first to its receiver, and returns it. It's none if none arrives by
+// `time`.
+inline fn Ledger.deliver_next(
+  edit self,
+  edit rows: Rows,
+  time: Int,
+  folded_to: ProofOnly<Int>,
+  history: ProofOnly<History>,
+) -> Parcel? {
+  proved require @accounts_for(rows, history, folded_to, folded_to, time)
+  claim @accounts_for(rows, history, folded_to, folded_to, time)
+
+  parcel = try @queues.take_arrival(time)
+  _ = rows.held[parcel.leg.receiver].receive(parcel, edit @editions)
+  @usages[parcel.leg.receiver].note_arrival(parcel.leg.arrives)
+  parcel
+}
+
+// Sends off an instant's legs. News spreads at once along those that chain, and each of `packed`
+// gets a parcel.
+fn Ledger.send(
+  edit self,
+  edit rows: Rows,
+  legs: [Leg],
+  packed: [Leg],
+  instant: Int,
+  history: ProofOnly<History>,
+) {
+  proved require instant > no_time, @accounts_for(rows, history, instant - 1, instant - 1, instant)
+  proved require every parcel in @queues.parcels() { parcel.leg.arrives > instant }
+  proved require every leg in legs { history.legs.has(leg) and leg.departs == instant }
+  proved require every leg in history.legs { leg.departs != instant or legs.has(leg) }
+  proved require every leg in packed { legs.has(leg) }
+  proved require every leg in legs { @is_relayed_at_once(leg) or packed.has(leg) }
+  claim @accounts_for(rows, history, instant, instant - 1, instant)
+  claim every parcel in @queues.parcels() { parcel.leg.arrives >= instant }
+  claim every leg in packed { has_parcel(@queues.parcels(), leg) }
+
   @note_departures(legs, instant)
+  relayed = legs.filter(leg => @is_relayed_at_once(leg))
+  spread(edit rows.held, edit @editions, relayed, instant, history)
 
-  spec rows_before = rows.held
-  spread(
-    edit rows.held,
-    edit @editions,
-    legs.filter(leg => @is_relayed_at_once(leg)),
-    instant,
-    history,
-  )
+  // No row changes while the parcels are packed, so the order of the legs can't matter.
+  @queues.dispatch(packed, rows.held)
 
-  // No row changes while the parcels are packed, so the order of the legs can't matter. Those that
-  // have already spread only need a parcel if a cleaning may wash out what they brought.
-  spec parcels_before = @queues.parcels()
-  @queues.dispatch(legs.filter(leg => has_cleaning or not @is_relayed_at_once(leg)), rows.held)
+  spec (parcels_before, parcels) = ((old @queues).parcels(), @queues.parcels())
   proof accuracy.instant_keeps_accuracy(
     history,
     instant,
-    rows_before,
+    old rows.held,
     parcels_before,
     rows.held,
-    @queues.parcels(),
+    parcels,
   )
-
   proof lateness.instant_keeps_usages(
     history,
     instant,
     legs,
-    usages_before,
+    old @usages,
     parcels_before,
     @usages,
-    @queues.parcels(),
+    parcels,
   )
-
-  prove every leg in history.legs {
-    if has_cleaning and leg.departs == instant { has_parcel(@queues.parcels(), leg) }
-  }
-
-  spec rows_unwashed = rows.held
-  spec washed_before = rows.washed
-  spec usages_unwashed = @usages
-  spec parcels_sent = @queues.parcels()
-  if has_cleaning {
-    @wash(edit rows, cleaned)
-    @queues.put_back(arrivals)
-
-    // So each leg that arrives just now will be delivered after the washing.
-    prove every leg in history.legs {
-      if leg.arrives == instant { has_parcel(@queues.parcels(), leg) }
-    } by {
-      cases leg.departs == instant
-    }
-  }
-
-  proof accuracy.washing_keeps_accuracy(
-    history,
-    instant,
-    cleaned,
-    rows_unwashed,
-    washed_before,
-    parcels_sent,
-    rows.held,
-    rows.washed,
-    @queues.parcels(),
-  )
-
-  proof lateness.washing_keeps_usages(
-    history,
-    instant,
-    cleaned,
-    usages_unwashed,
-    parcels_sent,
-    @usages,
-    @queues.parcels(),
-  )
-
-  // This delivers those, and the new parcels that take no time.
-  @deliver(edit rows, instant, false, proof_only(instant), history)
 }
 
 // Whether what a leg brings can leave again by a leg that departs at the same instant.
@@ -203,6 +230,62 @@ fn Ledger.note_departures(edit self, legs: [Leg], instant: Int) {
   }
 }
 
+// Washes the members who are cleaned at an instant, and puts its arrivals back in transit.
+fn Ledger.clean(
+  edit self,
+  edit rows: Rows,
+  members: [Size],
+  arrivals: [Parcel],
+  instant: Int,
+  history: ProofOnly<History>,
+) {
+  proved require instant > no_time, @accounts_for(rows, history, instant, instant - 1, instant)
+  proved require every member in members { history.cleanings.has(Cleaning { member, at: instant }) }
+  proved require every cleaning in history.cleanings {
+    cleaning.at != instant or members.has(cleaning.member)
+  }
+
+  proved require every parcel in @queues.parcels() { parcel.leg.arrives >= instant }
+  proved require are_arrivals(arrivals, history, instant)
+  proved require every leg in history.legs {
+    leg.departs != instant or has_parcel(@queues.parcels(), leg)
+  }
+
+  claim @accounts_for(rows, history, instant, instant, instant)
+
+  @wash(edit rows, members)
+  @queues.put_back(arrivals)
+
+  // So each leg that arrives just now will be delivered after the washing.
+  spec (parcels_before, parcels) = ((old @queues).parcels(), @queues.parcels())
+  prove every leg in history.legs {
+    if leg.arrives == instant { has_parcel(parcels, leg) }
+  } by {
+    cases leg.departs == instant
+  }
+
+  proof accuracy.washing_keeps_accuracy(
+    history,
+    instant,
+    members,
+    old rows.held,
+    old rows.washed,
+    parcels_before,
+    rows.held,
+    rows.washed,
+    parcels,
+  )
+  proof lateness.washing_keeps_usages(
+    history,
+    instant,
+    members,
+    old @usages,
+    parcels_before,
+    @usages,
+    parcels,
+  )
+}
+
 // Leaves each of the members holding nothing.
 pub fn Ledger.wash(edit self, edit rows: Rows, members: [Size]) {
   proved require @usages.size == rows.held.size, every member in members { member < rows.held.size }
@@ -218,45 +301,15 @@ pub fn Ledger.wash(edit self, edit rows: Rows, members: [Size]) {
   }
 }
 
-// Hands each parcel that arrives by `time` to its receiver. If a cleaning is about to happen, it
-// returns those that arrive just then.
-fn Ledger.deliver(
-  edit self,
-  edit rows: Rows,
-  time: Int,
-  has_cleaning: Bool,
-  departed_by: ProofOnly<Int>,
-  history: ProofOnly<History>,
-) -> ignorable List<Parcel> {
-  spec before = (old @queues).parcels()
-
-  proved require @accounts_for(rows, history, departed_by, departed_by, time)
-  claim @accounts_for(rows, history, departed_by, departed_by, time)
-  claim every parcel in @queues.parcels() { parcel.leg.arrives > time }
-  claim every parcel in result { before.has(parcel) and parcel.leg.arrives == time }
-  claim every parcel in before {
-    if has_cleaning and parcel.leg.arrives == time { result.has(parcel) }
-  }
-
-  var arrivals = List<Parcel>()
-  while @queues.take_arrival(time) is some(parcel) {
-    invariant @accounts_for(rows, history, departed_by, departed_by, time)
-
-    spec usages_before = @usages
-    _ = rows.held[parcel.leg.receiver].receive(parcel, edit @editions)
-    @usages[parcel.leg.receiver].note_arrival(parcel.leg.arrives)
-    proof lateness.delivery_keeps_usages(
-      history,
-      parcel.leg,
-      usages_before,
-      @queues.parcels() + [parcel],
-      @usages,
-      @queues.parcels(),
-      departed_by,
-      time,
-    )
-    if has_cleaning and parcel.leg.arrives == time { arrivals.push(parcel) }
-  }
-
-  arrivals
+// Whether the parcels are those of just the legs that left before the instant and arrive at it.
+spec fn are_arrivals(parcels: [Parcel], history: History, instant: Int) -> Bool {
+  (every parcel in parcels {
+    parcel.leg.departs < instant
+      and parcel.leg.arrives == instant
+      and accuracy.parcel_is_real(history, parcel)
+      and accuracy.parcel_is_full(history, parcel)
+  })
+    and every leg in history.legs {
+      if leg.departs < instant and leg.arrives == instant { has_parcel(parcels, leg) }
+    }
 }

@@ -4,7 +4,7 @@
 import ./chains { Chain, History, leg_carries_its_own, next_leg_carries }
 import ./leg { Cleaning, Leg, no_time }
 import ./row { Parcel, Row }
-import ./washed { Washed }
+import ./washed { Rows, Washed }
 
 // Every departure in the rows was brought by a chain whose last leg departed and arrived in time,
 // and hasn't been washed out since.
@@ -272,26 +272,20 @@ pub proof fn instant_keeps_accuracy(
   }
 }
 
-// Whether the members' rows have been moved to `washed`, and nothing else has changed. A lemma's
-// lists can be any size, so this also says that each row's number is a Size.
-pub spec fn were_washed(
-  members: [Size],
-  rows_before: [Row],
-  washed_before: Washed,
-  rows: [Row],
-  washed: Washed,
-) -> Bool {
-  rows.size == rows_before.size and rows.size <= 1 << 56 and every listener: Size {
+// Whether the members' rows have been moved to `washed`, and nothing else has changed.
+pub spec fn were_washed(members: [Size], before: Rows, after: Rows) -> Bool {
+  size = after.held.size
+  size == before.held.size and every listener: Size {
     every source: Size {
-      held = if listener < rows.size { rows_before[listener].departure(source) } else { no_time }
-      lost = washed_before.departure(source, listener)
+      held = if listener < size { before.held[listener].departure(source) } else { no_time }
+      lost = before.washed.departure(source, listener)
       if members.has(listener) {
-        listener < rows.size
-          and rows[listener].departure(source) == no_time
-          and washed.departure(source, listener) == max(held, lost)
+        listener < size
+          and after.held[listener].departure(source) == no_time
+          and after.washed.departure(source, listener) == max(held, lost)
       } else {
-        (listener >= rows.size or rows[listener].departure(source) == held)
-          and washed.departure(source, listener) == lost
+        (listener >= size or after.held[listener].departure(source) == held)
+          and after.washed.departure(source, listener) == lost
       }
     }
   }
@@ -303,11 +297,9 @@ pub proof fn washing_keeps_accuracy(
   history: History,
   instant: Int,
   members: [Size],
-  rows_before: [Row],
-  washed_before: Washed,
+  rows_before: Rows,
   parcels_before: [Parcel],
-  rows: [Row],
-  washed: Washed,
+  rows: Rows,
   parcels: [Parcel],
 ) {
   require every cleaning in history.cleanings {
@@ -315,9 +307,9 @@ pub proof fn washing_keeps_accuracy(
   }
 
   require every member in members { history.cleanings.has(Cleaning { member, at: instant }) }
-  require were_washed(members, rows_before, washed_before, rows, washed)
-  require is_accurate(history, rows_before, parcels_before, instant, instant - 1, instant)
-  require accounts_for_cleanings(history, washed_before, instant - 1)
+  require were_washed(members, rows_before, rows)
+  require is_accurate(history, rows_before.held, parcels_before, instant, instant - 1, instant)
+  require accounts_for_cleanings(history, rows_before.washed, instant - 1)
   require every parcel in parcels_before { parcels.has(parcel) }
   require every parcel in parcels {
     parcel.leg.departs <= instant <= parcel.leg.arrives
@@ -329,8 +321,8 @@ pub proof fn washing_keeps_accuracy(
     if leg.arrives == instant and members.has(leg.receiver) { has_parcel(parcels, leg) }
   }
 
-  claim is_accurate(history, rows, parcels, instant, instant, instant)
-  claim accounts_for_cleanings(history, washed, instant)
+  claim is_accurate(history, rows.held, parcels, instant, instant, instant)
+  claim accounts_for_cleanings(history, rows.washed, instant)
 
   // What's newly washed out is just what arrived at those members before this instant.
   prove every leg in history.legs {

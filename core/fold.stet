@@ -62,21 +62,7 @@ pub fn Fold.add(edit self, leg: Leg) {
   claim @now == old @now and @rows.held.size == old @rows.held.size
 
   spec longer = @history.with_leg(leg)
-  proof accuracy.future_keeps_accuracy(
-    @history,
-    longer,
-    @rows.held,
-    @rows.washed,
-    @ledger.queues.parcels(),
-    @now,
-  )
-  proof lateness.future_keeps_usages(
-    @history,
-    longer,
-    @ledger.usages,
-    @ledger.queues.parcels(),
-    @now,
-  )
+  proof future_keeps_the_past(self, longer)
   @ledger.queues.add_leg(leg)
   @history = proof_only(longer)
 }
@@ -87,21 +73,7 @@ pub fn Fold.clean(edit self, cleaning: Cleaning) {
   claim @now == old @now and @rows.held.size == old @rows.held.size
 
   spec longer = @history.with_cleaning(cleaning)
-  proof accuracy.future_keeps_accuracy(
-    @history,
-    longer,
-    @rows.held,
-    @rows.washed,
-    @ledger.queues.parcels(),
-    @now,
-  )
-  proof lateness.future_keeps_usages(
-    @history,
-    longer,
-    @ledger.usages,
-    @ledger.queues.parcels(),
-    @now,
-  )
+  proof future_keeps_the_past(self, longer)
   @ledger.queues.add_cleaning(cleaning)
   @history = proof_only(longer)
 }
@@ -139,8 +111,7 @@ pub fn Fold.clean_late(edit self, cleaning: Cleaning) {
   }
 
   proof lateness.late_cleaning_keeps_accuracy(
-    @history, cleaning, @now, is_washed, before.rows.held, before.rows.washed, @rows.held,
-    @rows.washed, parcels,
+    @history, cleaning, @now, is_washed, before.rows.value, @rows.value, parcels,
   )
   proof lateness.late_cleaning_keeps_usages(
     @history, cleaning, @now, is_washed, before.ledger.usages, @ledger.usages, parcels,
@@ -167,4 +138,17 @@ pub fn Fold.snapshot(self) -> Snapshot {
     and result.rows.held.size == @rows.held.size
 
   Snapshot.new(@now, @rows, @history)
+}
+
+// A leg or a cleaning that's ahead of the clock makes no difference to what has been folded in.
+proof fn future_keeps_the_past(fold: Fold, longer: History) {
+  spec (history, rows, now) = (fold.history, fold.rows.value, fold.now)
+  spec parcels = fold.ledger.queues.parcels()
+
+  require history.has_same_past(longer, now), longer.is_among(rows.held.size)
+
+  claim fold.ledger.accounts_for(rows, longer, now, now, now)
+
+  accuracy.future_keeps_accuracy(history, longer, rows.held, rows.washed, parcels, now)
+  lateness.future_keeps_usages(history, longer, fold.ledger.usages, parcels, now)
 }

@@ -4,9 +4,9 @@
 import ./accuracy { accounts_for_cleanings, has_parcel, is_accurate, were_washed }
 import ./chains { Chain, History }
 import ./leg { Cleaning, Leg, no_time }
-import ./row { Parcel, Row }
+import ./row { Parcel }
 import ./usage { Span, Usage }
-import ./washed { Washed }
+import ./washed { Rows }
 
 // Whether the cleaning is one of the three kinds that NOTES.md refuses when the clock is at `now`.
 pub spec fn is_too_late(history: History, cleaning: Cleaning, now: Int) -> Bool {
@@ -320,29 +320,21 @@ pub proof fn late_cleaning_keeps_accuracy(
   cleaning: Cleaning,
   now: Int,
   is_washed: Bool,
-  rows_before: [Row],
-  washed_before: Washed,
-  rows: [Row],
-  washed: Washed,
+  rows_before: Rows,
+  rows: Rows,
   parcels: [Parcel],
 ) {
   spec longer = history.with_cleaning(cleaning)
 
   require cleaning.at <= now, not breaks_a_chain(history, cleaning, now)
   require washes(history, cleaning, now, is_washed)
-  require were_washed(
-    if is_washed { [cleaning.member] } else { [] },
-    rows_before,
-    washed_before,
-    rows,
-    washed,
-  )
+  require were_washed(if is_washed { [cleaning.member] } else { [] }, rows_before, rows)
   require every parcel in parcels { parcel.leg.arrives > now }
-  require is_accurate(history, rows_before, parcels, now, now, now)
-  require accounts_for_cleanings(history, washed_before, now)
+  require is_accurate(history, rows_before.held, parcels, now, now, now)
+  require accounts_for_cleanings(history, rows_before.washed, now)
 
-  claim is_accurate(longer, rows, parcels, now, now, now)
-  claim accounts_for_cleanings(longer, washed, now)
+  claim is_accurate(longer, rows.held, parcels, now, now, now)
+  claim accounts_for_cleanings(longer, rows.washed, now)
 
   prove every last in history.legs {
     every source: Size {

@@ -41,7 +41,7 @@ pub spec fn Ledger.is_folded(self, rows: Rows, history: History, now: Int) -> Bo
 
 // The rows, parcels and usages show just the legs that departed by `departed_by`, and the cleanings
 // up to `cleaned_by`. Partway through an instant, those times are behind `now`.
-spec fn Ledger.accounts_for(
+pub spec fn Ledger.accounts_for(
   self,
   rows: Rows,
   history: History,
@@ -89,18 +89,21 @@ pub fn Ledger.fold_until(
 fn Ledger.fold_instant(edit self, edit rows: Rows, instant: Int, history: ProofOnly<History>) {
   proved require instant > no_time, @queues.wait_after(history, instant - 1)
   proved require @accounts_for(rows, history, instant - 1, instant - 1, instant)
+  proved require has_arrivals(@queues.parcels(), history, instant)
   claim @is_folded(rows, history, instant) and rows.held.size == old rows.held.size
 
   legs = @queues.take_departures(instant)
   cleaned = @queues.take_cleanings(instant)
   if cleaned.is_empty() {
     @deliver(edit rows, instant, proof_only(instant - 1), history)
-    @send(edit rows, legs, legs.filter(leg => not @is_relayed_at_once(leg)), instant, history)
+    packed = legs.filter(leg => not @is_relayed_at_once(leg))
+    @send(edit rows, legs, packed, instant, history)
+    proof no_cleaning_is_due(self, rows, history, instant)
   } else {
     // A tie never breaks a chain. So the members are cleaned after the legs have left them, and all
     // that arrives at this instant needs a parcel, to be delivered again afterward.
     arrivals = @deliver_and_keep(edit rows, instant, history)
-    @send(edit rows, legs, legs, instant, history)
+    @send(edit rows, legs, packed: legs, instant, history)
     @clean(edit rows, cleaned, arrivals, instant, history)
   }
 
@@ -108,7 +111,8 @@ fn Ledger.fold_instant(edit self, edit rows: Rows, instant: Int, history: ProofO
   @deliver(edit rows, instant, proof_only(instant), history)
 }
 
-// Hands each parcel that arrives by `time` to its receiver.
+// Hands each parcel that arrives by `time` to its receiver. The departures and cleanings are in up
+// to `folded_to`.
 fn Ledger.deliver(
   edit self,
   edit rows: Rows,
@@ -133,15 +137,24 @@ fn Ledger.deliver_and_keep(
   instant: Int,
   history: ProofOnly<History>,
 ) -> List<Parcel> {
+  spec before = (old @queues).parcels()
+
   proved require instant > no_time, @accounts_for(rows, history, instant - 1, instant - 1, instant)
+  proved require has_arrivals(@queues.parcels(), history, instant)
   claim @accounts_for(rows, history, instant - 1, instant - 1, instant)
   claim every parcel in @queues.parcels() { parcel.leg.arrives > instant }
-  claim are_arrivals(result, history, instant)
+  claim @are_arrivals(result, history, instant)
 
   var arrivals = List<Parcel>()
   while @deliver_next(edit rows, instant, proof_only(instant - 1), history) is some(parcel) {
     decreases @queues.parcels().size
     invariant @accounts_for(rows, history, instant - 1, instant - 1, instant)
+    invariant rows_stay_in(old @editions, @editions)
+    invariant every parcel in @queues.parcels() { before.has(parcel) }
+    invariant every parcel in arrivals { before.has(parcel) and parcel.leg.arrives == instant }
+    invariant every parcel in before {
+      parcel.leg.arrives != instant or arrivals.has(parcel) or @queues.parcels().has(parcel)
+    }
 
     if parcel.leg.arrives == instant { arrivals.push(parcel) }
   }
@@ -160,10 +173,23 @@ inline fn Ledger.deliver_next(
 ) -> Parcel? {
   proved require @accounts_for(rows, history, folded_to, folded_to, time)
   claim @accounts_for(rows, history, folded_to, folded_to, time)
+  claim rows_stay_in(old @editions, @editions)
 
   parcel = try @queues.take_arrival(time)
   _ = rows.held[parcel.leg.receiver].receive(parcel, edit @editions)
   @usages[parcel.leg.receiver].note_arrival(parcel.leg.arrives)
+
+  spec (before, after) = ((old @queues).parcels(), @queues.parcels())
+  proof lateness.delivery_keeps_usages(
+    history,
+    parcel.leg,
+    old @usages,
+    before,
+    @usages,
+    after,
+    folded_to,
+    time,
+  )
   parcel
 }
 
@@ -186,6 +212,7 @@ fn Ledger.send(
   claim @accounts_for(rows, history, instant, instant - 1, instant)
   claim every parcel in @queues.parcels() { parcel.leg.arrives >= instant }
   claim every leg in packed { has_parcel(@queues.parcels(), leg) }
+  claim rows_stay_in(old @editions, @editions)
 
   @note_departures(legs, instant)
   relayed = legs.filter(leg => @is_relayed_at_once(leg))
@@ -194,24 +221,9 @@ fn Ledger.send(
   // No row changes while the parcels are packed, so the order of the legs can't matter.
   @queues.dispatch(packed, rows.held)
 
-  spec (parcels_before, parcels) = ((old @queues).parcels(), @queues.parcels())
-  proof accuracy.instant_keeps_accuracy(
-    history,
-    instant,
-    old rows.held,
-    parcels_before,
-    rows.held,
-    parcels,
-  )
-  proof lateness.instant_keeps_usages(
-    history,
-    instant,
-    legs,
-    old @usages,
-    parcels_before,
-    @usages,
-    parcels,
-  )
+  spec (before, after) = ((old @queues).parcels(), @queues.parcels())
+  proof accuracy.instant_keeps_accuracy(history, instant, old rows.held, before, rows.held, after)
+  proof lateness.instant_keeps_usages(history, instant, legs, old @usages, before, @usages, after)
 }
 
 // Whether what a leg brings can leave again by a leg that departs at the same instant.
@@ -246,7 +258,7 @@ fn Ledger.clean(
   }
 
   proved require every parcel in @queues.parcels() { parcel.leg.arrives >= instant }
-  proved require are_arrivals(arrivals, history, instant)
+  proved require @are_arrivals(arrivals, history, instant)
   proved require every leg in history.legs {
     leg.departs != instant or has_parcel(@queues.parcels(), leg)
   }
@@ -256,33 +268,24 @@ fn Ledger.clean(
   @wash(edit rows, members)
   @queues.put_back(arrivals)
 
-  // So each leg that arrives just now will be delivered after the washing.
-  spec (parcels_before, parcels) = ((old @queues).parcels(), @queues.parcels())
+  spec (before, after) = ((old @queues).parcels(), @queues.parcels())
+
+  // Each leg that arrives just now will be delivered after the washing.
   prove every leg in history.legs {
-    if leg.arrives == instant { has_parcel(parcels, leg) }
+    if leg.arrives == instant { has_parcel(after, leg) }
   } by {
     cases leg.departs == instant
   }
 
-  proof accuracy.washing_keeps_accuracy(
-    history,
-    instant,
-    members,
-    old rows.held,
-    old rows.washed,
-    parcels_before,
-    rows.held,
-    rows.washed,
-    parcels,
-  )
+  proof accuracy.washing_keeps_accuracy(history, instant, members, old rows, before, rows, after)
   proof lateness.washing_keeps_usages(
     history,
     instant,
     members,
     old @usages,
-    parcels_before,
+    before,
     @usages,
-    parcels,
+    after,
   )
 }
 
@@ -292,7 +295,7 @@ pub fn Ledger.wash(edit self, edit rows: Rows, members: [Size]) {
   proved require are_in(rows.held, @editions), rows.washed.is_in(@editions)
   claim are_in(rows.held, @editions) and rows.washed.is_in(@editions)
   claim rows_stay_in(old @editions, @editions)
-  claim were_washed(members, old rows.held, old rows.washed, rows.held, rows.washed)
+  claim were_washed(members, old rows, rows)
   claim were_cleaned(members, old @usages, @usages)
 
   for member in members {
@@ -301,15 +304,27 @@ pub fn Ledger.wash(edit self, edit rows: Rows, members: [Size]) {
   }
 }
 
-// Whether the parcels are those of just the legs that left before the instant and arrive at it.
-spec fn are_arrivals(parcels: [Parcel], history: History, instant: Int) -> Bool {
-  (every parcel in parcels {
+// Whether each leg that left before the instant, and arrives at it, has one of the parcels.
+spec fn has_arrivals(parcels: [Parcel], history: History, instant: Int) -> Bool {
+  every leg in history.legs {
+    if leg.departs < instant and leg.arrives == instant { has_parcel(parcels, leg) }
+  }
+}
+
+// Whether the parcels are just those of such legs, and could be delivered again.
+spec fn Ledger.are_arrivals(self, parcels: [Parcel], history: History, instant: Int) -> Bool {
+  has_arrivals(parcels, history, instant) and every parcel in parcels {
     parcel.leg.departs < instant
       and parcel.leg.arrives == instant
+      and parcel.row.is_in(@editions)
       and accuracy.parcel_is_real(history, parcel)
       and accuracy.parcel_is_full(history, parcel)
-  })
-    and every leg in history.legs {
-      if leg.departs < instant and leg.arrives == instant { has_parcel(parcels, leg) }
-    }
+  }
+}
+
+// If nobody is cleaned at an instant, its cleanings are done without a step.
+proof fn no_cleaning_is_due(ledger: Ledger, rows: Rows, history: History, instant: Int) {
+  require every cleaning in history.cleanings { cleaning.at != instant }
+  require ledger.accounts_for(rows, history, instant, instant - 1, instant)
+  claim ledger.accounts_for(rows, history, instant, instant, instant)
 }

@@ -1,6 +1,6 @@
 // The part of a large row that seldom changes. Each state of it is an *edition* with a number of
 // its own, so a row that has taken in an edition once can skip it from then on, whoever passes it
-// on.
+// on. core/row.stet shows where this fits in a row.
 
 must only panic explicitly
 
@@ -68,7 +68,7 @@ fn Editions.publish(edit self, departures: Departures) -> Int {
 }
 
 fn Editions.union_of(edit self, first: Bulk, second: Bulk) -> Union {
-  proved require first.is_in(self), second.is_in(self)
+  proved require first.agrees_with(self), second.agrees_with(self)
   claim @follows(old self) and @is_right(result)
   claim result.first == first.edition and result.second == second.edition
 
@@ -106,7 +106,7 @@ pub type Bulk {
   claim @departures.is_compact()
 
 // Whether its number stands for its departures.
-pub spec fn Bulk.is_in(self, editions: Editions) -> Bool {
+pub spec fn Bulk.agrees_with(self, editions: Editions) -> Bool {
   editions.stands_for(@edition, @departures.value)
 }
 
@@ -130,8 +130,8 @@ pub fn Bulk.can_borrow(self, other: Bulk) -> Bool {
 
 // Keeps the latest departure for each source, by sharing the union of the two editions.
 pub fn Bulk.borrow(edit self, other: Bulk, edit editions: Editions) {
-  proved require @is_in(editions), other.is_in(editions), @lenders < max_lenders
-  claim editions.follows(old editions) and @is_in(editions) and @has_few_seen()
+  proved require @agrees_with(editions), other.agrees_with(editions), @lenders < max_lenders
+  claim editions.follows(old editions) and @agrees_with(editions) and @has_few_seen()
   claim every source: Size {
     @departures.latest(source)
       == max((old @departures).latest(source), other.departures.latest(source))
@@ -156,7 +156,7 @@ pub fn Bulk.borrow(edit self, other: Bulk, edit editions: Editions) {
 // Keeps the latest departure for each source, which makes a new edition.
 pub fn Bulk.merge(edit self, sent: Departures, extra: Entry?, edit editions: Editions) {
   proved require sent.is_compact()
-  claim editions.follows(old editions) and @is_in(editions) and @has_few_seen()
+  claim editions.follows(old editions) and @agrees_with(editions) and @has_few_seen()
   claim every source: Size {
     @departures.latest(source)
       == max((old @departures).latest(source), sent.latest_with(extra, source))

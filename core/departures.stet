@@ -1,5 +1,5 @@
 // A departure for each source, in memory that follows how many sources have one, whatever their
-// numbers are.
+// numbers are. Each of a row's two layers keeps its departures in one, as core/row.stet shows.
 
 must only panic explicitly
 

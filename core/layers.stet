@@ -2,6 +2,7 @@
 //
 // Adding a source to a `Departures` takes time in proportion to its size. So once there are many,
 // most are in `bulk`, and news gathers in `recent` until there's enough of it to be worth moving.
+// core/row.stet shows how the parts fit together.
 
 must only panic explicitly
 
@@ -26,9 +27,9 @@ pub spec fn Layers.has_few_recent(self) -> Bool {
 }
 
 // Whether the bulk's number stands for it, and each edition that it has seen has no news.
-pub spec fn Layers.is_in(self, editions: Editions) -> Bool {
+pub spec fn Layers.agrees_with(self, editions: Editions) -> Bool {
   bulk = @bulk else return true
-  bulk.is_in(editions) and every edition in bulk.seen {
+  bulk.agrees_with(editions) and every edition in bulk.seen {
     editions.has(edition)
       and every source: Size { editions.latest(edition, source) <= @get(source) }
   }
@@ -36,7 +37,7 @@ pub spec fn Layers.is_in(self, editions: Editions) -> Bool {
 
 pub fn Layers.new() -> Layers {
   claim every source: Size { result.get(source) == no_time }
-  claim result.has_few_recent() and every editions: Editions { result.is_in(editions) }
+  claim result.has_few_recent() and every editions: Editions { result.agrees_with(editions) }
 
   Layers { recent: Frozen.of(Departures.new()), bulk: none }
 }
@@ -50,20 +51,20 @@ pub fn Layers.get(self, source: Size) -> Int {
 // Keeps the latest departure for each source, counting those in `sent` and any extra one. Returns
 // whether there was any news.
 pub fn Layers.merge(edit self, sent: Layers, extra: Entry?, edit editions: Editions) -> Bool {
-  proved require @is_in(editions), sent.is_in(editions)
+  proved require @agrees_with(editions), sent.agrees_with(editions)
   claim every source: Size {
     @get(source)
       == max((old self).get(source), max(sent.get(source), sent.recent.latest_with(extra, source)))
   }
 
   claim result == any source: Size { @get(source) > (old self).get(source) }
-  claim editions.follows(old editions) and @is_in(editions)
+  claim editions.follows(old editions) and @agrees_with(editions)
   claim if (old self).has_few_recent() { @has_few_recent() }
 
   has_news = if sent.bulk is some(bulk) and not @has_seen(bulk.edition) {
     @merge_unseen(bulk.value, sent.recent.value, extra, edit editions)
   } else {
-    @add_news(sent.recent.value, extra)
+    @merge_only_news(sent.recent.value, extra)
   }
 
   if has_news and @is_recent_full() { @move_recent(edit editions) }
@@ -80,7 +81,7 @@ fn Layers.merge_unseen(
   extra: Entry?,
   edit editions: Editions,
 ) -> Bool {
-  proved require @is_in(editions), bulk.is_in(editions), recent.is_compact()
+  proved require @agrees_with(editions), bulk.agrees_with(editions), recent.is_compact()
   claim every source: Size {
     @get(source) == max(
       (old self).get(source),
@@ -89,21 +90,21 @@ fn Layers.merge_unseen(
   }
 
   claim result == any source: Size { @get(source) > (old self).get(source) }
-  claim editions.follows(old editions) and @is_in(editions)
+  claim editions.follows(old editions) and @agrees_with(editions)
   claim if not result and (old self).has_few_recent() { @has_few_recent() }
 
   // Sharing a union doesn't show whether it had any news, so the extra departure has to be some.
   if @is_news(extra) and edit @bulk is some(own) and own.can_borrow(bulk) {
     own.edit_value(known => known.borrow(bulk, edit editions))
-    _ = @add_news(recent, extra)
+    _ = @merge_only_news(recent, extra)
     return true
   }
 
   // A little news leaves this bulk's edition as it is, or all who hear from it would look again.
-  if @news_in(bulk.departures.value, @bulk?.few_news() else 0) is some(news) {
-    has_news = @add(news)
+  if @find_news(bulk.departures.value, @bulk?.few_news() else 0) is some(news) {
+    has_news = @merge_into_recent(news)
     if edit @bulk is some(own) { own.edit_value(known => known.note_seen(bulk.edition)) }
-    return @add_news(recent, extra) or has_news
+    return @merge_only_news(recent, extra) or has_news
   }
 
   if edit @bulk is some(own) {
@@ -116,7 +117,7 @@ fn Layers.merge_unseen(
     @move_recent(edit editions)
   } else {
     @bulk = Frozen.of(bulk.borrowed())
-    _ = @add(recent, extra)
+    _ = @merge_into_recent(recent, extra)
   }
 
   true
@@ -126,8 +127,8 @@ fn Layers.is_news(self, extra: Entry?) -> Bool {
   extra is some(entry) and entry.departure > @get(entry.source)
 }
 
-// The departures that are later than those here, or none if there are more than `limit`.
-fn Layers.news_in(self, sent: Departures, limit: Int) -> Departures? {
+// The departures that are later than those in both layers, or none if there are more than `limit`.
+fn Layers.find_news(self, sent: Departures, limit: Int) -> Departures? {
   claim if result is some(news) {
     news.is_compact() and every source: Size {
       news.latest(source)
@@ -143,8 +144,9 @@ fn Layers.news_in(self, sent: Departures, limit: Int) -> Departures? {
   sent.news_for(bulk.value, @recent.value, limit)
 }
 
-// Like `add`, but it leaves out what the bulk already has.
-inline fn Layers.add_news(edit self, sent: Departures, extra: Entry?) -> Bool {
+// Merges just the departures that are news into the recent layer, so that it doesn't fill up with
+// what the bulk already has. Returns whether there were any.
+inline fn Layers.merge_only_news(edit self, sent: Departures, extra: Entry?) -> Bool {
   proved require sent.is_compact()
   claim every source: Size {
     @get(source) == max((old self).get(source), sent.latest_with(extra, source))
@@ -153,13 +155,14 @@ inline fn Layers.add_news(edit self, sent: Departures, extra: Entry?) -> Bool {
   claim result == any source: Size { @get(source) > (old self).get(source) }
   claim identical(@bulk, old @bulk) and (result or identical(self, old self))
 
-  if @bulk is none { return @add(sent, extra) }
-  news = @news_in(sent, Int.max_value()) else panic("no row has so many departures")
-  @add(news, if @is_news(extra) { extra } else { none })
+  if @bulk is none { return @merge_into_recent(sent, extra) }
+  news = @find_news(sent, Int.max_value()) else panic("no row has so many departures")
+  @merge_into_recent(news, if @is_news(extra) { extra } else { none })
 }
 
-// Merges the departures into the recent layer, and returns whether that changed it.
-inline fn Layers.add(edit self, sent: Departures, extra: Entry? = none) -> Bool {
+// Merges all of the departures into the recent layer, without looking at the bulk. Returns whether
+// that changed the layer.
+inline fn Layers.merge_into_recent(edit self, sent: Departures, extra: Entry? = none) -> Bool {
   proved require sent.is_compact()
   claim every source: Size {
     @recent.latest(source) == max((old @recent).latest(source), sent.latest_with(extra, source))
@@ -181,9 +184,9 @@ fn Layers.is_recent_full(self) -> Bool {
 }
 
 fn Layers.move_recent(edit self, edit editions: Editions) {
-  proved require @is_in(editions)
+  proved require @agrees_with(editions)
   claim every source: Size { @get(source) == (old self).get(source) }
-  claim editions.follows(old editions) and @is_in(editions) and @has_few_recent()
+  claim editions.follows(old editions) and @agrees_with(editions) and @has_few_recent()
 
   if @recent.bytes() == 0 { return }
   recent = replace(edit @recent, Frozen.of(Departures.new()))

@@ -12,7 +12,7 @@ import ./chains { History }
 import ./lateness { are_noted, were_cleaned, were_sent }
 import ./leg { Chaining, Cleaning, Leg, no_time }
 import ./queues { Queues }
-import ./row { Parcel, Row, are_in, rows_stay_in }
+import ./row { Parcel, Row, all_agree_with, rows_still_agree }
 import ./spread { spread }
 import ./usage { Usage }
 import ./washed { Rows }
@@ -55,9 +55,9 @@ pub spec fn Ledger.accounts_for(
     and is_accurate(history, rows.held, @queues.parcels(), departed_by, cleaned_by, now)
     and accounts_for_cleanings(history, rows.washed, cleaned_by)
     and are_noted(history, @usages, @queues.parcels(), departed_by, cleaned_by, now)
-    and are_in(rows.held, @editions)
-    and rows.washed.is_in(@editions)
-    and every parcel in @queues.parcels() { parcel.row.is_in(@editions) }
+    and all_agree_with(rows.held, @editions)
+    and rows.washed.agrees_with(@editions)
+    and every parcel in @queues.parcels() { parcel.row.agrees_with(@editions) }
 }
 
 // Moves the clock from `start` to `end`, stopping at each departure and cleaning.
@@ -149,7 +149,7 @@ fn Ledger.deliver_and_keep(
   while @deliver_next(edit rows, instant, proof_only(instant - 1), history) is some(parcel) {
     decreases @queues.parcels().size
     invariant @accounts_for(rows, history, instant - 1, instant - 1, instant)
-    invariant rows_stay_in(old @editions, @editions)
+    invariant rows_still_agree(old @editions, @editions)
     invariant every parcel in @queues.parcels() { before.has(parcel) }
     invariant every parcel in arrivals { before.has(parcel) and parcel.leg.arrives == instant }
     invariant every parcel in before {
@@ -173,7 +173,7 @@ inline fn Ledger.deliver_next(
 ) -> Parcel? {
   proved require @accounts_for(rows, history, folded_to, folded_to, time)
   claim @accounts_for(rows, history, folded_to, folded_to, time)
-  claim rows_stay_in(old @editions, @editions)
+  claim rows_still_agree(old @editions, @editions)
 
   parcel = try @queues.take_arrival(time)
   _ = rows.held[parcel.leg.receiver].receive(parcel, edit @editions)
@@ -212,7 +212,7 @@ fn Ledger.send(
   claim @accounts_for(rows, history, instant, instant - 1, instant)
   claim every parcel in @queues.parcels() { parcel.leg.arrives >= instant }
   claim every leg in packed { has_parcel(@queues.parcels(), leg) }
-  claim rows_stay_in(old @editions, @editions)
+  claim rows_still_agree(old @editions, @editions)
 
   @note_departures(legs, instant)
   relayed = legs.filter(leg => @is_relayed_at_once(leg))
@@ -292,9 +292,9 @@ fn Ledger.clean(
 // Leaves each of the members holding nothing.
 pub fn Ledger.wash(edit self, edit rows: Rows, members: [Size]) {
   proved require @usages.size == rows.held.size, every member in members { member < rows.held.size }
-  proved require are_in(rows.held, @editions), rows.washed.is_in(@editions)
-  claim are_in(rows.held, @editions) and rows.washed.is_in(@editions)
-  claim rows_stay_in(old @editions, @editions)
+  proved require all_agree_with(rows.held, @editions), rows.washed.agrees_with(@editions)
+  claim all_agree_with(rows.held, @editions) and rows.washed.agrees_with(@editions)
+  claim rows_still_agree(old @editions, @editions)
   claim were_washed(members, old rows, rows)
   claim were_cleaned(members, old @usages, @usages)
 
@@ -316,7 +316,7 @@ spec fn Ledger.are_arrivals(self, parcels: [Parcel], history: History, instant: 
   has_arrivals(parcels, history, instant) and every parcel in parcels {
     parcel.leg.departs < instant
       and parcel.leg.arrives == instant
-      and parcel.row.is_in(@editions)
+      and parcel.row.agrees_with(@editions)
       and accuracy.parcel_is_real(history, parcel)
       and accuracy.parcel_is_full(history, parcel)
   }

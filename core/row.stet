@@ -1,4 +1,18 @@
 // What one member has heard, and what a leg carries from one member to another.
+//
+// A row maps each source to its latest departure. This is how it's stored:
+//
+//   Row                   What the fold sees. It takes in parcels, and looks up a source.
+//     Layers              Splits the departures in two. For each source, the later one counts.
+//       recent            A Departures. It has all of a small row, and a large row's latest news.
+//       bulk              A Bulk. Only a large row has one, and it seldom changes.
+//         departures      A Departures, with most of the row.
+//         edition         A number for just that state of them, which Editions gives out.
+//         seen            Other editions that the row has already taken in.
+//
+// A Departures is the plain store, with a slot or an entry for each source. The layers are only
+// there for speed. A contact goes through its sender's recent layer, and skips the bulk if the
+// receiver has seen that edition.
 
 must only panic explicitly
 
@@ -17,27 +31,27 @@ pub type Row { layers: Layers }
 // A leg, with its sender's row as it was at the departure.
 pub data Parcel { leg: Leg, row: Row }
 
-// Whether the row's edition numbers mean what they should.
-pub spec fn Row.is_in(self, editions: Editions) -> Bool {
+// Whether the editions bear out each number that the row has, so that skipping one loses no news.
+pub spec fn Row.agrees_with(self, editions: Editions) -> Bool {
   opaque
 
-  @layers.is_in(editions)
+  @layers.agrees_with(editions)
 }
 
-pub spec fn are_in(rows: [Row], editions: Editions) -> Bool {
-  every row in rows { row.is_in(editions) }
+pub spec fn all_agree_with(rows: [Row], editions: Editions) -> Bool {
+  every row in rows { row.agrees_with(editions) }
 }
 
-// Whether each row that could be used with the earlier editions can be with the later ones.
-pub spec fn rows_stay_in(before: Editions, after: Editions) -> Bool {
+// Whether each row that agreed with the earlier editions agrees with the later ones.
+pub spec fn rows_still_agree(before: Editions, after: Editions) -> Bool {
   every row: Row {
-    if row.is_in(before) { row.is_in(after) }
+    if row.agrees_with(before) { row.agrees_with(after) }
   }
 }
 
 pub fn Row.new() -> Row {
   claim every source: Size { result.departure(source) == no_time }
-  claim every editions: Editions { result.is_in(editions) }
+  claim every editions: Editions { result.agrees_with(editions) }
 
   Row { layers: Layers.new() }
 }
@@ -53,8 +67,8 @@ pub spec fn Parcel.departure(self, source: Size) -> Int {
 
 // Takes in a parcel, and returns whether it had any news.
 pub fn Row.receive(edit self, parcel: Parcel, edit editions: Editions) -> Bool {
-  proved require @is_in(editions), parcel.row.is_in(editions)
-  claim @is_in(editions) and rows_stay_in(old editions, editions)
+  proved require @agrees_with(editions), parcel.row.agrees_with(editions)
+  claim @agrees_with(editions) and rows_still_agree(old editions, editions)
   claim every source: Size {
     @departure(source) == max((old self).departure(source), parcel.departure(source))
   }
@@ -70,8 +84,8 @@ pub fn Row.receive(edit self, parcel: Parcel, edit editions: Editions) -> Bool {
 
 // Keeps the later of the two rows' departures from each source.
 pub fn Row.merge(edit self, other: Row, edit editions: Editions) {
-  proved require @is_in(editions), other.is_in(editions)
-  claim @is_in(editions) and rows_stay_in(old editions, editions)
+  proved require @agrees_with(editions), other.agrees_with(editions)
+  claim @agrees_with(editions) and rows_still_agree(old editions, editions)
   claim every source: Size {
     @departure(source) == max((old self).departure(source), other.departure(source))
   }

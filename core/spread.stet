@@ -7,7 +7,7 @@ import ./bulk { Editions }
 import ./chains { History }
 import ./leg { Leg }
 import ./route { route }
-import ./row { Parcel, Row, are_in, rows_stay_in }
+import ./row { Parcel, Row, all_agree_with, rows_still_agree }
 
 // So few legs can't need many passes, and most instants have only a few, so they skip the planning.
 const few_legs = 16
@@ -24,8 +24,8 @@ pub fn spread(
   proved require every leg in legs { can_cross(history, leg, instant) }
   proved require every leg in legs { leg.sender < rows.size and leg.receiver < rows.size }
   proved require is_safe_to_send(history, rows, instant)
-  proved require are_in(rows, editions)
-  claim are_in(rows, editions) and rows_stay_in(old editions, editions)
+  proved require all_agree_with(rows, editions)
+  claim all_agree_with(rows, editions) and rows_still_agree(old editions, editions)
   claim is_safe_to_send(history, rows, instant)
   claim nothing_is_forgotten(old rows, rows)
   claim every leg in legs { is_settled(rows, leg) }
@@ -59,8 +59,8 @@ fn cross(edit rows: [Row], edit editions: Editions, leg: Leg, history: ProofOnly
   proved require can_cross(history, leg, leg.departs)
   proved require leg.sender < rows.size, leg.receiver < rows.size
   proved require is_safe_to_send(history, rows, leg.departs)
-  proved require are_in(rows, editions)
-  claim are_in(rows, editions) and rows_stay_in(old editions, editions)
+  proved require all_agree_with(rows, editions)
+  claim all_agree_with(rows, editions) and rows_still_agree(old editions, editions)
   claim is_safe_to_send(history, rows, leg.departs)
   claim nothing_is_forgotten(old rows, rows)
   claim room_in(rows) <= room_in(old rows) - Int(result)

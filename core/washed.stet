@@ -5,7 +5,7 @@ must only panic explicitly
 
 import ./bulk { Editions }
 import ./leg { no_time }
-import ./row { Row, rows_stay_in }
+import ./row { Row, rows_still_agree }
 
 // What each member could still hold, and what it has lost to cleanings.
 pub data Rows { held: List<Row>, washed: Washed }
@@ -13,12 +13,12 @@ pub data Rows { held: List<Row>, washed: Washed }
 // A member has no row here until it's cleaned, and then has one however often that happens.
 pub type Washed { rows: Map<Size, Row> }
 
-pub spec fn Washed.is_in(self, editions: Editions) -> Bool {
-  every _, row in @rows { row.is_in(editions) }
+pub spec fn Washed.agrees_with(self, editions: Editions) -> Bool {
+  every _, row in @rows { row.agrees_with(editions) }
 }
 
 pub fn Washed.new() -> Washed {
-  claim every editions: Editions { result.is_in(editions) }
+  claim every editions: Editions { result.agrees_with(editions) }
   claim every listener: Size {
     every source: Size { result.departure(source, listener) == no_time }
   }
@@ -33,8 +33,8 @@ pub fn Washed.departure(self, source: Size, listener: Size) -> Int {
 
 // Takes in the row that a member held when it was cleaned.
 pub fn Washed.add(edit self, member: Size, take held: Row, edit editions: Editions) {
-  proved require @is_in(editions), held.is_in(editions)
-  claim @is_in(editions) and rows_stay_in(old editions, editions)
+  proved require @agrees_with(editions), held.agrees_with(editions)
+  claim @agrees_with(editions) and rows_still_agree(old editions, editions)
   claim every listener: Size {
     every source: Size {
       before = (old self).departure(source, listener)

@@ -98,12 +98,13 @@ pub type Bulk {
 
   // Some other editions that have no news for this row.
   pub readonly seen: List<Int> = [],
-
-  // If the departures are just those of other members' editions, this is how many. Otherwise
-  // it's 0.
-  lenders: Int = 0,
+  origin: Origin = :own,
 }
   claim @departures.is_compact()
+
+// A borrowed bulk has just the departures of some other members' editions, and shares their memory.
+// Once a row merges anything into its bulk, that's its own.
+type Origin = own | borrowed(lenders: Int)
 
 // Whether its number stands for its departures.
 pub spec fn Bulk.agrees_with(self, editions: Editions) -> Bool {
@@ -120,17 +121,20 @@ pub fn Bulk.new(departures: Frozen<Departures>, edit editions: Editions) -> Bulk
 
 // The same edition, for a member that had no bulk. It shares its memory until it changes.
 pub fn Bulk.borrowed(self) -> Bulk {
-  Bulk { departures: @departures, edition: @edition, lenders: 1 }
+  Bulk { departures: @departures, edition: @edition, origin: :borrowed(1) }
 }
 
 // Whether it's worth looking for a union. A small bulk is better off in the recent layer.
 pub fn Bulk.can_borrow(self, other: Bulk) -> Bool {
-  0 < @lenders < max_lenders and other.departures.weight() > @recent_limit() / 2
+  @origin is :borrowed(lenders)
+    and lenders < max_lenders
+    and other.departures.weight() > @recent_limit() / 2
 }
 
 // Keeps the latest departure for each source, by sharing the union of the two editions.
 pub fn Bulk.borrow(edit self, other: Bulk, edit editions: Editions) {
-  proved require @agrees_with(editions), other.agrees_with(editions), @lenders < max_lenders
+  proved require @agrees_with(editions), other.agrees_with(editions)
+  proved require @origin is :borrowed(lenders) and lenders < max_lenders
   claim editions.follows(old editions) and @agrees_with(editions) and @has_few_seen()
   claim every source: Size {
     @departures.latest(source)
@@ -148,7 +152,7 @@ pub fn Bulk.borrow(edit self, other: Bulk, edit editions: Editions) {
 
   @departures = union.departures
   @edition = union.edition
-  @lenders += 1
+  if edit @origin is :borrowed(lenders) { lenders += 1 }
   @note_seen(union.first)
   @note_seen(union.second)
 }
@@ -165,7 +169,7 @@ pub fn Bulk.merge(edit self, sent: Departures, extra: Entry?, edit editions: Edi
   claim every edition in @seen { (old self).has_seen(edition) }
 
   @departures.edit_value(known => known.merge(sent, extra))
-  @lenders = 0
+  @origin = :own
   @note_seen(replace(edit @edition, editions.publish(@departures.value)))
 }
 
@@ -189,7 +193,7 @@ pub fn Bulk.recent_limit(self) -> Int {
   claim 0 <= 8 * result <= @departures.weight()
 
   limit = min((@departures.bytes() / 64).isqrt(), @departures.weight() / 32)
-  if @lenders > 0 { 4 * limit } else { limit }
+  if @origin is :borrowed(_) { 4 * limit } else { limit }
 }
 
 // With more news than this, it's quicker to merge another bulk than to pick the news out of it.

@@ -73,7 +73,8 @@ pub fn Layers.merge(edit self, sent: Layers, extra: Entry?, edit editions: Editi
 
 fn Layers.has_seen(self, edition: Int) -> Bool { @bulk is some(bulk) and bulk.has_seen(edition) }
 
-// Takes in another's two layers, when its bulk has to be looked through.
+// Takes in another's two layers, when its bulk is an edition that this hasn't seen. It uses the
+// cheapest way that applies.
 fn Layers.merge_unseen(
   edit self,
   bulk: Bulk,
@@ -94,18 +95,73 @@ fn Layers.merge_unseen(
   claim if not result and (old self).has_few_recent() { @has_few_recent() }
 
   // Sharing a union doesn't show whether it had any news, so the extra departure has to be some.
-  if @is_news(extra) and edit @bulk is some(own) and own.can_borrow(bulk) {
-    own.edit_value(known => known.borrow(bulk, edit editions))
-    _ = @merge_only_news(recent, extra)
+  if @is_news(extra) and @bulk is some(own) and own.can_borrow(bulk) {
+    @share_union(bulk, recent, extra, edit editions)
     return true
   }
 
-  // A little news leaves this bulk's edition as it is, or all who hear from it would look again.
   if @find_news(bulk.departures.value, @bulk?.few_news() else 0) is some(news) {
-    has_news = @merge_into_recent(news)
-    if edit @bulk is some(own) { own.edit_value(known => known.note_seen(bulk.edition)) }
-    return @merge_only_news(recent, extra) or has_news
+    return @take_few_news(news, bulk.edition, recent, extra)
   }
+
+  if @bulk is none {
+    @borrow_bulk(bulk, recent, extra)
+  } else {
+    @merge_into_bulk(bulk, recent, extra, edit editions)
+  }
+
+  true
+}
+
+// This bulk is borrowed, so its union with the other may have been made already, and can be shared.
+inline fn Layers.share_union(
+  edit self,
+  bulk: Bulk,
+  recent: Departures,
+  extra: Entry?,
+  edit editions: Editions,
+) {
+  proved require @agrees_with(editions), bulk.agrees_with(editions), recent.is_compact()
+  proved require @bulk is some(own) and own.can_borrow(bulk)
+
+  if edit @bulk is some(own) { own.edit_value(known => known.borrow(bulk, edit editions)) }
+  _ = @merge_only_news(recent, extra)
+}
+
+// The other bulk had only a little news, which goes in the recent layer. That leaves this bulk's
+// edition as it is, or all who hear from it would look again. Returns whether there was any news.
+inline fn Layers.take_few_news(
+  edit self,
+  news: Departures,
+  edition: Int,
+  recent: Departures,
+  extra: Entry?,
+) -> Bool {
+  proved require news.is_compact(), recent.is_compact()
+
+  has_news = @merge_into_recent(news)
+  if edit @bulk is some(own) { own.edit_value(known => known.note_seen(edition)) }
+  @merge_only_news(recent, extra) or has_news
+}
+
+// A row that has no bulk shares the other's, and copies nothing.
+inline fn Layers.borrow_bulk(edit self, bulk: Bulk, recent: Departures, extra: Entry?) {
+  proved require recent.is_compact()
+
+  @bulk = Frozen.of(bulk.borrowed())
+  _ = @merge_into_recent(recent, extra)
+}
+
+// With much news, this bulk has to be rewritten anyway, so both recent layers go into it too.
+inline fn Layers.merge_into_bulk(
+  edit self,
+  bulk: Bulk,
+  recent: Departures,
+  extra: Entry?,
+  edit editions: Editions,
+) {
+  proved require @agrees_with(editions), bulk.agrees_with(editions), recent.is_compact()
+  proved require @bulk is not none
 
   if edit @bulk is some(own) {
     own.edit_value(known => {
@@ -113,14 +169,9 @@ fn Layers.merge_unseen(
       known.merge(recent, extra, edit editions)
       known.note_seen(bulk.edition)
     })
-
-    @move_recent(edit editions)
-  } else {
-    @bulk = Frozen.of(bulk.borrowed())
-    _ = @merge_into_recent(recent, extra)
   }
 
-  true
+  @move_recent(edit editions)
 }
 
 fn Layers.is_news(self, extra: Entry?) -> Bool {

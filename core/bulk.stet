@@ -7,6 +7,10 @@ must only panic explicitly
 import ./departures { Departures }
 import ./leg { no_time }
 import ./sparse { Entry }
+import ./thresholds {
+  borrowed_recent_factor, bulk_bytes_per_entry, max_lenders, unions_kept, weight_per_piece_of_news,
+  weight_per_recent_entry, weight_per_seen_edition,
+}
 
 // Gives out the numbers. Only the proofs have what each one stands for.
 pub type Editions {
@@ -21,11 +25,6 @@ pub type Editions {
 
 // An edition with the later of two others' departures from each source.
 data Union { first: Int, second: Int, edition: Int, departures: Frozen<Departures> }
-
-// A union is as large as a row, so few are kept. They have to outnumber the lenders, or a member
-// would push out its first union before it could use it again.
-const unions_kept = 16
-const max_lenders = 8
 
 pub fn Editions.new() -> Editions { Editions { count: 0, contents: proof_only([]), unions: [] } }
 
@@ -124,7 +123,8 @@ pub fn Bulk.borrowed(self) -> Bulk {
   Bulk { departures: @departures, edition: @edition, origin: :borrowed(1) }
 }
 
-// Whether it's worth looking for a union. A small bulk is better off in the recent layer.
+// Whether it's worth looking for a union, which only affects the speed. A bulk that would fill no
+// more than half of the recent layer is better off there.
 pub fn Bulk.can_borrow(self, other: Bulk) -> Bool {
   @origin is :borrowed(lenders)
     and lenders < max_lenders
@@ -181,7 +181,7 @@ pub fn Bulk.note_seen(edit self, edition: Int) {
   claim @has_few_seen() and every each in @seen { (old @seen).has(each) or each == edition }
 
   @seen.push(edition)
-  if @seen.size > @departures.weight() / 32 { @seen.clear() }
+  if @seen.size > @departures.weight() / weight_per_seen_edition { @seen.clear() }
 }
 
 // How many entries may wait beside the bulk. Each contact goes through those, and moving them goes
@@ -192,9 +192,10 @@ pub fn Bulk.note_seen(edit self, edition: Int) {
 pub fn Bulk.recent_limit(self) -> Int {
   claim 0 <= 8 * result <= @departures.weight()
 
-  limit = min((@departures.bytes() / 64).isqrt(), @departures.weight() / 32)
-  if @origin is :borrowed(_) { 4 * limit } else { limit }
+  quickest = (@departures.bytes() / bulk_bytes_per_entry).isqrt()
+  limit = min(quickest, @departures.weight() / weight_per_recent_entry)
+  if @origin is :borrowed(_) { borrowed_recent_factor * limit } else { limit }
 }
 
 // With more news than this, it's quicker to merge another bulk than to pick the news out of it.
-pub fn Bulk.few_news(self) -> Int { @departures.weight() / 256 }
+pub fn Bulk.few_news(self) -> Int { @departures.weight() / weight_per_piece_of_news }

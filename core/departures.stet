@@ -5,15 +5,14 @@ must only panic explicitly
 
 import ./leg { no_time }
 import ./sparse { Entry, is_sorted }
+import ./thresholds {
+  bytes_per_source, early_sources, entry_bytes, slot_bytes, slots_per_weight, small_weight,
+}
 
 // Each of the first sources has a slot in `dense`, which is quick to merge. The others have an
 // entry in `sparse` if they've been heard from, and otherwise cost nothing.
 pub type Departures { dense: List<Int>, sparse: List<Entry> }
   claim is_sorted(@sparse) and every entry in @sparse { entry.source >= @dense.size }
-
-// An entry is as large as two slots. But it's several times as slow to merge, so slots are worth
-// having even when little over a quarter of them are used.
-const bytes_per_source = 30
 
 // Whether this takes at most 30 bytes for each source that has been heard from. Only the slots need
 // counting, since each entry is a real departure from a source of its own.
@@ -22,18 +21,17 @@ pub spec fn Departures.is_compact(self) -> Bool { 8 * @dense.size <= 30 * used_s
 // How many sources have been heard from.
 pub spec fn Departures.sources(self) -> Int { used_slots(@dense) + @sparse.size }
 
-pub fn Departures.bytes(self) -> Int { 8 * @dense.size + 16 * @sparse.size }
+pub fn Departures.bytes(self) -> Int { slot_bytes * @dense.size + entry_bytes * @sparse.size }
 
-// About how long these take to merge, in entries. Slots are merged many at a time.
-pub fn Departures.weight(self) -> Int { @dense.size / 8 + @sparse.size }
+// About how long these take to merge, in entries.
+pub fn Departures.weight(self) -> Int { @dense.size / slots_per_weight + @sparse.size }
 
 spec fn used_slots(slots: [Int]) -> Int { slots.count(departure => departure != no_time) }
 
-// Whether there are too many to go through at each contact. If they're all from the first few
-// thousand sources, they'll soon have slots, which are quick enough.
+// Whether there are too many to go through at each contact.
 pub fn Departures.is_large(self) -> Bool {
   end = if @sparse.last() is some(last) { last.source + 1 } else { @dense.size }
-  @weight() > 64 and end > 4096
+  @weight() > small_weight and end > early_sources
 }
 
 pub fn Departures.new() -> Departures {
@@ -177,7 +175,7 @@ pub fn Departures.merge(edit self, sent: Departures, extra: Entry? = none) {
   proof slots_stay_used(sent.dense, @dense)
 
   if @sparse.last() is some(last)
-      and 8 * (last.source + 1 - @dense.size) <= bytes_per_source * @sparse.size {
+      and slot_bytes * (last.source + 1 - @dense.size) <= bytes_per_source * @sparse.size {
     spec before = self
     @widen(last.source + 1)
     proof entries_use_slots(before.dense, before.sparse, @dense)

@@ -10,6 +10,7 @@ import ./bulk { Bulk, Editions }
 import ./departures { Departures }
 import ./leg { no_time }
 import ./sparse { Entry }
+import ./thresholds { entry_bytes }
 
 // The later of a source's two departures counts. Copies share each layer until one changes it.
 pub type Layers { recent: Frozen<Departures>, bulk: Frozen<Bulk>? }
@@ -231,7 +232,7 @@ inline fn Layers.merge_into_recent(edit self, sent: Departures, extra: Entry? = 
 
 fn Layers.is_recent_full(self) -> Bool {
   bulk = @bulk else return @recent.is_large()
-  @recent.bytes() > 16 * bulk.recent_limit()
+  @recent.bytes() > entry_bytes * bulk.recent_limit()
 }
 
 fn Layers.move_recent(edit self, edit editions: Editions) {

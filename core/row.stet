@@ -12,7 +12,7 @@
 //
 // A Departures is the plain store, with a slot or an entry for each source. The layers are only
 // there for speed. A contact goes through its sender's recent layer, and skips the bulk if the
-// receiver has seen that edition.
+// receiver has seen that edition. core/thresholds.stet has the sizes at which all this happens.
 
 must only panic explicitly
 

@@ -11,7 +11,7 @@ pub module
 // user's build would have to prove them again for its own type of member, and that can fail.
 // test/importer.sh checks that such a build still works.
 
-part laws, proofs/order
+part laws, proofs/late, proofs/order, proofs/replay
 
 import ./core/chains { History }
 import ./core/fold { Fold }

@@ -1,16 +1,13 @@
-// Rules that compare answers, or that say what must never happen without relying on the definition
-// of a chain. Nothing that a user calls reaches any of this.
+// The laws: rules that compare answers, or that say what must never happen without relying on the
+// definition of a chain. Nothing that a user calls reaches any of this.
+//
+// To check README.md's list of what's proved, read each law's `require` and `claim` lines. The
+// rules about a single call are claims on the methods in heard.stet, which also defines
+// `could_reach`. core/chains.stet defines a history and a chain. The helpers are in proofs/.
 
 part of heard
 
-// Keeping a table copies nothing, however many members and unfinished contacts its tracker has.
-internal fn keep_table<Member: Key + Ordered + Copy + Owned>(
-  table: Table<Member>,
-) -> Table<Member> {
-  claim never allocates
-
-  copy table
-}
+// Contacts
 
 // Nobody hears of a departure unless a contact left the source just then, and both it and a contact
 // to the listener, which left no earlier, have had their full transit times.
@@ -34,189 +31,7 @@ pub proof fn nothing_is_heard_early<Member: Key + Ordered + Copy + Owned>(
   }
 }
 
-// A cleaned member holds nothing from anyone else, unless a contact has brought it since.
-pub proof fn nothing_outlasts_a_cleaning<Member: Key + Ordered + Copy + Owned>(
-  table: Table<Member>,
-  source: Member,
-  listener: Member,
-) {
-  require source != listener, table.numbering.has(source), table.numbering.has(listener)
-  claim if table.latest_held(source, listener) is some(departure) {
-    every cleaning in table.snapshot.history.cleanings {
-      if table.numbering.position(listener) == cleaning.member and cleaning.at <= table.time() {
-        table.arrives_again(source, departure, cleaning, table.time())
-      }
-    }
-  }
-}
-
-// A leg that leaves a cleaned member carries nothing from anyone else, unless that has arrived
-// again.
-pub proof fn nothing_is_passed_on_after_a_cleaning<Member: Key + Ordered + Copy + Owned>(
-  table: Table<Member>,
-  source: Member,
-  departure: Int,
-) {
-  spec history = table.snapshot.history
-  spec from = Size(table.numbering.position(source) else 0)
-
-  require table.numbering.has(source)
-
-  claim every leg in history.legs {
-    if leg.sender != from and history.carries(from, departure, leg) {
-      every cleaning in history.cleanings {
-        if cleaning.member == leg.sender and cleaning.at < leg.departs {
-          table.arrives_again(source, departure, cleaning, leg.departs)
-        }
-      }
-    }
-  } by {
-    chains.carried_was_brought(history, from, departure, leg)
-  }
-}
-
-// Whether a leg brings the departure to the cleaned member, between the cleaning and `time`.
-spec fn Table.arrives_again(
-  self,
-  source: Member,
-  departure: Int,
-  cleaning: Cleaning,
-  time: Int,
-) -> Bool {
-  from = @numbering.position(source) else return false
-  any leg in @snapshot.history.legs {
-    leg.receiver == cleaning.member
-      and cleaning.at <= leg.arrives <= time
-      and @snapshot.history.carries(from, departure, leg)
-  }
-}
-
-// A member only holds what reached it, and until it's cleaned it holds all of that.
-pub proof fn only_a_cleaning_forgets<Member: Key + Ordered + Copy + Owned>(
-  table: Table<Member>,
-  source: Member,
-  listener: Member,
-  since: Int,
-) {
-  spec is_uncleaned = every cleaning in table.snapshot.history.cleanings {
-    table.numbering.position(listener) != cleaning.member or cleaning.at > table.time()
-  }
-
-  require table.numbering.has(source), table.numbering.has(listener)
-
-  claim if table.holders_of(source, since).has(listener) {
-    table.affected_by(source, since).has(listener)
-  }
-
-  claim if is_uncleaned {
-    table.latest_held(source, listener) == table.latest_departure(source, listener)
-  }
-
-  claim if is_uncleaned {
-    table.holders_of(source, since).has(listener) == table.affected_by(source, since).has(listener)
-  }
-}
-
-// A late cleaning leaves alone the clock, a table that's kept, who was reached, and what any other
-// member holds.
-internal fn late_cleaning_spares_the_rest<Member: Key + Ordered + Copy + Owned>(
-  edit tracker: Tracker<Member>,
-  member: Member,
-  at: Int,
-  source: Member,
-  listener: Member,
-) -> Bool {
-  require at <= tracker.now()
-  claim if succeeds { result }
-
-  kept = tracker.table_at(tracker.now())
-  reached = kept.latest_departure(source, listener)
-  held = kept.latest_held(source, listener)
-  tracker.clean(member, at)
-  table = tracker.table_at(tracker.now())
-
-  proof late_cleaning_keeps_chains(kept, table, member, at, source, listener)
-  table.time() == kept.time()
-    and kept.latest_departure(source, listener) == reached
-    and kept.latest_held(source, listener) == held
-    and table.latest_departure(source, listener) == reached
-    and (listener == member or table.latest_held(source, listener) == held)
-}
-
-proof fn late_cleaning_keeps_chains<Member: Key + Ordered + Copy + Owned>(
-  before: Table<Member>,
-  after: Table<Member>,
-  member: Member,
-  at: Int,
-  source: Member,
-  listener: Member,
-) {
-  spec history = before.snapshot.history
-  spec cleaning = Cleaning { member: Size(before.numbering.position(member) else 0), at }
-  spec from = Size(before.numbering.position(source) else 0)
-
-  require after.time() == before.time(),
-    before.numbering.has(member),
-    before.numbering.has(source),
-    before.numbering.has(listener)
-  require after.given().has_added([member], before.given())
-  require after.snapshot.history == history.with_cleaning(cleaning)
-  require not is_too_late(history, cleaning, before.time())
-
-  claim every departure: Int {
-    after.could_reach(source, departure, listener, :ever_reached)
-      == before.could_reach(source, departure, listener, :ever_reached)
-  }
-
-  claim every departure: Int {
-    listener == member
-      or after.could_reach(source, departure, listener, :still_held)
-        == before.could_reach(source, departure, listener, :still_held)
-  }
-
-  prove every last in history.legs {
-    every departure: Int {
-      last.departs > before.time()
-        or after.snapshot.history.carries(from, departure, last)
-          == history.carries(from, departure, last)
-    }
-  } by {
-    if last.departs <= before.time() {
-      lateness.harmless_cleaning_changes_nothing(
-        history,
-        cleaning,
-        before.time(),
-        from,
-        departure,
-        last,
-      )
-    }
-  }
-}
-
-// However late a cleaning is, it's accepted if its member has been idle since, or if it repeats
-// that member's latest one.
-pub proof fn late_cleaning_is_accepted<Member: Key + Ordered + Copy + Owned>(
-  tracker: Tracker<Member>,
-  member: Member,
-  at: Int,
-) {
-  spec history = tracker.fold.history
-  spec number = Size(tracker.numbering.position(member) else 0)
-  spec is_idle = every leg in history.legs {
-    (leg.sender != number or not at < leg.departs <= tracker.now())
-      and (leg.receiver != number or not at <= leg.arrives <= tracker.now())
-  }
-
-  spec is_repeat = history.cleanings.has(Cleaning { member: number, at })
-    and every other in history.cleanings {
-      other.member != number or not at < other.at <= tracker.now()
-    }
-
-  require tracker.numbering.has(member), Int.min_value() + 1 < at <= tracker.now()
-
-  claim if is_idle or is_repeat { tracker.can_clean_late(member, at) }
-}
+// Order and repeats
 
 // Two tables for the same time that were given the same contacts and cleanings give the same
 // answers, whatever the order of those, and however often either tracker was advanced on the way.
@@ -273,6 +88,24 @@ pub proof fn order_never_matters<Member: Key + Ordered + Copy + Owned>(
   }
 }
 
+// Giving the same contacts and cleanings to two new trackers, in another order or with repeats,
+// makes two tables that `order_never_matters` covers. So that law applies to what users really do.
+internal fn add_in_two_orders<Member: Key + Ordered + Copy + Owned>(
+  chaining: Chaining,
+  first: [Event<Member>],
+  second: [Event<Member>],
+  time: Int,
+) -> (Table<Member>, Table<Member>) {
+  require first.all(event => second.has(event)), second.all(event => first.has(event))
+  claim if succeeds { were_told_the_same(result.0, result.1) }
+
+  a = table_of(chaining, first, time)
+  b = table_of(chaining, second, time)
+  proof same_events_are_within(a, b, first, second)
+  proof same_events_are_within(b, a, second, first)
+  (a, b)
+}
+
 // What's known to a group depends only on who's in it, and not on how often or in what order
 // they're named.
 pub proof fn repeats_never_matter<Member: Key + Ordered + Copy + Owned>(
@@ -291,108 +124,143 @@ pub proof fn repeats_never_matter<Member: Key + Ordered + Copy + Owned>(
   }
 }
 
-internal type Event<Member: Owned> = contact(Contact<Member>) | cleaning(member: Member, at: Int)
+// Cleanings
 
-// That law applies to what users really do. Giving the same contacts and cleanings in another
-// order, or with repeats, makes a table that it covers.
-internal fn add_in_two_orders<Member: Key + Ordered + Copy + Owned>(
-  chaining: Chaining,
-  first: [Event<Member>],
-  second: [Event<Member>],
-  time: Int,
-) -> (Table<Member>, Table<Member>) {
-  require first.all(event => second.has(event)), second.all(event => first.has(event))
-  claim if succeeds { were_told_the_same(result.0, result.1) }
-
-  a = table_of(chaining, first, time)
-  b = table_of(chaining, second, time)
-  proof same_events_are_within(a, b, first, second)
-  proof same_events_are_within(b, a, second, first)
-  (a, b)
-}
-
-fn table_of<Member: Key + Ordered + Copy + Owned>(
-  chaining: Chaining,
-  events: [Event<Member>],
-  time: Int,
-) -> Table<Member> {
-  claim if succeeds {
-    result.time() == time and result.snapshot.history.chaining == chaining
-  }
-
-  claim if succeeds { result.given().holds_exactly(events) }
-
-  var tracker = Tracker<Member>.new(chaining)
-  for done, event in events {
-    invariant tracker.fold.history.chaining == chaining
-    invariant tracker.given().holds_exactly(events[..done])
-
-    spec before = tracker.given()
-    match event {
-      :contact(contact) => {
-        tracker.add(contact)
-        proof adding_holds_one_more(before, tracker.given(), events[..done], contact)
-      }
-      :cleaning(member, at) => {
-        tracker.clean(member, at)
-        proof cleaning_holds_one_more(before, tracker.given(), events[..done], member, at)
+// A cleaned member holds nothing from anyone else, unless a contact has brought it since.
+pub proof fn nothing_outlasts_a_cleaning<Member: Key + Ordered + Copy + Owned>(
+  table: Table<Member>,
+  source: Member,
+  listener: Member,
+) {
+  require source != listener, table.numbering.has(source), table.numbering.has(listener)
+  claim if table.latest_held(source, listener) is some(departure) {
+    every cleaning in table.snapshot.history.cleanings {
+      if table.numbering.position(listener) == cleaning.member and cleaning.at <= table.time() {
+        table.arrives_again(source, departure, cleaning, table.time())
       }
     }
-
-    prove events[..done + 1] == events[..done] + [event]
   }
-
-  tracker.table_at(time)
 }
 
-// Whether the members, legs and cleanings are those of the events, and no others.
-spec fn Given.holds_exactly(self, events: [Event<Member>]) -> Bool {
-  (every member in @numbering {
-    any event in events {
-      match event {
-        :contact(contact) => member == contact.from or member == contact.to
-        :cleaning(cleaned, _) => member == cleaned
-      }
-    }
-  })
-    and (every leg in @history.legs {
-      any event in events {
-        event is :contact(contact)
-          and (@goes(leg, contact.from, contact.to, contact)
-            or contact.is_mutual and @goes(leg, contact.to, contact.from, contact))
-      }
-    })
-    and (every cleaning in @history.cleanings {
-      any event in events {
-        event is :cleaning(member, at) and @cleans(cleaning, member, at)
-      }
-    })
-    and every event in events {
-      match event {
-        :contact(contact) => (any leg in @history.legs {
-          @goes(leg, contact.from, contact.to, contact)
-        })
-          and (not contact.is_mutual
-            or any leg in @history.legs { @goes(leg, contact.to, contact.from, contact) })
-        :cleaning(member, at) => any cleaning in @history.cleanings {
-          @cleans(cleaning, member, at)
+// A leg that leaves a cleaned member carries nothing from anyone else, unless that has arrived
+// again.
+pub proof fn nothing_is_passed_on_after_a_cleaning<Member: Key + Ordered + Copy + Owned>(
+  table: Table<Member>,
+  source: Member,
+  departure: Int,
+) {
+  spec history = table.snapshot.history
+  spec from = Size(table.numbering.position(source) else 0)
+
+  require table.numbering.has(source)
+
+  claim every leg in history.legs {
+    if leg.sender != from and history.carries(from, departure, leg) {
+      every cleaning in history.cleanings {
+        if cleaning.member == leg.sender and cleaning.at < leg.departs {
+          table.arrives_again(source, departure, cleaning, leg.departs)
         }
       }
     }
+  } by {
+    chains.carried_was_brought(history, from, departure, leg)
+  }
 }
 
-spec fn Given.cleans(self, cleaning: Cleaning, member: Member, at: Int) -> Bool {
-  @numbering.position(member) == cleaning.member and cleaning.at == at
+// A member only holds what reached it, and until it's cleaned it holds all of that.
+pub proof fn only_a_cleaning_forgets<Member: Key + Ordered + Copy + Owned>(
+  table: Table<Member>,
+  source: Member,
+  listener: Member,
+  since: Int,
+) {
+  spec is_uncleaned = every cleaning in table.snapshot.history.cleanings {
+    table.numbering.position(listener) != cleaning.member or cleaning.at > table.time()
+  }
+
+  require table.numbering.has(source), table.numbering.has(listener)
+
+  claim if table.holders_of(source, since).has(listener) {
+    table.affected_by(source, since).has(listener)
+  }
+
+  claim if is_uncleaned {
+    table.latest_held(source, listener) == table.latest_departure(source, listener)
+  }
+
+  claim if is_uncleaned {
+    table.holders_of(source, since).has(listener) == table.affected_by(source, since).has(listener)
+  }
 }
 
-// Whether the leg goes from one member to the other, at the contact's times.
-spec fn Given.goes(self, leg: Leg, from: Member, to: Member, contact: Contact<Member>) -> Bool {
-  @numbering.position(from) == leg.sender
-    and @numbering.position(to) == leg.receiver
-    and leg.departs == contact.at
-    and leg.arrives == contact.at + contact.transit
+// Late cleanings
+
+// However late a cleaning is, it's accepted if its member has been idle since, or if it repeats
+// that member's latest one.
+pub proof fn late_cleaning_is_accepted<Member: Key + Ordered + Copy + Owned>(
+  tracker: Tracker<Member>,
+  member: Member,
+  at: Int,
+) {
+  spec history = tracker.fold.history
+  spec number = Size(tracker.numbering.position(member) else 0)
+  spec is_idle = every leg in history.legs {
+    (leg.sender != number or not at < leg.departs <= tracker.now())
+      and (leg.receiver != number or not at <= leg.arrives <= tracker.now())
+  }
+
+  spec is_repeat = history.cleanings.has(Cleaning { member: number, at })
+    and every other in history.cleanings {
+      other.member != number or not at < other.at <= tracker.now()
+    }
+
+  require tracker.numbering.has(member), Int.min_value() + 1 < at <= tracker.now()
+
+  claim if is_idle or is_repeat { tracker.can_clean_late(member, at) }
 }
 
+// A late cleaning leaves alone the clock, a table that's kept, who was reached, and what any other
+// member holds.
+internal fn late_cleaning_spares_the_rest<Member: Key + Ordered + Copy + Owned>(
+  edit tracker: Tracker<Member>,
+  member: Member,
+  at: Int,
+  source: Member,
+  listener: Member,
+) -> Bool {
+  require at <= tracker.now()
+  claim if succeeds { result }
+
+  kept = tracker.table_at(tracker.now())
+  reached = kept.latest_departure(source, listener)
+  held = kept.latest_held(source, listener)
+  tracker.clean(member, at)
+  table = tracker.table_at(tracker.now())
+
+  proof late_cleaning_keeps_chains(kept, table, member, at, source, listener)
+  table.time() == kept.time()
+    and kept.latest_departure(source, listener) == reached
+    and kept.latest_held(source, listener) == held
+    and table.latest_departure(source, listener) == reached
+    and (listener == member or table.latest_held(source, listener) == held)
+}
+
+// Costs
+
+// Keeping a table copies nothing, however many members and unfinished contacts its tracker has.
+internal fn keep_table<Member: Key + Ordered + Copy + Owned>(
+  table: Table<Member>,
+) -> Table<Member> {
+  claim never allocates
+
+  copy table
+}
+
+// The terms that only these laws use
+
+internal type Event<Member: Owned> = contact(Contact<Member>) | cleaning(member: Member, at: Int)
+
+// Whether the tables have the same time, chaining rule, members, legs and cleanings.
 spec fn were_told_the_same<Member: Key + Ordered + Copy + Owned>(
   a: Table<Member>,
   b: Table<Member>,
@@ -423,4 +291,20 @@ spec fn is_within<Member: Key + Ordered + Copy + Owned>(
           and same.arrives == leg.arrives
       }
     }
+}
+
+// Whether a leg brings the departure to the cleaned member, between the cleaning and `time`.
+spec fn Table.arrives_again(
+  self,
+  source: Member,
+  departure: Int,
+  cleaning: Cleaning,
+  time: Int,
+) -> Bool {
+  from = @numbering.position(source) else return false
+  any leg in @snapshot.history.legs {
+    leg.receiver == cleaning.member
+      and cleaning.at <= leg.arrives <= time
+      and @snapshot.history.carries(from, departure, leg)
+  }
 }

@@ -145,38 +145,3 @@ proof fn known_state_stays_known<Member: Key + Ordered + Copy + Owned>(
   same_contacts_make_same_chains(a, b)
   prove every listener in group_in_b { b.could_know(source, time, listener, :still_held) }
 }
-
-proof fn adding_holds_one_more<Member: Key + Ordered + Copy + Owned>(
-  before: Given<Member>,
-  after: Given<Member>,
-  events: [Event<Member>],
-  contact: Contact<Member>,
-) {
-  require before.holds_exactly(events)
-  require after.has_recorded(contact, before), after.has_added([contact.from, contact.to], before)
-  claim after.holds_exactly(events + [:contact(contact)])
-}
-
-proof fn cleaning_holds_one_more<Member: Key + Ordered + Copy + Owned>(
-  before: Given<Member>,
-  after: Given<Member>,
-  events: [Event<Member>],
-  member: Member,
-  at: Int,
-) {
-  require before.holds_exactly(events)
-  require after.has_recorded_cleaning(member, at, before), after.has_added([member], before)
-  claim after.holds_exactly(events + [:cleaning(member, at)])
-}
-
-proof fn same_events_are_within<Member: Key + Ordered + Copy + Owned>(
-  a: Table<Member>,
-  b: Table<Member>,
-  in_a: [Event<Member>],
-  in_b: [Event<Member>],
-) {
-  require a.given().holds_exactly(in_a),
-    b.given().holds_exactly(in_b),
-    every event in in_a { in_b.has(event) }
-  claim is_within(a, b)
-}

@@ -44,48 +44,24 @@ pub proof fn order_never_matters<Member: Key + Ordered + Copy + Owned>(
   group: [Member],
 ) {
   require were_told_the_same(a, b)
-  claim a.members() == b.members() by { sorted_lists_agree(a.members(), b.members()) }
-
+  claim a.members() == b.members()
   claim if a.numbering.has(source) and a.numbering.has(listener) {
     a.latest_departure(source, listener) == b.latest_departure(source, listener)
       and a.latest_held(source, listener) == b.latest_held(source, listener)
-  } by {
-    // Each is the latest departure of a chain, and both tables have the same chains.
-    same_contacts_make_same_chains(a, b)
   }
 
-  claim if a.numbering.has(source) {
-    a.affected_by(source, since) == b.affected_by(source, since)
-  } by {
-    same_contacts_make_same_chains(a, b)
-    sorted_lists_agree(a.affected_by(source, since), b.affected_by(source, since))
-  }
-
-  claim if a.numbering.has(source) {
-    a.holders_of(source, since) == b.holders_of(source, since)
-  } by {
-    same_contacts_make_same_chains(a, b)
-    sorted_lists_agree(a.holders_of(source, since), b.holders_of(source, since))
-  }
-
-  claim a.known_to_all().entry_list() == b.known_to_all().entry_list() by {
-    known_states_agree(
-      a,
-      b,
-      a.numbering.keys(),
-      b.numbering.keys(),
-      a.known_to_all(),
-      b.known_to_all(),
-    )
-  }
-
+  claim if a.numbering.has(source) { a.affected_by(source, since) == b.affected_by(source, since) }
+  claim if a.numbering.has(source) { a.holders_of(source, since) == b.holders_of(source, since) }
+  claim a.known_to_all().entry_list() == b.known_to_all().entry_list()
   claim if a.known_to(group) returns known {
     b.known_to(group) returns same and known.entry_list() == same.entry_list()
-  } by {
-    if a.known_to(group) returns in_a and b.known_to(group) returns in_b {
-      known_states_agree(a, b, group, group, in_a, in_b)
-    }
   }
+
+  members_agree(a, b)
+  departures_agree(a, b, source, listener)
+  recalls_agree(a, b, source, since)
+  known_to_all_agrees(a, b)
+  known_to_groups_agrees(a, b, group, group)
 }
 
 // Giving the same contacts and cleanings to two new trackers, in another order or with repeats,
@@ -117,11 +93,9 @@ pub proof fn repeats_never_matter<Member: Key + Ordered + Copy + Owned>(
   require every member in repeated { group.has(member) }
   claim if table.known_to(group) returns known {
     table.known_to(repeated) returns same and known.entry_list() == same.entry_list()
-  } by {
-    if table.known_to(group) returns once and table.known_to(repeated) returns again {
-      known_states_agree(table, table, group, repeated, once, again)
-    }
   }
+
+  known_to_groups_agrees(table, table, group, repeated)
 }
 
 // Cleanings

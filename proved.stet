@@ -20,53 +20,38 @@ fn use_everything<Member: Key + Ordered + Copy + Owned>(
   chaining: Chaining,
   contact: Contact<Member>,
 ) {
+  (source, listener, at) = (contact.from, contact.to, contact.at)
   var tracker = Tracker<Member>.new(chaining)
-  tracker.add_member(contact.from)
+  tracker.add_member(source)
   tracker.add(contact)
-  tracker.clean(contact.to, contact.at)
-  tracker.advance_to(contact.at)
-  table = tracker.table_at(contact.at)
-  _ = heard.keep_table(table)
+  tracker.clean(listener, at)
+  tracker.advance_to(at)
+
+  table = tracker.table_at(at)
   _ = table.members()
-  _ = table.affected_by(contact.from, contact.at)
-  _ = table.holders_of(contact.from, contact.at)
-  _ = table.latest_held(contact.from, contact.to)
+  _ = table.affected_by(source, at)
+  _ = table.holders_of(source, at)
+  _ = table.latest_held(source, listener)
   _ = table.known_to_all()
-  _ = table.known_to([contact.to])
-  _ = heard.late_cleaning_spares_the_rest(
-    edit tracker,
-    contact.to,
-    contact.at,
-    contact.from,
-    contact.to,
-  )
-  _ = heard.add_in_two_orders<Member>(
-    chaining,
-    [:contact(contact)],
-    [:contact(contact)],
-    contact.at,
-  )
+  _ = table.known_to([listener])
 
-  // No proof here needs this law. Citing it has it proved for this type of member.
-  proof heard.order_never_matters(table, table, contact.from, contact.to, contact.at, [contact.to])
+  // The laws that are ordinary functions are called.
+  _ = heard.add_in_two_orders<Member>(chaining, [:contact(contact)], [:contact(contact)], at)
+  _ = heard.late_cleaning_spares_the_rest(edit tracker, listener, at, source, listener)
+  _ = heard.keep_table(table)
 
-  // The law about a group's repeats is cited for the same reason.
-  proof heard.repeats_never_matter(table, [contact.to], [contact.to, contact.to])
+  departure = table.latest_departure(source, listener) else return
+  if source == listener { return }
 
-  // So is the one about which late cleanings are accepted.
-  proof heard.late_cleaning_is_accepted(tracker, contact.to, contact.at)
-  if table.latest_departure(contact.from, contact.to) is some(departure)
-      and contact.from != contact.to {
-    // The same goes for this one.
-    proof heard.nothing_is_heard_early(table, contact.from, contact.to, departure)
-
-    // And for the law about what a cleaned member holds.
-    proof heard.nothing_outlasts_a_cleaning(table, contact.from, contact.to)
-
-    // And for the one about members who haven't been cleaned.
-    proof heard.only_a_cleaning_forgets(table, contact.from, contact.to, departure)
-
-    // And for the one about what a cleaned member passes on.
-    proof heard.nothing_is_passed_on_after_a_cleaning(table, contact.from, departure)
+  // The laws that are lemmas are cited, which has each proved for this type of member. No proof
+  // here needs them, so `stet prove --prune` would remove this block if it had no comment.
+  proof {
+    heard.nothing_is_heard_early(table, source, listener, departure)
+    heard.order_never_matters(table, table, source, listener, at, [listener])
+    heard.repeats_never_matter(table, [listener], [listener, listener])
+    heard.nothing_outlasts_a_cleaning(table, source, listener)
+    heard.nothing_is_passed_on_after_a_cleaning(table, source, departure)
+    heard.only_a_cleaning_forgets(table, source, listener, departure)
+    heard.late_cleaning_is_accepted(tracker, listener, at)
   }
 }

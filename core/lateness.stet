@@ -14,12 +14,7 @@ pub spec fn is_too_late(history: History, cleaning: Cleaning, now: Int) -> Bool 
 
   breaks_a_chain(history, cleaning, now)
     or parts_arrivals(history, cleaning, now)
-    or (any time: Int {
-      time <= cleaning.at and is_closed(history, cleaning.member, time, now)
-    })
-      and any time: Int {
-        time >= cleaning.at and is_closed(history, cleaning.member, time, now)
-      }
+    or is_between_closed_times(history, cleaning, now)
 }
 
 // Whether the member has passed on, since the cleaning, what that would have washed out.
@@ -41,6 +36,17 @@ pub spec fn parts_arrivals(history: History, cleaning: Cleaning, now: Int) -> Bo
   })
     and any leg in history.legs {
       is_held(history, leg, cleaning.member, now, now) and leg.arrives >= cleaning.at
+    }
+}
+
+// Whether the cleaning is at or between two of its member's closed times. Only the first and the
+// last of those are kept, so any time between them might be closed too.
+pub spec fn is_between_closed_times(history: History, cleaning: Cleaning, now: Int) -> Bool {
+  (any time: Int {
+    time <= cleaning.at and is_closed(history, cleaning.member, time, now)
+  })
+    and any time: Int {
+      time >= cleaning.at and is_closed(history, cleaning.member, time, now)
     }
 }
 

@@ -4,6 +4,84 @@
 
 part of heard
 
+proof fn members_agree<Member: Key + Ordered + Copy + Owned>(a: Table<Member>, b: Table<Member>) {
+  require were_told_the_same(a, b)
+  claim a.members() == b.members() by { sorted_lists_agree(a.members(), b.members()) }
+}
+
+proof fn departures_agree<Member: Key + Ordered + Copy + Owned>(
+  a: Table<Member>,
+  b: Table<Member>,
+  source: Member,
+  listener: Member,
+) {
+  require were_told_the_same(a, b)
+  claim if a.numbering.has(source) and a.numbering.has(listener) {
+    a.latest_departure(source, listener) == b.latest_departure(source, listener)
+      and a.latest_held(source, listener) == b.latest_held(source, listener)
+  } by {
+    // Each is the latest departure of a chain, and both tables have the same chains.
+    same_contacts_make_same_chains(a, b)
+  }
+}
+
+proof fn recalls_agree<Member: Key + Ordered + Copy + Owned>(
+  a: Table<Member>,
+  b: Table<Member>,
+  source: Member,
+  since: Int,
+) {
+  require were_told_the_same(a, b)
+  claim if a.numbering.has(source) {
+    a.affected_by(source, since) == b.affected_by(source, since)
+  } by {
+    same_contacts_make_same_chains(a, b)
+    sorted_lists_agree(a.affected_by(source, since), b.affected_by(source, since))
+  }
+
+  claim if a.numbering.has(source) {
+    a.holders_of(source, since) == b.holders_of(source, since)
+  } by {
+    same_contacts_make_same_chains(a, b)
+    sorted_lists_agree(a.holders_of(source, since), b.holders_of(source, since))
+  }
+}
+
+proof fn known_to_all_agrees<Member: Key + Ordered + Copy + Owned>(
+  a: Table<Member>,
+  b: Table<Member>,
+) {
+  require were_told_the_same(a, b)
+  claim a.known_to_all().entry_list() == b.known_to_all().entry_list() by {
+    known_states_agree(
+      a,
+      b,
+      a.numbering.keys(),
+      b.numbering.keys(),
+      a.known_to_all(),
+      b.known_to_all(),
+    )
+  }
+}
+
+proof fn known_to_groups_agrees<Member: Key + Ordered + Copy + Owned>(
+  a: Table<Member>,
+  b: Table<Member>,
+  group_in_a: [Member],
+  group_in_b: [Member],
+) {
+  require were_told_the_same(a, b)
+  require every member in group_in_a { group_in_b.has(member) }
+  require every member in group_in_b { group_in_a.has(member) }
+  claim if a.known_to(group_in_a) returns known {
+    b.known_to(group_in_b) returns same and known.entry_list() == same.entry_list()
+  } by {
+    if a.known_to(group_in_a) returns in_a and b.known_to(group_in_b) returns in_b {
+      known_states_agree(a, b, group_in_a, group_in_b, in_a, in_b)
+    }
+  }
+}
+
 proof fn chain_is_in_both<Member: Key + Ordered + Copy + Owned>(
   a: Table<Member>,
   b: Table<Member>,

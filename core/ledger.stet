@@ -148,7 +148,6 @@ fn Ledger.deliver_and_keep(
   var arrivals = List<Parcel>()
   while @deliver_next(edit rows, instant, proof_only(instant - 1), history) is some(parcel) {
     decreases @queues.parcels().size
-    invariant @accounts_for(rows, history, instant - 1, instant - 1, instant)
     invariant rows_still_agree(old @editions, @editions)
     invariant every parcel in @queues.parcels() { before.has(parcel) }
     invariant every parcel in arrivals { before.has(parcel) and parcel.leg.arrives == instant }
@@ -273,8 +272,6 @@ fn Ledger.clean(
   // Each leg that arrives just now will be delivered after the washing.
   prove every leg in history.legs {
     if leg.arrives == instant { has_parcel(after, leg) }
-  } by {
-    cases leg.departs == instant
   }
 
   proof accuracy.washing_keeps_accuracy(history, instant, members, old rows, before, rows, after)

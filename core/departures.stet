@@ -5,14 +5,16 @@ must only panic explicitly
 
 import ./leg { no_time }
 import ./sparse { Entry, is_sorted }
-import ./thresholds {
-  bytes_per_source, early_sources, entry_bytes, slot_bytes, slots_per_weight, small_weight,
-}
+import ./thresholds { bytes_per_source, early_sources, slots_per_weight, small_weight }
 
 // Each of the first sources has a slot in `dense`, which is quick to merge. The others have an
 // entry in `sparse` if they've been heard from, and otherwise cost nothing.
 pub type Departures { dense: List<Int>, sparse: List<Entry> }
   claim is_sorted(@sparse) and every entry in @sparse { entry.source >= @dense.size }
+
+// The sizes of an Int and an Entry.
+const slot_bytes = 8
+pub const entry_bytes = 16
 
 // Whether this takes at most 30 bytes for each source that has been heard from. Only the slots need
 // counting, since each entry is a real departure from a source of its own.

@@ -7,10 +7,9 @@
 must only panic explicitly
 
 import ./bulk { Bulk, Editions }
-import ./departures { Departures }
+import ./departures { Departures, entry_bytes }
 import ./leg { no_time }
 import ./sparse { Entry }
-import ./thresholds { entry_bytes }
 
 // The later of a source's two departures counts. Copies share each layer until one changes it.
 pub type Layers { recent: Frozen<Departures>, bulk: Frozen<Bulk>? }

@@ -11,10 +11,6 @@
 //
 // The claims write out their own numbers, so a change here that broke the bound would fail a proof.
 
-// These two are just the sizes of an Int and an Entry.
-pub const slot_bytes = 8
-pub const entry_bytes = 16
-
 // Sources get slots once those would take no more than this for each. An entry is several times as
 // slow to merge, so slots are worth having even when little over a quarter of them are used.
 pub const bytes_per_source = 30

@@ -125,7 +125,7 @@ fn Ledger.deliver(
   claim every parcel in @queues.parcels() { parcel.leg.arrives > time }
 
   while @deliver_next(edit rows, time, folded_to, history) is not none {
-    decreases @queues.parcels().size
+    decreases @queues.in_transit.size
     invariant @accounts_for(rows, history, folded_to, folded_to, time)
   }
 }
@@ -147,7 +147,7 @@ fn Ledger.deliver_and_keep(
 
   var arrivals = List<Parcel>()
   while @deliver_next(edit rows, instant, proof_only(instant - 1), history) is some(parcel) {
-    decreases @queues.parcels().size
+    decreases @queues.in_transit.size
     invariant rows_still_agree(old @editions, @editions)
     invariant every parcel in @queues.parcels() { before.has(parcel) }
     invariant every parcel in arrivals { before.has(parcel) and parcel.leg.arrives == instant }
@@ -173,6 +173,7 @@ inline fn Ledger.deliver_next(
   proved require @accounts_for(rows, history, folded_to, folded_to, time)
   claim @accounts_for(rows, history, folded_to, folded_to, time)
   claim rows_still_agree(old @editions, @editions)
+  claim result is none or @queues.in_transit.size < old @queues.in_transit.size
 
   parcel = try @queues.take_arrival(time)
   _ = rows.held[parcel.leg.receiver].receive(parcel, edit @editions)

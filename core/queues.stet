@@ -90,6 +90,8 @@ pub fn Queues.take_cleanings(edit self, time: Int) -> List<Size> {
 
 // Removes the parcel that arrives first, and returns it. It's none if none arrives by `time`.
 pub fn Queues.take_arrival(edit self, time: Int) -> Parcel? {
+  claim result is none or @in_transit.size < old @in_transit.size
+
   if @in_transit.peek() is some(next) and next.leg.arrives <= time {
     @in_transit.pop(arrives_first)
   } else {

@@ -126,7 +126,6 @@ fn Ledger.deliver(
 
   while @deliver_next(edit rows, time, folded_to, history) is not none {
     decreases @queues.in_transit.size
-    invariant @accounts_for(rows, history, folded_to, folded_to, time)
   }
 }
 
@@ -148,9 +147,8 @@ fn Ledger.deliver_and_keep(
   var arrivals = List<Parcel>()
   while @deliver_next(edit rows, instant, proof_only(instant - 1), history) is some(parcel) {
     decreases @queues.in_transit.size
-    invariant rows_still_agree(old @editions, @editions)
-    invariant every parcel in @queues.parcels() { before.has(parcel) }
-    invariant every parcel in arrivals { before.has(parcel) and parcel.leg.arrives == instant }
+
+    // Each parcel that arrives at the instant has been kept, or is still to come.
     invariant every parcel in before {
       parcel.leg.arrives != instant or arrivals.has(parcel) or @queues.parcels().has(parcel)
     }

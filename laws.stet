@@ -33,8 +33,8 @@ pub proof fn nothing_is_heard_early<Member: Key + Ordered + Copy + Owned>(
 
 // Order and repeats
 
-// Two tables for the same time that were given the same contacts and cleanings give the same
-// answers, whatever the order of those, and however often either tracker was advanced on the way.
+// Two tables for the same time whose trackers accepted the same contacts and cleanings give the
+// same answers, whatever the order of those, and however often either was advanced on the way.
 pub proof fn order_never_matters<Member: Key + Ordered + Copy + Owned>(
   a: Table<Member>,
   b: Table<Member>,
